@@ -1,25 +1,46 @@
-// A cow to study at leisure.
+// The study pen, where someone chooses a cow's sore leg and turns each of her signs up and down.
 import icons { Icon }
+import ./lessons
+import ./parts/pad { Pad }
 import ./parts/playback { PlayButton, SlowButton }
 import ./picture/lane { Lane }
 import ./rules/gait { gait_of }
-import ./rules/legs { Heading }
+import ./rules/legs { Answer, Heading }
 import ./rules/look { Look }
+import ./rules/signs { Limp, Sign, Signs, Strength, condition_of, obvious, strength_word }
 
 const model = Look { name: "Clover", coat: :holstein, markings: 7 }
 
+var answer = Answer.sore(:right_hind)
+var limp: Limp = Signs { short_step: 4, brief_stance: 4, head_nod: 4, arched_back: 4 }
 var heading = Heading.rightward
 var clock = playback.unasked()
+
+// The sign that someone has just tried to take away, when she had no other to locate her leg.
+var kept_sign: Sign? = none
+
+live condition = condition_of(@answer, @limp)
+live walk = gait_of(@condition)
+
+fn adjust(sign: Sign, strength: Strength) {
+  @limp = signs.adjusted(@limp, sign, strength)
+  @kept_sign = if @limp.strength(sign) != strength { sign } else { none }
+}
+
+fn choose(picked: Answer) {
+  @answer = picked
+  @kept_sign = none
+}
 
 pub view Study() {
   <div class="workbench">
     <section class="stage" aria-label="The lane">
       <Lane
-        gait={gait_of(:sound)}
+        gait={@walk}
         look={model}
         heading={@heading}
         time={@clock.time}
-        marked={none}
+        marked={@answer.leg()}
         has_barns={false}
       />
       <div class="controls">
@@ -28,8 +49,38 @@ pub view Study() {
         <button on.click={@heading = @heading.reversed()}>
           <Icon name={icons.arrow_left_right}/>"Turn her round"
         </button>
-        <p class="end muted">"Her {@heading.near_side().name} side is toward you."</p>
+        <p class="muted">"Her {@heading.near_side().name} side is toward you."</p>
       </div>
     </section>
+    <aside class="panel">
+      <h2>"Make your own limp"</h2>
+      <Pad label="Her sore leg" truth={@answer} on.pick={choose(value)}/>
+      for sign in Sign.all { <SignSlider sign={sign}/> }
+    </aside>
   </div>
+}
+
+view SignSlider(sign: Sign) {
+  live strength = @condition.signs().strength(sign)
+
+  <label class="slider">
+    <span><strong>{sign.label}</strong><output>{strength_word(@strength)}</output></span>
+    <input
+      type="range"
+      aria-label={sign.label}
+      aria-valuetext={strength_word(@strength)}
+      min="0"
+      max={obvious}
+      disabled={@answer == :sound}
+      value={@strength}
+      on.input={adjust(sign, value)}
+    />
+    if @kept_sign == sign {
+      <small class="kept" role="alert">
+        "This is the only sign left that shows which leg is sore, so it stays. Choose Sound to cure her."
+      </small>
+    } else {
+      <small>{lessons.what_to_watch(sign)}</small>
+    }
+  </label>
 }

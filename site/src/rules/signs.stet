@@ -62,6 +62,14 @@ pub fn Signs.locate_a_leg(self) -> Bool {
 // The signs of a lame cow, which always include one that says which leg is sore.
 pub type Limp = Signs where it.locate_a_leg()
 
+// Sets one sign's strength, except that her last locating sign can't go below faint.
+pub fn adjusted(limp: Limp, sign: Sign, strength: Strength) -> Limp {
+  spec wanted = limp.changed(sign, strength)
+  claim result == if wanted.locate_a_leg() { wanted } else { limp.changed(sign, faint) }
+
+  Limp.of(limp.changed(sign, strength)) else limp.changed(sign, faint)
+}
+
 pub type Condition = sound | lame(leg: Leg, signs: Limp)
 
 pub fn Condition.answer(self) -> Answer {
