@@ -14,7 +14,7 @@
   --sore-text: light-dark(#b8380a, #ff9466);
 }
 
-body { background: var(--paper); }
+html, body { background: var(--paper); }
 h1, h2 { font-family: var(--font-heading); }
 
 .page { max-width: 76rem; margin: 0 auto; padding: 0.75rem 1.25rem 2rem; }
@@ -42,7 +42,7 @@ h1 em { color: var(--sore-text); }
 .stage, .panel { background: var(--panel); border: 1px solid var(--rule); border-radius: 14px; }
 .stage { grid-area: stage; overflow: hidden; }
 .panel { display: grid; gap: 0.75rem; align-content: start; padding: 1rem 1.25rem; }
-.panel h2 { font-size: 1.35rem; }
+.panel h2 { margin: 0; font-size: 1.35rem; }
 .workbench > aside { grid-area: aside; }
 
 .controls { display: flex; flex-wrap: wrap; align-items: center; gap: 0.5rem; padding: 0.5rem 0.75rem; }

@@ -1,6 +1,7 @@
 // The study pen, where someone chooses a cow's sore leg and turns each of her signs up and down.
 import icons { Icon }
 import ./lessons
+import ./parts/chart { Chart }
 import ./parts/pad { Pad }
 import ./parts/playback { PlayButton, SlowButton }
 import ./picture/lane { Lane }
@@ -52,6 +53,7 @@ pub view Study() {
         <p class="muted">"Her {@heading.near_side().name} side is toward you."</p>
       </div>
     </section>
+    <Chart gait={@walk} marked={@answer.leg()} near={@heading.near_side()} playback={edit @clock}/>
     <aside class="panel">
       <h2>"Make your own limp"</h2>
       <Pad label="Her sore leg" truth={@answer} on.pick={choose(value)}/>

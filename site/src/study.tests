@@ -71,3 +71,60 @@ test "a sound cow has no signs, and gets them back with a sore leg" {
   tab.click("Left hind")
   expect tab.texts(css("output")) == ["clear", "clear", "clear", "obvious"]
 }
+
+fn bars(tab: BrowserTab, leg: Str) -> List<Text> {
+  selector = ".{leg} .stance"
+  List.filled_by(tab.count(css(selector)), i => {
+    bar = css("{selector}:nth-child({i + 1})")
+    "{tab.attribute(bar, "x") else "?"}+{tab.attribute(bar, "width") else "?"}"
+  })
+}
+
+test "the chart of a sound cow has even bars and steps" {
+  tab = open_study()
+  tab.click("Sound")
+  expect bars(tab, "left_hind") == ["0+68", "100+68"]
+  expect bars(tab, "right_front") == ["0+43", "75+68", "175+25"]
+  expect tab.texts(css(".down")) == ["1.02 s", "1.02 s", "1.02 s", "1.02 s"]
+  expect tab.texts(css(".step")) == ["72 cm", "72 cm", "72 cm", "72 cm"]
+  expect tab.texts(css(".topline")) == ["Head steady Back level"]
+}
+
+test "the chart shows each sign on the row of the sore leg" {
+  tab = open_study()
+  tab.click("Left front")
+  tab.type("Short step", "2")
+  tab.type("Brief stance", "5")
+  expect tab.texts(css(".foot .name"))
+    == ["Left front far", "Right front near", "Left hind far", "Right hind near"]
+  expect tab.texts(css(".foot.marked .name")) == ["Left front far"]
+  expect bars(tab, "left_front") == ["34+41", "134+41"]
+  expect tab.texts(css(".down")) == ["0.61 s", "1.02 s", "1.02 s", "1.02 s"]
+  expect tab.texts(css(".step")) == ["62 cm", "82 cm", "72 cm", "72 cm"]
+  expect tab.texts(css(".topline")) == ["Head lifts 16 cm Back arched 11 cm"]
+  expect (tab.attribute(css(".trace"), "points") else "").contains(" 59,-16.0 ")
+  tab.click("Right hind")
+  expect tab.texts(css(".topline")) == ["Head dips 16 cm Back arched 11 cm"]
+  expect (tab.attribute(css(".trace"), "points") else "").contains(" 84,16.0 ")
+}
+
+test "dragging along the chart stops her at that moment" {
+  tab = open_study()
+  tab.click("Sound")
+  tab.type("Moment in her walk", "159")
+  expect not is_walking(tab) and tab.is_visible("Play")
+
+  // The right front is halfway through its swing, and the left front is halfway through its stance.
+  expect tab.texts(css(".foot.planted .name"))
+    == ["Left front far", "Left hind far", "Right hind near"]
+  expect tab.attribute(css(".far .front .hoof"), "transform") == "translate(54.00 0.00) rotate(0.0)"
+}
+
+test "slow motion takes three times as long over a stride" {
+  tab = open_study()
+  tab.click("Slow motion")
+  tab.type("Moment in her walk", "10")
+  tab.click("Play")
+  wait(2290ms)
+  expect tab.value("Moment in her walk") == "60"
+}

@@ -33,13 +33,36 @@ table amounts(strength: Strength) -> Amounts {
   else => Amounts { step_lost: 25, stance_lost: 27, nod: 22, arch: 15 }
 }
 
+pub type Ticks = Int where 0 <= it < stride_ticks
+
 // A foot lands at a tick, stays down for `stance` ticks, and leaves a print that's `shortfall`
 // behind where a sound foot's would be.
-pub data Footfall { lands: Int, stance: Int = sound_stance, shortfall: Int = 0 }
+pub data Footfall { lands: Ticks, stance: Ticks = sound_stance, shortfall: Int = 0 }
 
 pub fn Footfall.is_down(self, tick: Int) -> Bool {
   (tick - @lands).floor_mod(stride_ticks) < @stance
 }
+
+// The chart shows two strides, so that every stance appears whole at least once.
+pub const chart_ticks = 2 * stride_ticks
+
+pub data Span { from: Int, to: Int }
+
+// The bars of this foot's row in the chart.
+pub fn Footfall.spans(self) -> List<Span> {
+  claim every tick in 0..chart_ticks {
+    @is_down(tick) == any span in result { span.from <= tick < span.to }
+  }
+
+  lifts = @lands + @stance
+  var spans = List<Span>()
+  if lifts > stride_ticks { spans.push(Span { from: 0, to: lifts - stride_ticks }) }
+  spans.push(Span { from: @lands, to: lifts })
+  spans.push(Span { from: @lands + stride_ticks, to: min(lifts + stride_ticks, chart_ticks) })
+  spans
+}
+
+pub fn Footfall.seconds_down(self) -> F64 { F64(@stance) / F64(stride_ticks) * stride_seconds }
 
 // At the tick `peak`, her head is `lift` above its usual height. A dip has a negative lift.
 pub data Nod { peak: Int = 0, lift: Int = 0 }
