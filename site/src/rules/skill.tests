@@ -1,0 +1,61 @@
+fn after(sign: Sign, outcomes: [Outcome]) -> Skill {
+  var skill = Skill {}
+  for outcome in outcomes { skill = skill.after_test(sign, outcome) }
+  skill
+}
+
+fn named(times: Size) -> List<Outcome> { List.filled(times, Outcome.named) }
+
+test "a sign fades a level for every three hits in a row, and is mastered after fifteen" {
+  expect [2, 3, 5, 6, 12, 30].map(times => after(:head_nod, named(times)).level)
+    == [5, 4, 4, 3, 1, 1]
+  expect [14, 15, 16].map(times => after(:head_nod, named(times)).is_mastered())
+    == [false, true, true]
+}
+
+test "one miss breaks a run, and two in a row bring the sign back a level" {
+  expect after(:head_nod, [:named, :named, :noticed, :named]).level == 5
+  expect after(:head_nod, named(6) + [:overlooked, :named, :overlooked]).level == 3
+  expect after(:head_nod, named(6) + [:overlooked, :noticed]).level == 4
+}
+
+test "the wrong leg passes a test of the arched back, and of nothing else" {
+  expect Sign.all.map(sign => after(sign, [:noticed, :noticed, :noticed]).level) == [5, 5, 5, 4]
+}
+
+test "only the last six tests are remembered" {
+  skill = after(:short_step, [:overlooked, :noticed] + named(5))
+  expect skill.tests == 7 and skill.recent == [:noticed] + named(5)
+}
+
+fn leaned_on(skills: Skills) -> List<Sign> { Sign.all.filter(sign => skills.lean_on(sign)) }
+
+test "a sign is leaned on once it's read far better than another" {
+  var skills = Skills { head_nod: after(:head_nod, named(2)) }
+  expect leaned_on(skills) == []
+  skills.short_step = after(:short_step, [:overlooked])
+  expect leaned_on(skills) == []
+  skills.short_step = after(:short_step, [:overlooked, :named])
+  expect leaned_on(skills) == [:head_nod]
+  expect Sign.all.map(sign => skills.level_in_a_mix(sign)) == [5, 5, 3, 5]
+  skills.short_step = after(:short_step, [:overlooked, :named, :named])
+  expect leaned_on(skills) == []
+}
+
+test "the arch is leaned on only by someone who passes cows as sound without it" {
+  var skills = Skills { arched_back: after(:arched_back, [:noticed, :noticed]) }
+  skills.head_nod = after(:head_nod, [:noticed, :noticed])
+  expect leaned_on(skills) == []
+  skills.head_nod = after(:head_nod, [:overlooked, :overlooked])
+  expect leaned_on(skills) == [:arched_back]
+}
+
+test "some sign that locates the leg is always left at its own level" (skills: Skills) {
+  expect Sign.all.any(sign => sign.locates and not skills.lean_on(sign))
+}
+
+test "struggling with a faded sign doesn't count as leaning on a plainer one" {
+  var skills = Skills { short_step: after(:short_step, named(2)) }
+  skills.head_nod = Skill { level: 2, recent: [:overlooked, :overlooked] }
+  expect leaned_on(skills) == []
+}
