@@ -1,0 +1,98 @@
+// Chooses the next cow. Chance picks her looks, her heading and her answer, each by itself, and
+// what the learner has shown so far only picks her signs.
+import random { Rng }
+import ./legs { Answer, Heading, answers }
+import ./look { Coat, Look, names }
+import ./signs { Condition, Limp, Sign, Signs, condition_of, faint }
+import ./skill { Skills }
+
+// The first few lame cows show every sign, so that a newcomer sees what there is to look for.
+pub const warm_up_cows = 3
+
+// `tested` is the sign that she's a test of, if she is one.
+pub data Cow { look: Look, heading: Heading, condition: Condition, tested: Sign? }
+
+// All the chance that goes into a cow.
+pub data Dice { look: Look, heading: Heading, answer: Answer, is_test: Bool, follows_run: Bool }
+
+pub fn roll(edit rng: Rng) -> Dice {
+  look = Look {
+    name: names[rng.below(names.size)],
+    coat: Coat.all[rng.below(Coat.all.size)],
+    size: rng.between(88, 110),
+    markings: rng.below(1_000_000),
+  }
+
+  Dice {
+    look,
+    heading: if rng.below(2) == 0 { :leftward } else { :rightward },
+    answer: answers[rng.below(answers.size)],
+    is_test: rng.below(3) > 0,
+    follows_run: rng.below(2) == 0,
+  }
+}
+
+pub fn deal(skills: Skills, cows_seen: Int, dice: Dice) -> Cow {
+  claim result.condition.answer() == dice.answer
+  claim result.look == dice.look and result.heading == dice.heading
+  claim (result.tested is not none)
+    == (dice.is_test and cows_seen >= warm_up_cows and dice.answer != :sound)
+
+  // A test shows its sign at the learner's level, and no other. The arch can't appear alone, since
+  // it names no leg, so its test has just one other sign, which is faint.
+  spec shown = result.condition.signs()
+  claim if result.tested is some(sign) {
+    shown.strength(sign) == skills.at(sign).level
+      and total(shown) == shown.strength(sign) + if sign.locates { 0 } else { faint }
+  }
+
+  claim if result.tested is none and dice.answer != :sound {
+    every sign: Sign { shown.strength(sign) == skills.level_in_a_mix(sign) }
+  }
+
+  is_test = dice.is_test and cows_seen >= warm_up_cows and dice.answer != :sound
+  tested = if is_test { some(sign_to_test(skills, dice.follows_run)) } else { none }
+  limp = if tested is some(sign) { test_of(skills, sign) } else { mix(skills) }
+  Cow { look: dice.look, heading: dice.heading, condition: condition_of(dice.answer, limp), tested }
+}
+
+spec fn total(shown: Signs) -> Int {
+  shown.short_step + shown.brief_stance + shown.head_nod + shown.arched_back
+}
+
+pub proof fn looks_never_hint(skills: Skills, cows_seen: Int, dice: Dice, other: Dice) {
+  spec cow = deal(skills, cows_seen, dice)
+  spec restyled = deal(skills, cows_seen, Dice { ..dice, look: other.look, heading: other.heading })
+  claim restyled.condition == cow.condition and restyled.tested == cow.tested
+}
+
+// The signs take turns, except that one which is close to fading sometimes goes again.
+fn sign_to_test(skills: Skills, follows_run: Bool) -> Sign {
+  on_a_run = Sign.all.filter(sign => skills.at(sign).hits > 0 and not skills.at(sign).is_mastered())
+  if follows_run and on_a_run.max_by(sign => skills.at(sign).hits) is some(sign) { return sign }
+  Sign.all.min_by(sign => skills.at(sign).tests) else panic("there are four signs")
+}
+
+fn test_of(skills: Skills, sign: Sign) -> Limp {
+  alone = Signs {}.changed(sign, skills.at(sign).level)
+  if sign.locates { alone } else { alone.changed(least_mastered_locator(skills), faint) }
+}
+
+// This is the sign that's least likely to give her away before her arched back does.
+fn least_mastered_locator(skills: Skills) -> Sign {
+  claim result.locates
+
+  var weakest = Sign.short_step
+  if skills.brief_stance.level > skills.at(weakest).level { weakest = :brief_stance }
+  if skills.head_nod.level > skills.at(weakest).level { weakest = :head_nod }
+  weakest
+}
+
+fn mix(skills: Skills) -> Limp {
+  Signs {
+    short_step: skills.level_in_a_mix(:short_step),
+    brief_stance: skills.level_in_a_mix(:brief_stance),
+    head_nod: skills.level_in_a_mix(:head_nod),
+    arched_back: skills.level_in_a_mix(:arched_back),
+  }
+}

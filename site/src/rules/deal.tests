@@ -1,0 +1,55 @@
+import random
+import ./skill { Skill }
+
+const test_dice = Dice {
+  look: Look { name: "Meg", coat: :jersey },
+  heading: :leftward,
+  answer: :sore(:left_hind),
+  is_test: true,
+  follows_run: false,
+}
+
+test "the first three cows show every sign plainly" {
+  expect deal(Skills {}, 2, test_dice).condition.signs()
+    == Signs { short_step: 5, brief_stance: 5, head_nod: 5, arched_back: 5 }
+  expect deal(Skills {}, 3, test_dice).condition.signs() == Signs { short_step: 5 }
+}
+
+test "the sign with the fewest tests goes next, unless a run is being followed up" {
+  skills = Skills {
+    short_step: Skill { tests: 20, level: 1, hits: 3 },
+    brief_stance: Skill { tests: 2, hits: 2 },
+    head_nod: Skill { tests: 1 },
+    arched_back: Skill { tests: 2, hits: 1 },
+  }
+
+  expect deal(skills, 30, test_dice).tested == :head_nod
+  expect deal(skills, 30, Dice { ..test_dice, follows_run: true }).tested == :brief_stance
+}
+
+test "a test of the arch has a faint trace of the sign that's least mastered" {
+  faded = Skill { tests: 6, level: 3 }
+  skills = Skills { short_step: faded, brief_stance: Skill { tests: 6 }, head_nod: faded }
+  expect deal(skills, 30, test_dice).condition.signs() == Signs { brief_stance: 1, arched_back: 5 }
+}
+
+fn traits(cow: Cow) -> List<Text> {
+  look = cow.look
+  [look.coat.name, "size {look.size}", look.name, "markings {look.markings % 4}", cow.heading.name]
+}
+
+test "whatever her coat, size, name or heading, each answer comes up a fifth of the time" {
+  var rng = random.new(1), seen = Map<Text, Map<Answer, Int>>()
+  for _ in 0..100_000 {
+    cow = deal(Skills {}, 10, roll(edit rng))
+    for feature in traits(cow) {
+      seen.get_or_insert(feature, Map()).get_or_insert(cow.condition.answer(), 0) += 1
+    }
+  }
+
+  expect seen.size == 6 + 23 + 24 + 4 + 2
+  for _, counts in seen {
+    total = F64(counts.values().sum())
+    expect counts.size == 5 and counts.all((_, count) => (F64(count) / total).is_near(0.2, 0.025))
+  }
+}
