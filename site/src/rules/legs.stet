@@ -1,5 +1,6 @@
 // A cow's legs, the answers that can be given about her, and how two answers can differ.
 // Left and right are always the cow's own.
+import json { Json }
 
 pub type Side = left | right
 pub type End = front | hind
@@ -10,6 +11,8 @@ pub table Leg | side: Side | end: End | label: Str {
   left_hind   | :left      | :hind    | "Left hind"
   right_hind  | :right     | :hind    | "Right hind"
 }
+
+pub Leg is Json
 
 pub fn Side.other(self) -> Side {
   if self == :left { :right } else { :left }
@@ -60,6 +63,7 @@ pub fn Heading.near_side(self) -> Side {
 
 // What's true of a cow, or what someone says of her. There's no way to write two sore legs.
 pub type Answer = sound | sore(Leg)
+pub Answer is Json
 
 pub const answers: List<Answer> = [
   :sore(:left_front), :sore(:right_front), :sore(:left_hind), :sore(:right_hind), :sound,

@@ -1,0 +1,81 @@
+// Everything that's remembered about a learner.
+import json { Json }
+import ./deal { Cow }
+import ./legs { Answer, Verdict, judge }
+import ./signs { Sign }
+import ./skill { Skills, latest, outcome_of }
+
+pub const remembered_calls = 20
+
+pub data Call { truth: Answer, called: Answer }
+pub Call is Json
+
+pub fn Call.verdict(self) -> Verdict { judge(@truth, @called) }
+
+// `tally` counts every call ever made, and `recent` has the last few, with the newest last.
+pub data Progress {
+  skills: Skills = Skills {},
+  tally: Map<Call, Size> = Map(),
+  recent: List<Call> = [],
+  right_on_first_pass: Size = 0,
+}
+
+pub Progress is Json
+
+pub fn Progress.times(self, call: Call) -> Int { @tally.get(call) else 0 }
+
+pub fn Progress.cows_seen(self) -> Int { @tally.values().sum() }
+
+pub fn Progress.total(self, verdict: Verdict) -> Int {
+  var total = 0
+  for call, times in @tally {
+    if call.verdict() == verdict { total += times }
+  }
+
+  total
+}
+
+// How often one of these was called for the other, either way round.
+pub fn Progress.mix_ups(self, one: Answer, other: Answer) -> Int {
+  @times(Call { truth: one, called: other }) + @times(Call { truth: other, called: one })
+}
+
+pub fn Progress.record(edit self, cow: Cow, called: Answer, is_first_pass: Bool) {
+  // The call is counted once, under what she really was and what was said.
+  spec made = Call { truth: cow.condition.answer(), called }
+  claim every call: Call {
+    @times(call) == old @times(call) + if call == made { 1 } else { 0 }
+  }
+
+  // Only a test of a sign changes how strongly that sign is drawn.
+  claim every sign: Sign {
+    cow.tested == sign or @skills.at(sign).level == old @skills.at(sign).level
+  }
+
+  call = Call { truth: cow.condition.answer(), called }
+  @tally.get_or_insert(call, 0) += 1
+  @recent = latest(@recent + [call], remembered_calls)
+  if is_first_pass and call.verdict() == :right { @right_on_first_pass += 1 }
+
+  // Otherwise, calling every cow lame would master the arched back.
+  if call.verdict() == :false_alarm { @skills.arched_back.hits = 0 }
+
+  sign = cow.tested else return
+  edit skill = @skills.at(sign)
+
+  // Another tab may have changed the level since she was dealt, and then she's no test of it.
+  if cow.condition.signs().strength(sign) == skill.level {
+    skill = skill.after_test(sign, outcome_of(call.verdict()))
+  }
+}
+
+// The kind of mistake that's been made most often lately, if any has been made more than once.
+pub fn Progress.habit(self) -> Verdict? {
+  Verdict.all
+    .filter(verdict => verdict != :right and @lately(verdict) >= 2)
+    .max_by(verdict => @lately(verdict))
+}
+
+pub fn Progress.lately(self, verdict: Verdict) -> Int {
+  @recent.count(call => call.verdict() == verdict)
+}

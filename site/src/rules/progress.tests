@@ -1,0 +1,89 @@
+import random
+import ./legs { Leg }
+import ./look { Look }
+import ./signs { Condition, Signs }
+
+fn cow_with(condition: Condition, tested: Sign? = none) -> Cow {
+  Cow { look: Look { name: "Meg", coat: :jersey }, heading: :leftward, condition, tested }
+}
+
+fn nod_test(leg: Leg) -> Cow {
+  cow_with(:lame(leg, Signs { head_nod: 5 }), tested: :head_nod)
+}
+
+test "side and front-to-back confusions are counted apart" {
+  var progress = Progress {}
+  progress.record(nod_test(:left_front), :sore(:right_front), true)
+  progress.record(nod_test(:right_front), :sore(:left_front), true)
+  progress.record(nod_test(:left_front), :sore(:left_hind), true)
+  progress.record(nod_test(:left_hind), :sore(:left_hind), false)
+  progress.record(cow_with(:sound), :sound, true)
+  expect Verdict.all.map(verdict => progress.total(verdict)) == [2, 2, 1, 0, 0, 0]
+  expect progress.cows_seen() == 5 and progress.right_on_first_pass == 1
+  expect progress.mix_ups(:sore(:left_front), :sore(:right_front)) == 2
+  expect progress.habit() == :wrong_side
+}
+
+test "a habit is forgotten after twenty cows without it, but stays in the totals" {
+  var progress = Progress {}
+  for _ in 0..2 { progress.record(nod_test(:left_front), :sound, true) }
+  for _ in 0..18 { progress.record(cow_with(:sound), :sound, true) }
+  expect progress.habit() == :missed
+  progress.record(cow_with(:sound), :sound, true)
+  expect progress.habit() is none and progress.total(:missed) == 2
+}
+
+test "a test that was dealt before its sign faded doesn't count at the new level" {
+  var progress = Progress {}
+  for _ in 0..6 {
+    progress.record(nod_test(:left_hind), :sore(:left_hind), true)
+  }
+
+  expect progress.skills.head_nod.level == 4 and progress.skills.head_nod.hits == 0
+}
+
+test "calling a sound cow lame breaks the arched back's run" {
+  var progress = Progress {}
+  arch_test =
+    cow_with(:lame(:left_hind, Signs { arched_back: 5, head_nod: 1 }), tested: :arched_back)
+  progress.record(arch_test, :sore(:right_front), true)
+  expect progress.skills.arched_back.hits == 1
+  progress.record(cow_with(:sound), :sore(:right_front), true)
+  expect progress.skills.arched_back.hits == 0
+}
+
+// Runs the drill for someone who can see only these signs, and passes any other cow as sound.
+fn drilled(seen: [Sign], cows: Int) -> Progress {
+  var progress = Progress {}, rng = random.new(5)
+  for _ in 0..cows {
+    cow = deal.deal(progress.skills, progress.cows_seen(), deal.roll(edit rng))
+    is_seen =
+      seen.any(sign => cow.condition.signs().strength(sign) > 0 and cow.tested != :arched_back)
+    progress.record(cow, if is_seen { cow.condition.answer() } else { :sound }, true)
+  }
+
+  progress
+}
+
+test "someone who watches only the head has the nod taken away, and nothing else" {
+  skills = drilled([:head_nod], 60).skills
+  expect Sign.all.filter(sign => skills.lean_on(sign)) == [:head_nod]
+  expect Sign.all.map(sign => skills.level_in_a_mix(sign)) == [5, 5, 1, 5]
+}
+
+test "someone who is always right masters every sign" {
+  var progress = Progress {}, rng = random.new(5)
+  for _ in 0..160 {
+    cow = deal.deal(progress.skills, progress.cows_seen(), deal.roll(edit rng))
+    progress.record(cow, cow.condition.answer(), true)
+  }
+
+  expect Sign.all.all(sign => progress.skills.at(sign).is_mastered())
+}
+
+test "progress reads back as it was saved" (calls: List<(Cow, Answer)>) {
+  var progress = Progress {}
+  for (cow, called) in calls { progress.record(cow, called, true) }
+  expect json.try_decode<Progress>(json.encode(progress)) == progress
+  expect Verdict.all.sum(verdict => progress.total(verdict)) == calls.size
+}
