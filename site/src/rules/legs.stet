@@ -76,7 +76,7 @@ pub fn Answer.leg(self) -> Leg? {
 pub fn Answer.label(self) -> Text { @leg()?.label else "Sound" }
 
 pub table Verdict | label: Str {
-  right           | "Right"
+  correct         | "Correct"
   wrong_side      | "Wrong side"
   wrong_end       | "Wrong end"
   diagonal        | "Wrong side and end"
@@ -85,7 +85,7 @@ pub table Verdict | label: Str {
 }
 
 pub fn judge(truth: Answer, called: Answer) -> Verdict {
-  claim (result == :right) == (truth == called)
+  claim (result == :correct) == (truth == called)
   claim (result == :missed) == (truth != :sound and called == :sound)
   claim (result == :false_alarm) == (truth == :sound and called != :sound)
   claim if truth is :sore(sore) and called is :sore(picked) {
@@ -94,7 +94,7 @@ pub fn judge(truth: Answer, called: Answer) -> Verdict {
   }
 
   match (truth, called) {
-    (:sound, :sound) => :right
+    (:sound, :sound) => :correct
     (:sound, :sore(_)) => :false_alarm
     (:sore(_), :sound) => :missed
     (:sore(sore), :sore(picked)) => compare(sore.side == picked.side, sore.end == picked.end)
@@ -102,7 +102,7 @@ pub fn judge(truth: Answer, called: Answer) -> Verdict {
 }
 
 table compare(is_same_side: Bool, is_same_end: Bool) -> Verdict {
-  true  | true  => :right
+  true  | true  => :correct
   false | true  => :wrong_side
   true  | false => :wrong_end
   false | false => :diagonal

@@ -6,9 +6,9 @@ test "a cow that walks to the viewer's left shows her own left" {
 test "each kind of mistake has its own verdict" {
   truth = Answer.sore(:left_hind)
   expect answers.map(called => judge(truth, called))
-    == [:wrong_end, :diagonal, :right, :wrong_side, :missed]
+    == [:wrong_end, :diagonal, :correct, :wrong_side, :missed]
   expect judge(:sound, truth) == :false_alarm
-  expect judge(:sound, :sound) == :right
+  expect judge(:sound, :sound) == :correct
 }
 
 test "a leg's label names its own side and end" {

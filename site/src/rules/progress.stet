@@ -17,7 +17,7 @@ pub data Progress {
   skills: Skills = Skills {},
   tally: Map<Call, Size> = Map(),
   recent: List<Call> = [],
-  right_on_first_pass: Size = 0,
+  correct_on_first_pass: Size = 0,
 }
 
 pub Progress is Json
@@ -55,7 +55,7 @@ pub fn Progress.record(edit self, cow: Cow, called: Answer, is_first_pass: Bool)
   call = Call { truth: cow.condition.answer(), called }
   @tally.get_or_insert(call, 0) += 1
   @recent = latest(@recent + [call], remembered_calls)
-  if is_first_pass and call.verdict() == :right { @right_on_first_pass += 1 }
+  if is_first_pass and call.verdict() == :correct { @correct_on_first_pass += 1 }
 
   // Otherwise, calling every cow lame would master the arched back.
   if call.verdict() == :false_alarm { @skills.arched_back.hits = 0 }
@@ -72,7 +72,7 @@ pub fn Progress.record(edit self, cow: Cow, called: Answer, is_first_pass: Bool)
 // The kind of mistake that's been made most often lately, if any has been made more than once.
 pub fn Progress.habit(self) -> Verdict? {
   Verdict.all
-    .filter(verdict => verdict != :right and @lately(verdict) >= 2)
+    .filter(verdict => verdict != :correct and @lately(verdict) >= 2)
     .max_by(verdict => @lately(verdict))
 }
 

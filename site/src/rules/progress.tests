@@ -19,7 +19,7 @@ test "side and front-to-back confusions are counted apart" {
   progress.record(nod_test(:left_hind), :sore(:left_hind), false)
   progress.record(cow_with(:sound), :sound, true)
   expect Verdict.all.map(verdict => progress.total(verdict)) == [2, 2, 1, 0, 0, 0]
-  expect progress.cows_seen() == 5 and progress.right_on_first_pass == 1
+  expect progress.cows_seen() == 5 and progress.correct_on_first_pass == 1
   expect progress.mix_ups(:sore(:left_front), :sore(:right_front)) == 2
   expect progress.habit() == :wrong_side
 }

@@ -16,9 +16,9 @@ pub type Outcome = named | noticed | overlooked
 pub Outcome is Json
 
 pub table outcome_of(verdict: Verdict) -> Outcome {
-  :right  => :named
-  :missed => :overlooked
-  _       => :noticed
+  :correct => :named
+  :missed  => :overlooked
+  _        => :noticed
 }
 
 // An arched back can't name a leg, so it has been read if she's seen to be lame at all.
