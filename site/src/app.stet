@@ -1,11 +1,36 @@
 // The page's frame.
+import widgets/tabs
+import ./drill { Drill }
 import ./study { Study }
+
+table Place | label: Str {
+  drill     | "Drill"
+  study     | "Study pen"
+}
+
+var place = Place.drill
 
 view Page() {
   <div class="page">
     <header>
       <h1>"Spotting the " <em>"Sore Foot"</em></h1>
+      <tabs.Tabs
+        id="places"
+        aria-label="Sections"
+        items={Place.all}
+        selected={@place}
+        on.select={@place = value}
+      >
+        view label(item) { {item.label} }
+      </tabs.Tabs>
     </header>
-    <main><Study/></main>
+    <main>
+      <tabs.Panel id="places">
+        match @place {
+          :drill => <Drill/>
+          :study => <Study/>
+        }
+      </tabs.Panel>
+    </main>
   </div>
 }

@@ -1,16 +1,11 @@
 // The study pen, where someone chooses a cow's sore leg and turns each of her signs up and down.
-import icons { Icon }
 import ./lessons
-import ./parts/chart { Chart }
 import ./parts/pad { Pad }
-import ./parts/playback { PlayButton, SlowButton }
-import ./picture/lane { Lane }
-import ./rules/gait { gait_of }
+import ./parts/playback
+import ./parts/replay { Replay }
 import ./rules/legs { Answer, Heading }
-import ./rules/look { Look }
+import ./rules/look { model }
 import ./rules/signs { Limp, Sign, Signs, Strength, condition_of, obvious, strength_word }
-
-const model = Look { name: "Clover", coat: :holstein, markings: 7 }
 
 var answer = Answer.sore(:right_hind)
 var limp: Limp = Signs { short_step: 4, brief_stance: 4, head_nod: 4, arched_back: 4 }
@@ -21,7 +16,6 @@ var clock = playback.unasked()
 var kept_sign: Sign? = none
 
 live condition = condition_of(@answer, @limp)
-live walk = gait_of(@condition)
 
 fn adjust(sign: Sign, strength: Strength) {
   @limp = signs.adjusted(@limp, sign, strength)
@@ -35,25 +29,7 @@ fn choose(picked: Answer) {
 
 pub view Study() {
   <div class="workbench">
-    <section class="stage" aria-label="The lane">
-      <Lane
-        gait={@walk}
-        look={model}
-        heading={@heading}
-        time={@clock.time}
-        marked={@answer.leg()}
-        has_barns={false}
-      />
-      <div class="controls">
-        <PlayButton playback={edit @clock}/>
-        <SlowButton playback={edit @clock}/>
-        <button on.click={@heading = @heading.reversed()}>
-          <Icon name={icons.arrow_left_right}/>"Turn her round"
-        </button>
-        <p class="muted">"Her {@heading.near_side().name} side is toward you."</p>
-      </div>
-    </section>
-    <Chart gait={@walk} marked={@answer.leg()} near={@heading.near_side()} playback={edit @clock}/>
+    <Replay condition={@condition} look={model} heading={edit @heading} playback={edit @clock}/>
     <aside class="panel">
       <h2>"Make your own limp"</h2>
       <Pad label="Her sore leg" truth={@answer} on.pick={choose(value)}/>

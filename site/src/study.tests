@@ -2,7 +2,11 @@ import test_tabs { BrowserTab, css, open_blank_tab, open_tab, role, wait }
 
 with test_tabs
 
-fn open_study() -> BrowserTab { open_tab("/") }
+fn open_study() -> BrowserTab {
+  tab = open_tab("/")
+  tab.click("Study pen")
+  tab
+}
 
 fn pose(tab: BrowserTab) -> Text? { tab.attribute(css(".near .front .hoof"), "transform") }
 
@@ -25,6 +29,8 @@ test "she waits to be played for someone who prefers less motion" {
   tab = open_blank_tab()
   tab.set_reduced_motion(true)
   tab.visit("/")
+  expect not is_walking(tab)
+  tab.click("Study pen")
   expect not is_walking(tab)
 }
 

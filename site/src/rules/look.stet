@@ -21,3 +21,6 @@ pub type SizePercent = Int where 88 <= it <= 110
 pub data Look { name: Text, coat: Coat, size: SizePercent = 100, markings: Int = 0 }
 
 pub fn Look.scale(self) -> F64 { F64(@size) / 100.0 }
+
+// The cow who shows what to look for.
+pub const model = Look { name: "Clover", coat: :holstein, markings: 7 }

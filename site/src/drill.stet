@@ -1,0 +1,146 @@
+// The drill: a cow goes by, the learner makes a call, and then sees what was there to see.
+import icons { Icon }
+import ./learner
+import ./lessons
+import ./parts/pad { Pad }
+import ./picture/lane { Lane, pass_strides }
+import ./round { Review }
+import ./rules/deal { Cow }
+import ./rules/gait { gait_of }
+import ./rules/legs
+import ./rules/look { model }
+import ./rules/signs { Sign }
+
+pub view Drill() {
+  <div id="drill" class="workbench" tabindex="-1">
+    match round.phase {
+      :welcome => {
+        <round.Replay condition={:sound} look={model}/>
+        <Welcome/>
+      }
+      :watching(cow) => {
+        <Pass cow={cow}/>
+        <Question cow={cow}/>
+        <Reminders/>
+      }
+      :reviewing(review) => {
+        <round.Replay condition={review.cow.condition} look={review.cow.look}/>
+        <Result review={review}/>
+      }
+    }
+  </div>
+}
+
+view Welcome() {
+  <aside class="panel welcome">
+    <h2>"This is how a sound cow walks"</h2>
+    <p>
+      "Four even beats, a level back and a steady head. Each hind foot lands in the print of the front foot."
+    </p>
+    <p>
+      "Now the herd will come by, one at a time. Each cow is sound or has one sore leg, and you have a few steps to say which."
+    </p>
+    <NextButton
+      label={
+        if learner.progress.cows_seen() == 0 {
+          "Send in the first cow"
+        } else {
+          "Send in the next cow"
+        }
+      }
+    />
+    <p class="muted">
+      "Left and right are always the cow's own. The better you get at a sign, the subtler it becomes."
+    </p>
+  </aside>
+}
+
+view NextButton(label: Str, has_focus: Bool = false) {
+  <button
+    class="primary next"
+    autofocus={has_focus}
+    aria-describedby={if has_focus { "verdict" }}
+    on.click={round.send_next_cow()}
+  >
+    {label}<Icon name={icons.arrow_right}/>
+  </button>
+}
+
+// Nothing here depends on her condition but the way that she moves.
+view Pass(cow: Cow) {
+  live walk = gait_of(cow.condition)
+  live time = min(round.clock.time, pass_strides)
+
+  <section class="stage" aria-label="The lane" on.mount={Window.scroll_into_view("drill")}>
+    <div class="scene">
+      <Lane
+        gait={@walk}
+        look={cow.look}
+        heading={round.heading}
+        time={@time}
+        marked={none}
+        has_barns={true}
+      />
+      if round.has_gone_in {
+        <div class="gone-in">
+          <h2>"{cow.look.name} has gone in"</h2>
+          <p>"Make your call, or see her from the other side."</p>
+          <button on.click={round.walk_her_back()}>
+            <Icon name={icons.undo_2}/>"Walk her back"
+          </button>
+        </div>
+      }
+    </div>
+    <div class="controls">
+      if not round.has_gone_in { <round.PlayButton/> }
+      <progress aria-label="How far she has walked" max={pass_strides} value={@time}></progress>
+      <p class="muted">"Pass {round.passes}"</p>
+    </div>
+  </section>
+}
+
+view Question(cow: Cow) {
+  <aside class="panel">
+    <hgroup>
+      <h2>"Is she lame, and where?"</h2>
+      <p>"This is {cow.look.name} the {cow.look.coat.breed}."</p>
+    </hgroup>
+    <Pad label="Your call" truth={none} is_locked={not round.can_call} on.pick={round.call(value)}/>
+    <p class="muted">"Answer with her own left and right, whichever way she's walking."</p>
+  </aside>
+}
+
+view Reminders() {
+  <dl class="panel reminders" aria-label="What to watch for">
+    for sign in Sign.all {
+      <div><dt>{sign.label}</dt><dd class="muted">{lessons.what_to_watch(sign)}</dd></div>
+    }
+  </dl>
+}
+
+view Result(review: Review) {
+  live truth = review.cow.condition.answer()
+  live verdict = legs.judge(@truth, review.called)
+
+  <aside class="panel">
+    <hgroup id="verdict" class.correct={@verdict == :correct}>
+      <h2>
+        <Icon name={if @verdict == :correct { icons.circle_check } else { icons.circle_x }}/>
+        {@verdict.label}
+      </h2>
+      <p>
+        "{review.cow.look.name} is "
+        if @truth is :sore(leg) { "lame on her " <strong>{leg.words()}</strong> } else { "sound" }
+        "."
+      </p>
+    </hgroup>
+    <Pad
+      label="The answer"
+      truth={@truth}
+      mistake={if @verdict != :correct { review.called } else { none }}
+      is_locked={true}
+      on.pick={}
+    />
+    <NextButton label="Next cow" has_focus={true}/>
+  </aside>
+}

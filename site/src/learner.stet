@@ -1,0 +1,21 @@
+// The learner's progress, which is kept in the browser and shared by its tabs.
+import storage
+import ./rules/deal { Cow }
+import ./rules/legs { Answer }
+import ./rules/progress { Progress }
+import ./rules/skill { Skills }
+
+live saved = storage.slot("progress", Progress {})
+
+pub live progress = @saved.value
+
+// The learner's skills on either side of one call.
+pub data Change { before: Skills, after: Skills }
+
+pub fn record(cow: Cow, called: Answer, is_first_pass: Bool) -> Change {
+  @saved.change(it => {
+    before = copy it.skills
+    it.record(cow, called, is_first_pass)
+    Change { before, after: it.skills }
+  })
+}
