@@ -7,6 +7,7 @@
   --font-heading: "Iowan Old Style", "Palatino Linotype", Palatino, Georgia, serif;
   --paper: light-dark(#f7f2e6, #191a15);
   --panel: light-dark(#fffdf8, #23241e);
+  --tint: light-dark(#e9f0dc, #2c3627);
   --rule: light-dark(#e2d9c4, #3a3b32);
 
   /* Orange always marks the sore leg, and nothing else. */
@@ -15,6 +16,7 @@
 }
 
 html, body { background: var(--paper); }
+h1, h2, h3, p { margin: 0; }
 h1, h2 { font-family: var(--font-heading); }
 
 .page { max-width: 76rem; margin: 0 auto; padding: 0.75rem 1.25rem 2rem; }
@@ -42,7 +44,7 @@ h1 em { color: var(--sore-text); }
 .stage, .panel { background: var(--panel); border: 1px solid var(--rule); border-radius: 14px; }
 .stage { grid-area: stage; overflow: hidden; }
 .panel { display: grid; gap: 0.75rem; align-content: start; padding: 1rem 1.25rem; }
-.panel h2 { margin: 0; font-size: 1.35rem; }
+.panel h2 { font-size: 1.35rem; }
 .workbench > aside { grid-area: aside; }
 
 .controls { display: flex; flex-wrap: wrap; align-items: center; gap: 0.5rem; padding: 0.5rem 0.75rem; }

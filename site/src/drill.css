@@ -13,22 +13,40 @@ hgroup.correct h2 { color: var(--primary-text); }
 
 .gone-in {
   position: absolute;
-  inset: 0;
+  top: 50%;
+  left: 50%;
+  translate: -50% -50%;
   display: grid;
   gap: 0.6rem;
-  place-content: center;
   justify-items: center;
-  background: #2b140cc7;
-  color: white;
+  width: min(21rem, 88%);
+  padding: 1.25rem 1rem;
+  border-radius: 14px;
+  background: var(--panel);
+  box-shadow: 0 8px 30px #0005;
   text-align: center;
   animation: fade-in 300ms;
 }
 
-.gone-in h2 { font-size: 1.6rem; }
-.gone-in button { background: #fffdf8; color: #2e2620; }
+.gone-in h2 { font-size: 1.5rem; }
 
 @keyframes fade-in { from { opacity: 0; } }
 
 .reminders { grid-area: chart; grid-template-columns: repeat(auto-fit, minmax(9rem, 1fr)); gap: 1rem; margin: 0; }
 .reminders dt { color: var(--foreground); font-weight: 600; }
 .reminders dd { margin: 0.2rem 0 0; }
+
+.correction { font-weight: 600; }
+.findings { display: grid; grid-template-columns: none; gap: 0.5rem; margin: 0; }
+.findings dt { color: var(--foreground); font-weight: 600; }
+.findings dd { margin: 0; color: var(--muted-foreground); }
+
+.coaching {
+  display: grid;
+  grid-template-columns: auto 1fr;
+  gap: 0.6rem;
+  align-items: center;
+  padding: 0.6rem 0.75rem;
+  border-radius: var(--radius);
+  background: var(--tint);
+}

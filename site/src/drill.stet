@@ -1,5 +1,6 @@
 // The drill: a cow goes by, the learner makes a call, and then sees what was there to see.
 import icons { Icon }
+import ./explanation
 import ./learner
 import ./lessons
 import ./parts/pad { Pad }
@@ -142,5 +143,20 @@ view Result(review: Review) {
       on.pick={}
     />
     <NextButton label="Next cow" has_focus={true}/>
+    <Reasons review={review}/>
   </aside>
+}
+
+view Reasons(review: Review) {
+  if explanation.correction(review.cow.condition, review.called, round.heading) is some(words) {
+    <p class="correction">{words}</p>
+  }
+  <dl class="findings">
+    for finding in explanation.findings(review.cow.condition) {
+      <div><dt>{finding.title}</dt><dd>{finding.detail}</dd></div>
+    }
+  </dl>
+  if explanation.coaching(review.cow, review.change.before, review.change.after) is some(words) {
+    <p class="coaching"><Icon name={icons.graduation_cap}/>{words}</p>
+  }
 }

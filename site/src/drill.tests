@@ -57,3 +57,35 @@ test "she waits in the lane while the learner is in the study pen" {
   tab.click(answer)
   expect verdict(tab) == "Correct"
 }
+
+// Passes over sound cows, and returns the answer for the first lame one.
+fn watch_a_lame_cow(tab: BrowserTab) -> Text {
+  loop {
+    answer = diagnose(tab)
+    if answer != "Sound" { return answer }
+    tab.click("Sound")
+    tab.click("Next cow")
+  }
+}
+
+test "a call on the wrong side is marked, charted and explained" {
+  tab = open_drill()
+  answer = watch_a_lame_cow(tab)
+  (side, some(end)) = answer.cut(' ') else panic("a leg has two words")
+  mistake = "{if side == "Left" { "Right" } else { "Left" }} {end}"
+  tab.click(mistake)
+  expect verdict(tab) == "Wrong side"
+    and tab.texts(css("#verdict strong")) == [answer.lower_ascii()]
+  expect tab.attribute(answer, "aria-pressed") == "true" and tab.name_of(css(".mistake")) == mistake
+  expect tab.has_text(css(".foot.marked .name"), answer)
+  expect tab.texts(css(".findings dt"))
+    == ["Short step, obvious", "Brief stance, obvious", "Head nod, obvious", "Arched back, obvious"]
+
+  // The words about her near side follow her when she's turned.
+  for _ in 0..2 {
+    place = if tab.count(css(".near .leg.marked")) == 1 { "near" } else { "far" }
+    expect tab.has_text(css(".correction"), "on the {place} side")
+    expect tab.texts(css(".foot.marked small")) == [place]
+    tab.click("Turn her round")
+  }
+}

@@ -1,4 +1,5 @@
 // The footfall chart: when each foot is on the ground, how far it steps, and what her head does.
+import ../explanation { nod_words }
 import ../picture/pose
 import ../rules/gait { Footfall, Gait, beat, chart_ticks, sound_step, stride_ticks }
 import ../rules/legs { Leg, Side }
@@ -47,7 +48,6 @@ pub view Chart(gait: Gait, marked: Leg?, near: Side, edit playback: Playback) {
 
 view HeadLine(gait: Gait, tick: Int) {
   live points = head_trace(gait)
-  live nod = if gait.nod.lift > 0 { "lifts" } else { "dips" }
 
   <div class="line head">
     <span class="name">"Head"</span>
@@ -58,7 +58,7 @@ view HeadLine(gait: Gait, tick: Int) {
     </svg>
     <div class="topline">
       <div>
-        if gait.nod.lift == 0 { "Head steady" } else { "Head {@nod} {gait.nod.lift.abs()} cm" }
+        if gait.nod.lift == 0 { "Head steady" } else { "Head {nod_words(gait)}" }
       </div>
       <div>
         if gait.arch == 0 { "Back level" } else { "Back arched {gait.arch} cm" }

@@ -9,6 +9,8 @@ pub table Sign | label: Str     | locates: Bool {
   arched_back  | "Arched back"  | false
 }
 
+pub fn Sign.words(self) -> Text { @label.lower_ascii() }
+
 pub const faint = 1
 pub const obvious = 5
 

@@ -1,0 +1,102 @@
+// The words that explain a cow, once she has been called.
+import ./rules/deal { Cow }
+import ./rules/gait { Gait, gait_of }
+import ./rules/legs { Answer, Heading, Leg, judge }
+import ./rules/signs { Condition, Sign, strength_word }
+import ./rules/skill { Skill, Skills, hits_to_fade }
+
+pub data Finding { key title: Text, detail: Text }
+
+// What there was to see, in the same figures as the chart.
+pub fn findings(condition: Condition) -> List<Finding> {
+  walk = gait_of(condition)
+  :lame(sore, shown) = condition else {
+    detail =
+      "Each foot is down for {time_down(walk, :left_front)} and steps {walk.step(:left_front)} cm."
+        + " Her head is steady and her back is level."
+    return [Finding { title: "No signs", detail }]
+  }
+
+  Sign.all.filter(sign => shown.strength(sign) > 0).map(sign => Finding {
+    title: "{sign.label}, {strength_word(shown.strength(sign))}",
+    detail: evidence(walk, sore, sign),
+  })
+}
+
+fn time_down(walk: Gait, leg: Leg) -> Text { "{walk.footfall(leg).seconds_down().to_fixed(2)} s" }
+
+fn evidence(walk: Gait, sore: Leg, sign: Sign) -> Text {
+  (her_leg, partner) = ("Her {sore.words()}", sore.partner())
+  match sign {
+    :short_step => "{her_leg} steps {walk.step(sore)} cm, and its partner {walk.step(partner)} cm."
+    :brief_stance => "{her_leg} is down for {time_down(walk, sore)}, and its partner for {time_down(walk, partner)}."
+    :head_nod => "Her head {nod_words(walk)} as her {sore.words()} takes her weight."
+    :arched_back => "Her spine is raised {walk.arch} cm, so she hurts somewhere."
+  }
+}
+
+pub fn nod_words(walk: Gait) -> Text {
+  "{if walk.nod.lift > 0 { "lifts" } else { "dips" }} {walk.nod.lift.abs()} cm"
+}
+
+// What would have put a wrong call right. `heading` is the way that she's walking now.
+pub fn correction(condition: Condition, called: Answer, heading: Heading) -> Text? {
+  :lame(sore, shown) = condition else {
+    picked = try called.leg()
+    return "Her {picked.words()} moves just as her {picked.partner().words()} does."
+  }
+
+  which_end = if shown.head_nod > 0 {
+    "A head lifts for a sore front foot, and dips for a sore hind."
+  } else {
+    "Her {sore.end.name} feet don't match each other, and her other two do."
+  }
+
+  match judge(condition.answer(), called) {
+    :correct | :false_alarm => none
+    :wrong_side => which_side(sore, heading)
+    :wrong_end => which_end
+    :diagonal => "{which_end} {which_side(sore, heading)}"
+    :missed => "Play her in slow motion, and watch the orange foot."
+  }
+}
+
+fn which_side(sore: Leg, heading: Heading) -> Text {
+  place = if sore.side == heading.near_side() { "near" } else { "far" }
+  "Walking {heading.name}, she has her {heading.near_side().name} side toward you, and the sore leg is on the {place} side."
+}
+
+// What this cow was for, and what the call has changed.
+pub fn coaching(cow: Cow, before: Skills, after: Skills) -> Text? {
+  if cow.tested is some(sign) {
+    return "{purpose(sign)} {progress_made(before.at(sign), after.at(sign))}"
+  }
+
+  if cow.condition == :sound { return none }
+  shown = cow.condition.signs()
+  weakened =
+    Sign.all.filter(sign => before.lean_on(sign) and shown.strength(sign) < before.at(sign).level)
+  if weakened.is_empty() { return none }
+  "You lean on {weakened.map(sign => "the {sign.words()}").join(" and ")}, so she showed you less of that."
+}
+
+fn purpose(sign: Sign) -> Text {
+  if sign.locates { return "She tested the {sign.words()} alone." }
+  "She tested the {sign.words()}, so calling any leg passes."
+}
+
+fn progress_made(before: Skill, after: Skill) -> Text {
+  (was, now) = (strength_word(before.level), strength_word(after.level))
+  if after.level < before.level {
+    return "That's {hits_to_fade} in a row, so it fades from {was} to {now}."
+  }
+
+  if after.level > before.level {
+    return "That's two misses in a row, so it goes back from {was} to {now}."
+  }
+
+  if after.is_mastered() { return "You've mastered it at its faintest." }
+  goal = if after.level == signs.faint { "master it" } else { "make it subtler" }
+  if after.hits == 0 { return "Get {hits_to_fade} in a row to {goal}." }
+  "Get {hits_to_fade - after.hits} more in a row to {goal}."
+}

@@ -1,0 +1,63 @@
+import ./rules/look { model }
+import ./rules/signs { Signs }
+
+test "each sign that she shows is described with its own figures" {
+  shown = Signs { short_step: 3, brief_stance: 2, head_nod: 1, arched_back: 5 }
+  expect findings(:lame(:right_hind, shown)).map(it => "{it.title}: {it.detail}") == [
+    "Short step, moderate: Her right hind steps 58 cm, and its partner 86 cm.",
+    "Brief stance, slight: Her right hind is down for 0.89 s, and its partner for 1.02 s.",
+    "Head nod, faint: Her head dips 4 cm as her right hind takes her weight.",
+    "Arched back, obvious: Her spine is raised 15 cm, so she hurts somewhere.",
+  ]
+  expect findings(:lame(:left_front, Signs { head_nod: 5 })).map(it => it.detail)
+    == ["Her head lifts 22 cm as her left front takes her weight."]
+  expect findings(:sound).map(it => it.title) == ["No signs"]
+}
+
+test "a wrong side is explained by the way that she's walking" {
+  condition = Condition.lame(:left_hind, Signs { short_step: 5 })
+  expect correction(condition, :sore(:right_hind), :leftward)
+    == "Walking leftward, she has her left side toward you, and the sore leg is on the near side."
+  expect correction(condition, :sore(:right_hind), :rightward)
+    == "Walking rightward, she has her right side toward you, and the sore leg is on the far side."
+}
+
+test "a wrong end is explained by a sign that she really shows" {
+  expect correction(:lame(:left_hind, Signs { short_step: 5 }), :sore(:left_front), :leftward)
+    == "Her hind feet don't match each other, and her other two do."
+  expect correction(:lame(:left_hind, Signs { head_nod: 5 }), :sore(:left_front), :leftward)
+    == "A head lifts for a sore front foot, and dips for a sore hind."
+}
+
+test "every wrong call is corrected, and no other" (condition: Condition, called: Answer) {
+  expect (correction(condition, called, :leftward) is none) == (condition.answer() == called)
+}
+
+test "a test's result says how far the sign has to go" {
+  expect progress_made(Skill {}, Skill { hits: 1 }) == "Get 2 more in a row to make it subtler."
+  expect progress_made(Skill { hits: 2 }, Skill { level: 4 })
+    == "That's 3 in a row, so it fades from obvious to clear."
+  expect progress_made(Skill { level: 1, misses: 1 }, Skill { level: 2 })
+    == "That's two misses in a row, so it goes back from faint to slight."
+  expect progress_made(Skill { level: 1 }, Skill { level: 1, misses: 1 })
+    == "Get 3 in a row to master it."
+}
+
+test "a cow whose sign was turned down says so" {
+  skills = Skills {
+    head_nod: Skill { recent: [:named, :named] },
+    short_step: Skill { recent: [:noticed, :noticed] },
+  }
+
+  dice = deal.Dice {
+    look: model,
+    heading: :leftward,
+    answer: :sore(:left_hind),
+    is_test: false,
+    follows_run: false,
+  }
+
+  expect coaching(deal.deal(skills, 9, dice), skills, skills)
+    == "You lean on the head nod, so she showed you less of that."
+  expect coaching(deal.deal(Skills {}, 9, dice), Skills {}, Skills {}) is none
+}
