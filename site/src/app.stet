@@ -1,11 +1,15 @@
 // The page's frame.
+import widgets/dialog
 import widgets/tabs
+import widgets/tooltips
 import ./drill { Drill }
+import ./record { Record }
 import ./study { Study }
 
 table Place | label: Str {
   drill     | "Drill"
   study     | "Study pen"
+  record    | "Your record"
 }
 
 var place = Place.drill
@@ -29,8 +33,11 @@ view Page() {
         match @place {
           :drill => <Drill/>
           :study => <Study/>
+          :record => <Record on.go_to_drill={@place = :drill}/>
         }
       </tabs.Panel>
     </main>
+    <dialog.ConfirmDialog/>
+    <tooltips.Tooltips/>
   </div>
 }

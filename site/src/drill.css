@@ -33,8 +33,8 @@ hgroup.correct h2 { color: var(--primary-text); }
 @keyframes fade-in { from { opacity: 0; } }
 
 .reminders { grid-area: chart; grid-template-columns: repeat(auto-fit, minmax(9rem, 1fr)); gap: 1rem; margin: 0; }
-.reminders dt { color: var(--foreground); font-weight: 600; }
-.reminders dd { margin: 0.2rem 0 0; }
+.reminders dt { display: grid; gap: 0.25rem; font-size: 0.9375rem; color: var(--foreground); font-weight: 600; }
+.reminders dd { margin: 0.5rem 0 0; }
 
 .correction { font-weight: 600; }
 .findings { display: grid; grid-template-columns: none; gap: 0.5rem; margin: 0; }

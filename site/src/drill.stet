@@ -3,7 +3,9 @@ import icons { Icon }
 import ./explanation
 import ./learner
 import ./lessons
+import ./parts/level_meter { LevelMeter }
 import ./parts/pad { Pad }
+import ./parts/recent_calls { RecentCalls }
 import ./picture/lane { Lane, pass_strides }
 import ./round { Review }
 import ./rules/deal { Cow }
@@ -108,13 +110,17 @@ view Question(cow: Cow) {
     </hgroup>
     <Pad label="Your call" truth={none} is_locked={not round.can_call} on.pick={round.call(value)}/>
     <p class="muted">"Answer with her own left and right, whichever way she's walking."</p>
+    if not learner.progress.recent.is_empty() { <RecentCalls progress={learner.progress}/> }
   </aside>
 }
 
 view Reminders() {
   <dl class="panel reminders" aria-label="What to watch for">
     for sign in Sign.all {
-      <div><dt>{sign.label}</dt><dd class="muted">{lessons.what_to_watch(sign)}</dd></div>
+      <div>
+        <dt>{sign.label}<LevelMeter skill={learner.progress.skills.at(sign)}/></dt>
+        <dd class="muted">{lessons.what_to_watch(sign)}</dd>
+      </div>
     }
   </dl>
 }

@@ -19,3 +19,5 @@ pub fn record(cow: Cow, called: Answer, is_first_pass: Bool) -> Change {
     Change { before, after: it.skills }
   })
 }
+
+pub fn forget() { @saved.set(Progress {}) }

@@ -48,6 +48,12 @@ pub fn call(called: Answer) {
   @phase = :reviewing(Review { cow, called, change })
 }
 
+// Sends away any cow in the lane, since her signs were chosen for a record that has been erased.
+pub fn leave() {
+  @phase = :welcome
+  @clock = playback.unasked()
+}
+
 // These views are here because only this file can lend out its clock and its heading.
 pub view PlayButton() { <playback.PlayButton playback={edit @clock}/> }
 

@@ -1,0 +1,84 @@
+// The learner's record: how each sign is coming along, and what gets mistaken for what.
+import icons { Icon }
+import widgets/dialog
+import ./learner
+import ./parts/level_meter { LevelMeter }
+import ./parts/recent_calls { RecentCalls }
+import ./round
+import ./rules/progress { Progress }
+import ./rules/signs { Sign }
+import ./rules/skill { Skills }
+
+pub view Record(on.go_to_drill) {
+  live progress = learner.progress
+
+  <div class="record">
+    if @progress.cows_seen() == 0 {
+      <section class="panel nothing-yet">
+        <h2>"No cows yet"</h2>
+        <p>"Call a few, and this will show which signs you rely on and which legs you mix up."</p>
+        <button class="primary" on.click={on.go_to_drill()}>"Go to the drill"</button>
+      </section>
+    } else {
+      <Totals progress={@progress}/>
+      <section class="panel">
+        <h2>"One sign at a time"</h2>
+        <p class="muted">
+          "Some cows test a single sign. Read it three times in a row and it gets subtler. Miss it twice in a row and it comes back."
+        </p>
+        <div class="signs">
+          for sign in Sign.all { <SignCard skills={@progress.skills} sign={sign}/> }
+        </div>
+      </section>
+      <footer>
+        <p class="muted">"Your record is kept in this browser only."</p>
+        <button on.click={await start_over()}><Icon name={icons.rotate_ccw}/>"Start over"</button>
+      </footer>
+    }
+  </div>
+}
+
+fn start_over() {
+  is_sure = await dialog.confirm(
+    "Erase your record?",
+    detail: "Every sign goes back to obvious, and your counts go back to zero.",
+    accept: "Erase it",
+    is_destructive: true,
+  )
+  if not is_sure { return }
+  learner.forget()
+  round.leave()
+}
+
+view Totals(progress: Progress) {
+  <section class="panel totals" aria-label="Totals">
+    <dl class="stats">
+      <div><dt>"Cows called"</dt><dd>{progress.cows_seen()}</dd></div>
+      <div><dt>"Correct"</dt><dd>{progress.total(:correct)}</dd></div>
+      <div><dt>"Correct on the first pass"</dt><dd>{progress.correct_on_first_pass}</dd></div>
+    </dl>
+    <RecentCalls progress={progress}/>
+  </section>
+}
+
+view SignCard(skills: Skills, sign: Sign) {
+  live skill = skills.at(sign)
+
+  <article class="sign {sign.name}" class.leaned-on={skills.lean_on(sign)}>
+    <h3>{sign.label}</h3>
+    <LevelMeter skill={@skill}/>
+    <p class="muted">
+      if @skill.recent.is_empty() {
+        "Not tested yet."
+      } else {
+        "Passed {@skill.passes(sign)} of the last {@skill.recent.size.with_noun("test", "tests")}."
+      }
+    </p>
+    if skills.lean_on(sign) {
+      <p class="leaning">
+        <strong>"You lean on this. "</strong>
+        "It's only {signs.strength_word(skills.level_in_a_mix(sign))} on cows that show every sign."
+      </p>
+    }
+  </article>
+}

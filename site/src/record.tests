@@ -1,0 +1,114 @@
+import json
+import test_tabs { BrowserTab, css, open_tab, wait }
+import ./onlooker { diagnose, open_drill }
+import ./rules/legs { Answer }
+import ./rules/progress { Call }
+import ./rules/skill { Skill }
+
+with test_tabs
+
+fn call(truth: Answer, called: Answer) -> Call { Call { truth, called } }
+
+// Every count is different, so that a figure that's read from the wrong place is noticed.
+fn example() -> Progress {
+  (left_front, right_front) = (Answer.sore(:left_front), Answer.sore(:right_front))
+  (left_hind, right_hind) = (Answer.sore(:left_hind), Answer.sore(:right_hind))
+  var progress = Progress { correct_on_first_pass: 25 }
+  progress.tally[call(left_front, left_front)] = 20
+  progress.tally[call(:sound, :sound)] = 11
+  progress.tally[call(left_hind, right_hind)] = 7
+  progress.tally[call(right_hind, left_hind)] = 2
+  progress.tally[call(right_front, left_front)] = 1
+  progress.tally[call(right_front, right_hind)] = 4
+  progress.tally[call(left_hind, right_front)] = 3
+  progress.tally[call(right_hind, :sound)] = 5
+  progress.tally[call(:sound, left_hind)] = 6
+  progress.recent = [call(left_hind, right_hind), call(:sound, :sound), call(right_hind, left_hind)]
+  progress.skills = Skills {
+    short_step: Skill { tests: 3, recent: [:noticed, :named, :noticed] },
+    head_nod: Skill { level: 4, tests: 4, recent: [:named, :named, :named, :named] },
+    arched_back: Skill { level: 1, hits: 3, tests: 15, recent: [:noticed, :noticed] },
+  }
+
+  progress
+}
+
+fn open_record(progress: Progress) -> BrowserTab {
+  tab = open_tab("/")
+  tab.store(:local, "progress", json.encode(progress))
+  tab.click("Your record")
+  tab
+}
+
+fn totals(tab: BrowserTab) -> List<Text> { tab.texts(css(".totals dd")) }
+
+test "an empty record leads back to the drill" {
+  tab = open_record(Progress {})
+  tab.click("Go to the drill")
+  expect tab.is_visible("Send in the first cow")
+}
+
+test "the totals and each sign's standing are shown" {
+  tab = open_record(example())
+  expect totals(tab) == ["59", "31", "25"]
+  expect tab.is_visible("1 correct of your last 3 cows")
+  expect tab.count(css(".recent li")) == 3 and tab.count(css(".recent .correct:nth-child(2)")) == 1
+  expect tab.texts(css(".sign .level")) == ["obvious", "obvious", "clear", "mastered"]
+  expect Sign.all.map(sign => tab.count(css(".{sign.name} .reached"))) == [1, 1, 2, 5]
+  expect tab.texts(css(".sign .muted")) == [
+    "Passed 1 of the last 3 tests.",
+    "Not tested yet.",
+    "Passed 4 of the last 4 tests.",
+    "Passed 2 of the last 2 tests.",
+  ]
+  expect tab.texts(css(".leaned-on h3")) == ["Head nod"]
+  expect tab.texts(css(".leaning"))
+    == ["You lean on this. It's only slight on cows that show every sign."]
+}
+
+test "calls are kept after a reload, and one on a second pass is counted apart" {
+  tab = open_drill()
+  tab.click(diagnose(tab))
+  tab.click("Next cow")
+  answer = diagnose(tab)
+  wait(11s)
+  tab.click("Walk her back")
+  tab.click(answer)
+  tab.reload()
+  tab.click("Your record")
+  expect totals(tab) == ["2", "2", "1"]
+}
+
+test "two tabs that drill at the same time add to one record" {
+  (first, second) = (open_drill(), open_drill())
+  (first_answer, second_answer) = (diagnose(first), diagnose(second))
+  first.click(first_answer)
+  second.click(second_answer)
+  first.click("Your record")
+  expect totals(first) == ["2", "2", "2"]
+}
+
+test "starting over asks first, and then erases the record and sends away the cow in the lane" {
+  tab = open_record(example())
+  tab.click("Drill")
+  tab.click("Send in the next cow")
+  tab.click("Your record")
+  tab.click("Start over")
+  tab.click("Cancel")
+  expect totals(tab) == ["59", "31", "25"]
+  tab.click("Start over")
+  tab.click("Erase it")
+  tab.click("Go to the drill")
+  expect tab.is_visible("Send in the first cow")
+}
+
+test "a damaged record doesn't stop the drill" {
+  tab = open_tab("/")
+  tab.store(:local, "progress", `{"skills":{"head_nod":{"level":0}}}`)
+  tab.reload()
+  tab.click("Send in the first cow")
+  wait(2s)
+  tab.click("Sound")
+  tab.click("Your record")
+  expect totals(tab)[0] == "1"
+}
