@@ -47,6 +47,16 @@ h1 em { color: var(--sore-text); }
 .panel h2 { font-size: 1.35rem; }
 .workbench > aside { grid-area: aside; }
 
+.tip {
+  display: grid;
+  grid-template-columns: auto 1fr;
+  gap: 0.6rem;
+  align-items: center;
+  padding: 0.6rem 0.75rem;
+  border-radius: var(--radius);
+  background: var(--tint);
+}
+
 .controls { display: flex; flex-wrap: wrap; align-items: center; gap: 0.5rem; padding: 0.5rem 0.75rem; }
 .controls p { margin-inline-start: auto; }
 .controls .play { min-width: 5.75rem; }

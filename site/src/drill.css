@@ -40,13 +40,3 @@ hgroup.correct h2 { color: var(--primary-text); }
 .findings { display: grid; grid-template-columns: none; gap: 0.5rem; margin: 0; }
 .findings dt { color: var(--foreground); font-weight: 600; }
 .findings dd { margin: 0; color: var(--muted-foreground); }
-
-.coaching {
-  display: grid;
-  grid-template-columns: auto 1fr;
-  gap: 0.6rem;
-  align-items: center;
-  padding: 0.6rem 0.75rem;
-  border-radius: var(--radius);
-  background: var(--tint);
-}

@@ -163,6 +163,6 @@ view Reasons(review: Review) {
     }
   </dl>
   if explanation.coaching(review.cow, review.change.before, review.change.after) is some(words) {
-    <p class="coaching"><Icon name={icons.graduation_cap}/>{words}</p>
+    <p class="tip coaching"><Icon name={icons.graduation_cap}/>{words}</p>
   }
 }

@@ -1,5 +1,7 @@
+import json
 import test_tabs { BrowserTab, css, open_tab, wait }
 import ./onlooker { diagnose, open_drill, position }
+import ./rules/progress { Progress }
 
 with test_tabs
 
@@ -88,4 +90,34 @@ test "a call on the wrong side is marked, charted and explained" {
     expect tab.texts(css(".foot.marked small")) == [place]
     tab.click("Turn her round")
   }
+}
+
+// The cows seen, those called correctly, and those called correctly on the first pass.
+fn saved_totals(tab: BrowserTab) -> List<Int> {
+  progress = json.decode<Progress>(tab.stored(:local, "progress") else "")
+  [progress.cows_seen(), progress.total(:correct), progress.correct_on_first_pass]
+}
+
+test "calls are kept after a reload, and one on a second pass is counted apart" {
+  tab = open_drill()
+  tab.click(diagnose(tab))
+  tab.click("Next cow")
+  answer = diagnose(tab)
+  wait(11s)
+  tab.click("Walk her back")
+  tab.click(answer)
+  tab.reload()
+  tab.click("Send in the next cow")
+  expect tab.is_visible("2 correct of your last 2 cows")
+  expect saved_totals(tab) == [2, 2, 1]
+}
+
+test "two tabs that drill at the same time add to one record" {
+  (first, second) = (open_drill(), open_drill())
+  (first_answer, second_answer) = (diagnose(first), diagnose(second))
+  first.click(first_answer)
+  second.click(second_answer)
+  first.click("Next cow")
+  expect first.is_visible("2 correct of your last 2 cows")
+  expect saved_totals(first) == [2, 2, 2]
 }

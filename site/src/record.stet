@@ -1,6 +1,7 @@
 // The learner's record: how each sign is coming along, and what gets mistaken for what.
 import icons { Icon }
 import widgets/dialog
+import ./confusions { Confusions }
 import ./learner
 import ./parts/level_meter { LevelMeter }
 import ./parts/recent_calls { RecentCalls }
@@ -30,6 +31,7 @@ pub view Record(on.go_to_drill) {
           for sign in Sign.all { <SignCard skills={@progress.skills} sign={sign}/> }
         </div>
       </section>
+      <Confusions progress={@progress}/>
       <footer>
         <p class="muted">"Your record is kept in this browser only."</p>
         <button on.click={await start_over()}><Icon name={icons.rotate_ccw}/>"Start over"</button>
@@ -55,7 +57,7 @@ view Totals(progress: Progress) {
     <dl class="stats">
       <div><dt>"Cows called"</dt><dd>{progress.cows_seen()}</dd></div>
       <div><dt>"Correct"</dt><dd>{progress.total(:correct)}</dd></div>
-      <div><dt>"Correct on the first pass"</dt><dd>{progress.correct_on_first_pass}</dd></div>
+      <div><dt>"On the first pass"</dt><dd>{progress.correct_on_first_pass}</dd></div>
     </dl>
     <RecentCalls progress={progress}/>
   </section>

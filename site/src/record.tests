@@ -1,6 +1,5 @@
 import json
 import test_tabs { BrowserTab, css, open_tab, wait }
-import ./onlooker { diagnose, open_drill }
 import ./rules/legs { Answer }
 import ./rules/progress { Call }
 import ./rules/skill { Skill }
@@ -66,26 +65,25 @@ test "the totals and each sign's standing are shown" {
     == ["You lean on this. It's only slight on cows that show every sign."]
 }
 
-test "calls are kept after a reload, and one on a second pass is counted apart" {
-  tab = open_drill()
-  tab.click(diagnose(tab))
-  tab.click("Next cow")
-  answer = diagnose(tab)
-  wait(11s)
-  tab.click("Walk her back")
-  tab.click(answer)
-  tab.reload()
-  tab.click("Your record")
-  expect totals(tab) == ["2", "2", "1"]
-}
-
-test "two tabs that drill at the same time add to one record" {
-  (first, second) = (open_drill(), open_drill())
-  (first_answer, second_answer) = (diagnose(first), diagnose(second))
-  first.click(first_answer)
-  second.click(second_answer)
-  first.click("Your record")
-  expect totals(first) == ["2", "2", "2"]
+test "side and front-to-back confusions are counted, mapped and tabled" {
+  tab = open_record(example())
+  expect tab.texts(css(".kinds dt"))[..2] == ["Wrong side", "Wrong end"]
+  expect tab.texts(css(".kinds dd")) == ["10", "4", "3", "5", "6"]
+  lines = ["fronts", "hinds", "lefts", "rights", "falling", "rising"]
+  expect lines.map(line => tab.texts(css(".{line} text")).join("")) == ["1", "9", "", "4", "", "3"]
+  expect tab.attribute(css(".hinds path"), "d") == "M 42.00 192.00 L 198.00 192.00"
+  expect tab.attribute(css(".hinds path"), "stroke-width") == "13"
+  expect tab.texts(css(".calls th"))
+    == ["She was", "Left front", "Right front", "Left hind", "Right hind", "Sound"]
+  expect tab.texts(css(".calls td span")).chunks(6).map(row => row.join(" ")) == [
+    "Left front 20 0 0 0 0",
+    "Right front 1 0 0 4 0",
+    "Left hind 0 3 0 7 0",
+    "Right hind 0 0 2 0 5",
+    "Sound 0 0 6 0 11",
+  ]
+  expect tab.texts(css(".calls .correct")) == ["20", "0", "0", "0", "11"]
+  expect tab.texts(css(".habit strong")) == ["Wrong side, 2 times in your last 3 cows."]
 }
 
 test "starting over asks first, and then erases the record and sends away the cow in the lane" {

@@ -14,7 +14,7 @@ pub view Pad(
     <CowFromAbove/>
     for i, answer in answers key i {
       <button
-        class="for-{answer.leg()?.name else "sound"}"
+        class="for-{answer.name()}"
         class.mistake={mistake == answer}
         aria-label={answer.label()}
         aria-pressed={if truth is some(marked) { marked == answer }}

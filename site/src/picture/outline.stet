@@ -51,7 +51,7 @@ fn joints_of(end: End, x: F64, hoof: Hoof) -> List<Joint> {
   fetlock = hoof.toe + at(-10.0, -15.0).turned(hoof.tilt)
   coronet = hoof.toe + at(-7.5, -3.0).turned(hoof.tilt)
   is_front = end == :front
-  root = if is_front { at(x + swing * 0.1, -124.0) } else { at(x + 1.0 + swing * 0.04, -132.0) }
+  root = if is_front { at(x + swing * 0.1, -124.0) } else { at(x + 1.0 + swing * 0.04, -124.0) }
   top = at(x - 1.0 + swing * 0.33, -82.0 - (if is_front { 0.0 } else { 10.0 }) + swing.abs() * 0.07)
   bend = if is_front {
     1.0 + 15.0 * hoof.fold

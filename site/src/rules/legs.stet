@@ -73,6 +73,7 @@ pub fn Answer.leg(self) -> Leg? {
   if self is :sore(leg) { leg } else { none }
 }
 
+pub fn Answer.name(self) -> Text { @leg()?.name else "sound" }
 pub fn Answer.label(self) -> Text { @leg()?.label else "Sound" }
 
 pub table Verdict | label: Str {
