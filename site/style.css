@@ -57,6 +57,13 @@ h1 em { color: var(--sore-text); }
   background: var(--tint);
 }
 
+.key-hint kbd { background: none; border-color: currentColor; box-shadow: none; color: inherit; }
+.key-hint { opacity: 0.65; font-weight: 400; }
+
+@media (hover: none) and (pointer: coarse) {
+  .key-hint { display: none; }
+}
+
 .controls { display: flex; flex-wrap: wrap; align-items: center; gap: 0.5rem; padding: 0.5rem 0.75rem; }
 .controls p { margin-inline-start: auto; }
 .controls .play { min-width: 5.75rem; }

@@ -3,6 +3,7 @@ import widgets/dialog
 import widgets/tabs
 import widgets/tooltips
 import ./drill { Drill }
+import ./keys
 import ./record { Record }
 import ./study { Study }
 
@@ -15,7 +16,7 @@ table Place | label: Str {
 var place = Place.drill
 
 view Page() {
-  <div class="page">
+  <div class="page" on.keydown={if @place == :drill { keys.press(event) }}>
     <header>
       <h1>"Spotting the " <em>"Sore Foot"</em></h1>
       <tabs.Tabs

@@ -1,6 +1,7 @@
 // The drill: a cow goes by, the learner makes a call, and then sees what was there to see.
 import icons { Icon }
 import ./explanation
+import ./keys
 import ./learner
 import ./lessons
 import ./parts/level_meter { LevelMeter }
@@ -61,11 +62,12 @@ view Welcome() {
 view NextButton(label: Str, has_focus: Bool = false) {
   <button
     class="primary next"
+    aria-label={label}
     autofocus={has_focus}
     aria-describedby={if has_focus { "verdict" }}
     on.click={round.send_next_cow()}
   >
-    {label}<Icon name={icons.arrow_right}/>
+    {label}<keys.Hint of={:next_cow}/>
   </button>
 }
 
@@ -88,8 +90,8 @@ view Pass(cow: Cow) {
         <div class="gone-in">
           <h2>"{cow.look.name} has gone in"</h2>
           <p>"Make your call, or see her from the other side."</p>
-          <button on.click={round.walk_her_back()}>
-            <Icon name={icons.undo_2}/>"Walk her back"
+          <button aria-label="Walk her back" on.click={round.walk_her_back()}>
+            <Icon name={icons.undo_2}/>"Walk her back"<keys.Hint of={:walk_back}/>
           </button>
         </div>
       }
@@ -108,7 +110,9 @@ view Question(cow: Cow) {
       <h2>"Is she lame, and where?"</h2>
       <p>"This is {cow.look.name} the {cow.look.coat.breed}."</p>
     </hgroup>
-    <Pad label="Your call" truth={none} is_locked={not round.can_call} on.pick={round.call(value)}/>
+    <Pad label="Your call" truth={none} is_locked={not round.can_call} on.pick={round.call(value)}>
+      view hint(answer) { <keys.Hint of={:call(answer)}/> }
+    </Pad>
     <p class="muted">"Answer with her own left and right, whichever way she's walking."</p>
     if not learner.progress.recent.is_empty() { <RecentCalls progress={learner.progress}/> }
   </aside>

@@ -94,7 +94,7 @@ test "a call on the wrong side is marked, charted and explained" {
 
 // The cows seen, those called correctly, and those called correctly on the first pass.
 fn saved_totals(tab: BrowserTab) -> List<Int> {
-  progress = json.decode<Progress>(tab.stored(:local, "progress") else "")
+  progress = json.decode<Progress>(tab.stored(:local, "progress") else "\{}")
   [progress.cows_seen(), progress.total(:correct), progress.correct_on_first_pass]
 }
 
@@ -120,4 +120,42 @@ test "two tabs that drill at the same time add to one record" {
   first.click("Next cow")
   expect first.is_visible("2 correct of your last 2 cows")
   expect saved_totals(first) == [2, 2, 2]
+}
+
+test "each key makes the call that its button shows" {
+  (letter, label) = each(
+    ("q", "Left front"),
+    ("w", "Right front"),
+    ("a", "Left hind"),
+    ("s", "Right hind"),
+    ("x", "Sound"),
+  )
+  tab = open_drill()
+  expect tab.texts(css("[aria-label='{label}'] .key-hint")) == [letter.upper_ascii()]
+  wait(2s)
+  tab.press(letter)
+  called = if verdict(tab) == "Correct" { ".pad [aria-pressed=true]" } else { ".mistake" }
+  expect tab.name_of(css(called)) == label
+}
+
+test "keys that come too soon, too late or on another tab do nothing" {
+  tab = open_tab("/")
+  tab.set_frame_rate(10)
+  for letter in ["q", "b", "n", "q"] { tab.press(letter) }
+  wait(2s)
+  introduction = tab.texts(css("hgroup p"))
+  for letter in ["n", "b"] { tab.press(letter) }
+  tab.click("Study pen")
+  tab.press("x")
+  tab.click("Drill")
+  expect tab.texts(css("hgroup p")) == introduction and tab.is_visible("Pass 1")
+  expect saved_totals(tab)[0] == 0
+
+  tab.press("p")
+  wait(20s)
+  expect tab.count(css(".gone-in")) == 0
+  tab.press("p")
+  wait(10s)
+  for letter in ["b", "b", "x", "q"] { tab.press(letter) }
+  expect saved_totals(tab)[0] == 1
 }

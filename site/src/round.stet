@@ -41,6 +41,8 @@ pub fn walk_her_back() {
   @passes += 1
 }
 
+pub fn toggle_pause() { @clock.is_playing = not @clock.is_playing }
+
 pub fn call(called: Answer) {
   if not @can_call { return }
   :watching(cow) = @phase else return

@@ -9,6 +9,7 @@ pub view Pad(
   mistake: Answer? = none,
   is_locked: Bool = false,
   on.pick: Answer,
+  hint: view(Answer) = view(_) {},
 ) {
   <div class="pad" role="group" aria-label={label}>
     <CowFromAbove/>
@@ -22,6 +23,7 @@ pub view Pad(
         on.click={on.pick(answer)}
       >
         {answer.label()}
+        hint(answer)
         if mistake == answer { <small>"your call"</small> }
       </button>
     }
