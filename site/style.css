@@ -72,7 +72,15 @@ h1 em { color: var(--sore-text); }
   .workbench { grid-template: "stage" "aside" "chart" / minmax(0, 1fr); }
 }
 
+/* In one column, the cow stays in view while her chart and her sliders scroll under her. */
+@media (max-width: 60rem) and (min-height: 40rem) and (orientation: portrait) {
+  .stage { position: sticky; top: 0; z-index: 1; }
+}
+
 @media (max-width: 40rem) {
+  .controls { gap: 0.3rem; padding-inline: 0.4rem; }
+  .controls button { padding-inline: 0.5rem; font-size: 0.8125rem; }
+  .controls .play { min-width: 4.75rem; }
   .page { padding-inline: 0.625rem; }
   .panel { padding: 0.875rem; }
   h1 { font-size: 1.4rem; }

@@ -1,4 +1,4 @@
-.workbench { outline: none; }
+.workbench { outline: none; scroll-margin-top: 0.25rem; }
 .welcome { font-size: 1rem; }
 .next { min-height: 2.75rem; font-size: 1rem; }
 
@@ -36,7 +36,7 @@ hgroup.correct h2 { color: var(--primary-text); }
 .reminders dt { display: grid; gap: 0.25rem; font-size: 0.9375rem; color: var(--foreground); font-weight: 600; }
 .reminders dd { margin: 0.5rem 0 0; }
 
-.correction { font-weight: 600; }
+.correction { padding-inline-start: 0.75rem; border-inline-start: 3px solid var(--foreground); }
 .findings { display: grid; grid-template-columns: none; gap: 0.5rem; margin: 0; }
 .findings dt { color: var(--foreground); font-weight: 600; }
 .findings dd { margin: 0; color: var(--muted-foreground); }

@@ -76,7 +76,7 @@ view Pass(cow: Cow) {
   live walk = gait_of(cow.condition)
   live time = min(round.clock.time, pass_strides)
 
-  <section class="stage" aria-label="The lane" on.mount={Window.scroll_into_view("drill")}>
+  <section class="stage" aria-label="The lane">
     <div class="scene">
       <Lane
         gait={@walk}

@@ -28,8 +28,9 @@ fn time_down(walk: Gait, leg: Leg) -> Text { "{walk.footfall(leg).seconds_down()
 fn evidence(walk: Gait, sore: Leg, sign: Sign) -> Text {
   (her_leg, partner) = ("Her {sore.words()}", sore.partner())
   match sign {
-    :short_step => "{her_leg} steps {walk.step(sore)} cm, and its partner {walk.step(partner)} cm."
-    :brief_stance => "{her_leg} is down for {time_down(walk, sore)}, and its partner for {time_down(walk, partner)}."
+    :short_step => "{her_leg} steps {walk.step(sore)} cm, its partner {walk.step(partner)} cm."
+    :brief_stance =>
+      "{her_leg} is down {time_down(walk, sore)}, its partner {time_down(walk, partner)}."
     :head_nod => "Her head {nod_words(walk)} as her {sore.words()} takes her weight."
     :arched_back => "Her spine is raised {walk.arch} cm, so she hurts somewhere."
   }

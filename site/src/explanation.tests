@@ -4,8 +4,8 @@ import ./rules/signs { Signs }
 test "each sign that she shows is described with its own figures" {
   shown = Signs { short_step: 3, brief_stance: 2, head_nod: 1, arched_back: 5 }
   expect findings(:lame(:right_hind, shown)).map(it => "{it.title}: {it.detail}") == [
-    "Short step, moderate: Her right hind steps 58 cm, and its partner 86 cm.",
-    "Brief stance, slight: Her right hind is down for 0.89 s, and its partner for 1.02 s.",
+    "Short step, moderate: Her right hind steps 58 cm, its partner 86 cm.",
+    "Brief stance, slight: Her right hind is down 0.89 s, its partner 1.02 s.",
     "Head nod, faint: Her head dips 4 cm as her right hind takes her weight.",
     "Arched back, obvious: Her spine is raised 15 cm, so she hurts somewhere.",
   ]

@@ -32,6 +32,9 @@ pub fn send_next_cow() {
   @phase = :watching(cow)
   @clock = Playback {}
   @passes = 1
+
+  // A small window may have been scrolled down to the last cow's chart.
+  Window.scroll_to("drill")
 }
 
 pub fn walk_her_back() {

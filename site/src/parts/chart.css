@@ -1,7 +1,7 @@
 .chart { grid-area: chart; gap: 0; padding-block: 0.75rem 0.5rem; font-size: 0.875rem; font-variant-numeric: tabular-nums; }
 
 .line { display: grid; grid-template-columns: 7.25rem minmax(0, 1fr) 3.75rem 5rem; gap: 0 0.75rem; align-items: center; }
-.headings { align-items: baseline; }
+.headings { align-items: baseline; margin-bottom: 0.25rem; }
 .headings span, .name small { color: var(--muted-foreground); font-size: 0.8125rem; font-weight: 400; }
 .headings h2 { font-size: 1.1rem; }
 .name { font-weight: 600; white-space: nowrap; }
@@ -22,7 +22,8 @@ svg * { vector-effect: non-scaling-stroke; }
 .if-sound { fill: none; stroke: var(--sore); stroke-dasharray: 3 3; }
 .marked .name, .short { color: var(--sore-text); font-weight: 700; }
 .step { line-height: 1.2; }
-.ruler { display: block; height: 4px; border-radius: 2px; background: var(--bar); }
+.ruler { display: block; height: 4px; border-radius: 2px; background: var(--muted-foreground); opacity: 0.5; }
+.short .ruler { background: var(--sore); opacity: 1; }
 
 /* The slider overhangs the bars by half of its thumb, which lines that up with the playhead. */
 input { width: calc(100% + 16px); max-width: none; margin: 0 -8px; }

@@ -1,12 +1,15 @@
 // The footfall chart: when each foot is on the ground, how far it steps, and what her head does.
 import ../explanation { nod_words }
 import ../picture/pose
-import ../rules/gait { Footfall, Gait, beat, chart_ticks, sound_step, stride_ticks }
+import ../rules/gait { Footfall, Gait, beat, chart_ticks, sound_stance, sound_step, stride_ticks }
 import ../rules/legs { Leg, Side }
 import ./playback { Playback }
 
 pub view Chart(gait: Gait, marked: Leg?, near: Side, edit playback: Playback) {
-  live tick = (@playback.time * F64(stride_ticks) + 0.001).floor().to_int_clamped() % chart_ticks
+  // The thousandth keeps a time that was set by the slider from rounding down to the tick before.
+  live ticks_walked = (@playback.time * F64(stride_ticks) + 0.001).floor().to_int_clamped()
+  live tick = @ticks_walked.floor_mod(chart_ticks)
+  live has_brief_stance = gait.footfalls.any(footfall => footfall.stance < sound_stance)
 
   // It stays within the two strides that she's in, so that the scenery doesn't jump.
   fn seek(to: Int) {
@@ -17,7 +20,10 @@ pub view Chart(gait: Gait, marked: Leg?, near: Side, edit playback: Playback) {
   <section class="panel chart" aria-label="Footfall chart">
     <div class="line headings">
       <h2>"Footfalls"</h2>
-      <span>"Two strides. A bar is a foot on the ground."</span>
+      <span>
+        "Two strides. A bar is a foot on the ground."
+        if @has_brief_stance { " Dashes are a sound stance." }
+      </span>
       <span>"Down for"</span>
       <span>"Step"</span>
     </div>

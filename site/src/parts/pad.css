@@ -34,3 +34,7 @@ svg { grid-area: cow; width: 100%; stroke-linecap: round; }
 .hide { fill: #fbf8f1; stroke: #2e2620; stroke-width: 1.5; }
 .patch { fill: #57514d; }
 .muzzle { fill: #e7b1a5; stroke: #2e2620; stroke-width: 1.5; }
+
+@media (max-width: 40rem) {
+  .pad { grid-template-columns: 1fr 3.75rem 1fr; }
+}

@@ -27,7 +27,7 @@ pub view Replay(condition: Condition, look: Look, edit heading: Heading, edit pl
       <button on.click={@heading = @heading.reversed()}>
         <Icon name={icons.arrow_left_right}/>"Turn her round"
       </button>
-      <p class="muted">"Her {@heading.near_side().name} side is toward you."</p>
+      <p class="muted wide-only">"Her {@heading.near_side().name} side is toward you."</p>
     </div>
   </section>
   <Chart gait={@walk} marked={@sore} near={@heading.near_side()} playback={edit @playback}/>

@@ -2,7 +2,7 @@
 
 /* A phone sees less of the lane, so that the cow stays large. */
 @media (max-width: 40rem) {
-  .lane { aspect-ratio: 4 / 3; }
+  .lane { aspect-ratio: 3 / 2; }
 }
 
 .cloud { fill: #fff; opacity: 0.85; }

@@ -85,7 +85,7 @@ view Hedge() {
 
 // The ground that she walks on is kept plain, so that her legs and prints stand out.
 view Track() {
-  <rect class="track" y="-22" width={tile_width + 1.0} height="46"/>
+  <rect class="track" y="-22" width={tile_width + 1.0} height="66"/>
   for i in 0..8 {
     <path class="tuft" transform="translate({i * 70 + i * i % 5 * 7} -21)" d={tuft}/>
     <ellipse

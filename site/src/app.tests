@@ -1,0 +1,38 @@
+import test_tabs { css, open_tab, wait }
+
+with test_tabs
+
+test "on a small phone, the cow and every answer are in view together, and nothing is too wide" {
+  tab = open_tab("/")
+  tab.set_frame_rate(10)
+  tab.resize(360, 660)
+  tab.click("Send in the first cow")
+  wait(2s)
+  (lane, pad) = (tab.bounding_box(css(".lane")), tab.bounding_box(css(".pad")))
+  expect lane.y >= 0.0 and pad.y + pad.height <= 660.0 and not lane.overlaps(pad)
+  tab.click("Sound")
+  for place in ["Drill", "Study pen", "Your record"] {
+    tab.click(place)
+    expect not tab.overflows_horizontally(css("html"))
+  }
+
+  last_column = tab.bounding_box(css(".calls th:last-child"))
+  expect last_column.x + last_column.width <= 360.0
+}
+
+test "a double click on an answer makes one call, and leaves it on the screen" {
+  tab = open_tab("/")
+  tab.set_frame_rate(10)
+  tab.double_click("Send in the first cow")
+  wait(2s)
+  tab.double_click("Sound")
+  tab.click("Next cow")
+  expect tab.count(css(".recent li")) == 1
+}
+
+test "nothing that someone clicks or types at random breaks the page" {
+  set_time_limit(3m)
+  tab = open_tab("/")
+  tab.set_frame_rate(4)
+  tab.run_random_steps(80)
+}
