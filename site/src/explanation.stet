@@ -73,7 +73,11 @@ pub fn coaching(cow: Cow, before: Skills, after: Skills) -> Text? {
     return "{purpose(sign)} {progress_made(before.at(sign), after.at(sign))}"
   }
 
-  if cow.condition == :sound { return none }
+  if cow.condition == :sound {
+    if after.arched_back.hits == before.arched_back.hits { return none }
+    return "A false alarm ends your run on the arched back."
+  }
+
   shown = cow.condition.signs()
   weakened =
     Sign.all.filter(sign => before.lean_on(sign) and shown.strength(sign) < before.at(sign).level)

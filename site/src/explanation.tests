@@ -61,3 +61,10 @@ test "a cow whose sign was turned down says so" {
     == "You lean on the head nod, so she showed you less of that."
   expect coaching(deal.deal(Skills {}, 9, dice), Skills {}, Skills {}) is none
 }
+
+test "a false alarm that ends a run says so" {
+  cow = Cow { look: model, heading: :leftward, condition: :sound, tested: none }
+  on_a_run = Skills { arched_back: Skill { hits: 2 } }
+  expect coaching(cow, on_a_run, Skills {}) == "A false alarm ends your run on the arched back."
+  expect coaching(cow, on_a_run, on_a_run) is none
+}

@@ -57,7 +57,7 @@ pub fn Progress.record(edit self, cow: Cow, called: Answer, is_first_pass: Bool)
   @recent = latest(@recent + [call], remembered_calls)
   if is_first_pass and call.verdict() == :correct { @correct_on_first_pass += 1 }
 
-  // Otherwise, calling every cow lame would master the arched back.
+  // Any leg passes a test of the arch, so calling every cow lame has to cost something.
   if call.verdict() == :false_alarm { @skills.arched_back.hits = 0 }
 
   sign = cow.tested else return
