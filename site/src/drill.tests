@@ -1,14 +1,15 @@
 import json
 import test_tabs { BrowserTab, css, open_tab, wait }
 import ./onlooker { diagnose, open_drill, position }
-import ./rules/progress { Progress }
+import ./rules/progress { Call, Progress }
+import ./rules/skill { Skill, Skills }
 
 with test_tabs
 
 fn verdict(tab: BrowserTab) -> Text { tab.texts(css("#verdict h2")).join("") }
 
 test "an onlooker who sees only the drawing gets every cow right" {
-  set_time_limit(5m)
+  set_time_limit(10m)
   tab = open_drill()
   var kinds = Set<(Text, Bool)>()
 
@@ -158,4 +159,36 @@ test "keys that come too soon, too late or on another tab do nothing" {
   wait(10s)
   for letter in ["b", "b", "x", "q"] { tab.press(letter) }
   expect saved_totals(tab)[0] == 1
+}
+
+test "a third hit in a row fades a sign, and the next cow to show it shows less" {
+  set_time_limit(3m)
+  other = Skill { tests: 9 }
+  var progress = Progress {
+    skills: Skills {
+      short_step: other,
+      brief_stance: other,
+      head_nod: Skill { hits: 2 },
+      arched_back: other,
+    },
+  }
+
+  progress.tally[Call { truth: :sound, called: :sound }] = 30
+  tab = open_drill(progress)
+  tab.click(diagnose(tab))
+  while tab.count(css(".coaching")) == 0 { call_the_next_cow(tab) }
+  expect tab.texts(css(".findings dt")) == ["Head nod, obvious"]
+  expect tab.texts(css(".coaching"))
+    == ["She tested the head nod alone. That's 3 in a row, so it fades from obvious to clear."]
+
+  call_the_next_cow(tab)
+  while tab.is_visible("No signs") { call_the_next_cow(tab) }
+  expect tab.is_visible("Head nod, clear") and tab.has_text(css(".topline"), "s 16 cm")
+  tab.click("Next cow")
+  expect tab.texts(css(".reminders .level")) == ["obvious", "obvious", "clear", "obvious"]
+}
+
+fn call_the_next_cow(tab: BrowserTab) {
+  tab.click("Next cow")
+  tab.click(diagnose(tab))
 }

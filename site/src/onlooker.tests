@@ -1,13 +1,21 @@
 // Helpers for page tests. The onlooker is never told the answer. It works it out as a person would,
 // from where the hooves and the head are drawn, and uses none of the page's own rules.
+import json
 import test_tabs { BrowserTab, css, open_tab, wait }
+import ./rules/progress { Progress }
 
 const frames_a_second = 40
 const frames_a_stride = 60
 
-pub fn open_drill() -> BrowserTab {
+pub fn open_page() -> BrowserTab {
   tab = open_tab("/")
   tab.set_frame_rate(frames_a_second)
+  tab
+}
+
+pub fn open_drill(progress: Progress = Progress {}) -> BrowserTab {
+  tab = open_page()
+  tab.store(:local, "progress", json.encode(progress))
   tab.click(css(".next"))
   tab
 }

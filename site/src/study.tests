@@ -1,4 +1,5 @@
 import test_tabs { BrowserTab, css, open_blank_tab, open_tab, role, wait }
+import ./onlooker { diagnose, open_page }
 
 with test_tabs
 
@@ -133,4 +134,32 @@ test "slow motion takes three times as long over a stride" {
   tab.click("Play")
   wait(2290ms)
   expect tab.value("Moment in her walk") == "60"
+}
+
+test "each locating sign, alone and at its faintest, draws the leg that was chosen" {
+  set_time_limit(3m)
+  locators = ["Short step", "Brief stance", "Head nod"]
+  kept = each("Short step", "Brief stance", "Head nod")
+  tab = open_page()
+  tab.click("Study pen")
+  for sign in locators {
+    tab.type(sign, if sign == kept { "1" } else { "0" })
+  }
+
+  for _ in 0..2 {
+    for answer in ["Left front", "Right front", "Left hind", "Right hind"] {
+      tab.click(answer)
+      expect diagnose(tab) == answer
+    }
+
+    tab.click("Turn her round")
+  }
+}
+
+test "an arched back raises the middle of her spine" {
+  tab = open_study()
+  tab.type("Arched back", "0")
+  expect (tab.attribute(css(".cow .body"), "d") else "").contains("Q -2.00 -140.00 ")
+  tab.type("Arched back", "5")
+  expect (tab.attribute(css(".cow .body"), "d") else "").contains("Q -2.00 -159.50 ")
 }

@@ -52,6 +52,13 @@ pub fn Progress.record(edit self, cow: Cow, called: Answer, is_first_pass: Bool)
     cow.tested == sign or @skills.at(sign).level == old @skills.at(sign).level
   }
 
+  // A test at the sign's present level is marked by the call that was made.
+  claim if cow.tested is some(sign)
+      and cow.condition.signs().strength(sign) == old @skills.at(sign).level
+      and cow.condition != :sound {
+    @skills.at(sign) == (old @skills.at(sign)).after_test(sign, outcome_of(made.verdict()))
+  }
+
   call = Call { truth: cow.condition.answer(), called }
   @tally.get_or_insert(call, 0) += 1
   @recent = latest(@recent + [call], remembered_calls)

@@ -23,6 +23,8 @@ pub table outcome_of(verdict: Verdict) -> Outcome {
 
 // An arched back can't name a leg, so it has been read if she's seen to be lame at all.
 pub fn Outcome.reads(self, sign: Sign) -> Bool {
+  claim result == if sign == :arched_back { self != :overlooked } else { self == :named }
+
   self == :named or (self == :noticed and not sign.locates)
 }
 
@@ -102,6 +104,9 @@ pub const tests_to_compare = 2
 // Someone leans on a sign if they do far better with it than with some sign that locates a leg.
 // Far better is by half of the tests, and both signs are marked in the same way.
 pub fn Skills.lean_on(self, sign: Sign) -> Bool {
+  // Nobody is said to lean on a sign that they've hardly met, or have never read.
+  claim if result { @at(sign).recent.size >= 2 and @at(sign).passes(sign) > 0 }
+
   Sign.all.any(other => other.locates and is_far_better(@at(sign), @at(other), sign))
 }
 
