@@ -1,5 +1,5 @@
 import test_tabs { BrowserTab, css, open_blank_tab, open_tab, role, wait }
-import ./onlooker { diagnose, open_page }
+import ./onlooker { diagnose, open_page, position }
 
 with test_tabs
 
@@ -162,4 +162,22 @@ test "an arched back raises the middle of her spine" {
   expect (tab.attribute(css(".cow .body"), "d") else "").contains("Q -2.00 -140.00 ")
   tab.type("Arched back", "5")
   expect (tab.attribute(css(".cow .body"), "d") else "").contains("Q -2.00 -159.50 ")
+}
+
+test "a planted hoof stands in its own print, and keeps its place on the passing ground" {
+  tab = open_study()
+  tab.click("Sound")
+  if each(false, true) { tab.click("Turn her round") }
+  facing = position(tab, ".cow").0
+  var places = List<F64>()
+
+  // Both front feet are down from tick 25 to tick 43.
+  for tick in ["30", "40"] {
+    tab.type("Moment in her walk", tick)
+    toe = position(tab, ".near .front .hoof").0
+    expect position(tab, ".near .prints.front").0.is_near(toe - 7.0, 0.02)
+    places.push(facing * toe - position(tab, ".lane > g:has(> .track)").0)
+  }
+
+  expect places[0].is_near(places[1], 0.02)
 }
