@@ -10,7 +10,7 @@
   --tint: light-dark(#e9f0dc, #2c3627);
   --rule: light-dark(#e2d9c4, #3a3b32);
 
-  /* Orange always marks the sore leg, and nothing else. */
+  /* Orange marks the sore leg, so mistakes are shown in other colors. */
   --sore: #e8501a;
   --sore-text: light-dark(#b8380a, #ff9466);
 }

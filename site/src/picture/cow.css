@@ -3,7 +3,6 @@
   --face: var(--hide);
   --blaze: transparent;
   --muzzle: #e7b1a5;
-  --shins: var(--hide);
   stroke-linejoin: round;
   stroke-linecap: round;
   stroke-width: 1.1;
