@@ -21,7 +21,8 @@ There are four signs, each with five strengths from obvious to faint. A short st
 
 - Each of the five answers is equally likely for every cow. Among the first three cows, a lame one shows every sign. After that, two lame cows in three test a single sign, and the rest show them all.
 - Three passed tests in a row fade a sign by one strength, and two failed ones in a row bring it back by one. Three in a row at its faintest master it.
-- You *lean on* a sign if, over the last six tests of each, your pass rate with it is at least 50 points above that with some locating sign that's drawn no fainter. Each needs two tests to count. A sign that you lean on is drawn two strengths fainter, down to faint, on cows that show every sign.
+- You *lean on* a sign if, over the last six tests of each, your pass rate with it is at least 50 points above that with some locating sign that's drawn no fainter. Each needs two tests to count. Both signs' tests are marked as the first sign's would be. So when the arch is in question, calling any leg passes the other sign's tests too: if you pass both tests of the arch and name the wrong leg in both tests of the nod, you saw all four cows to be lame, and don't lean on the arch. You would if you'd called the nodding cows sound.
+- A sign that you lean on is drawn two strengths fainter, down to faint, on cows that show every sign.
 - The brief asks both that signs be tested one at a time and that a lame cow always show which leg is sore. An arched back alone would break the second rule, so its test also has a faint trace of your least mastered locating sign. Calling any leg passes it, though a wrong leg still counts as a confusion. Calling a sound cow lame ends your run on the arch.
 
 ## The rules, and how they're checked
@@ -36,7 +37,7 @@ The claims are in site/src/rules/. They hold for calls that return, and none say
 | Coat and size never hint at the answer. | For the same other dice, changing her looks changes neither her answer nor her signs, and her looks don't depend on your record. | That the dice are independent, over 100,000 cows. |
 | Signs are tested one at a time. | A test shows its sign at your level and no other, apart from the arch's one faint companion. | Which sign is tested next. |
 | Mastered signs get subtler. | A level moves only on a test of that sign, by the runs above. A lower strength is a smaller departure from a sound walk. | |
-| A sign that you depend on is weakened. | On a cow with every sign, one is drawn below its level just when it's leaned on and isn't already faint. | Deciding which signs are leaned on. |
+| A sign that you depend on is weakened. | A sign is leaned on just when the rule above says so. On a cow with every sign it's then dealt two strengths fainter, down to faint, and the others are dealt at their levels. | |
 | Side and front-to-back confusions are tracked. | Each call gets the verdict that fits it, and is tallied once. | The totals, the map and the table that are made from the tally, and saving it. |
 | The chart explains the answer. | A foot's bars cover just the moments when the gait has it on the ground. | The figures and words that are shown. |
 

@@ -50,6 +50,36 @@ test "the arch is leaned on only by someone who passes cows as sound without it"
   expect leaned_on(skills) == [:arched_back]
 }
 
+test "any sign can be leaned on, over any other that locates the leg" {
+  for sign in Sign.all {
+    for other in Sign.all.filter(other => other != sign) {
+      var skills = Skills {}
+      skills.at(sign) = after(sign, named(2))
+      skills.at(other) = after(other, [:overlooked, :overlooked])
+      expect leaned_on(skills) == if other == :arched_back { [] } else { [sign] }
+      expect skills.level_in_a_mix(sign) == if other == :arched_back { 5 } else { 3 }
+    }
+  }
+}
+
+// A record of this many tests of a sign, of which the first few were passed.
+fn scored(passed: Size, tests: Size) -> Skill {
+  Skill { recent: List.filled_by(tests, i => if i < passed { Outcome.named } else { :noticed }) }
+}
+
+fn leans_on_stance(stance: Skill, nod: Skill) -> Bool {
+  Skills { brief_stance: stance, head_nod: nod }.lean_on(:brief_stance)
+}
+
+test leans_on_stance {
+  scored(4, 6), scored(1, 6) => true
+  scored(3, 4), scored(1, 4) => true
+  scored(1, 2), scored(0, 6) => true
+  scored(4, 5), scored(2, 6) => false  // A lead of 47 points is the nearest that falls short.
+  scored(1, 1), scored(0, 6) => false
+  scored(6, 6), scored(0, 1) => false
+}
+
 test "some sign that locates the leg is always left at its own level" (skills: Skills) {
   expect Sign.all.any(sign => sign.locates and not skills.lean_on(sign))
 }
