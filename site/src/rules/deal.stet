@@ -68,6 +68,10 @@ pub proof fn looks_never_hint(skills: Skills, cows_seen: Int, dice: Dice, other:
 
 // The signs take turns, except that one which is close to fading sometimes goes again.
 fn sign_to_test(skills: Skills, follows_run: Bool) -> Sign {
+  // No sign is passed over, unless the dice say to follow a run and there's one to follow.
+  claim (follows_run and skills.at(result).hits > 0 and not skills.at(result).is_mastered())
+    or every sign: Sign { skills.at(result).tests <= skills.at(sign).tests }
+
   on_a_run = Sign.all.filter(sign => skills.at(sign).hits > 0 and not skills.at(sign).is_mastered())
   if follows_run and on_a_run.max_by(sign => skills.at(sign).hits) is some(sign) { return sign }
   Sign.all.min_by(sign => skills.at(sign).tests) else panic("there are four signs")
@@ -81,6 +85,9 @@ fn test_of(skills: Skills, sign: Sign) -> Limp {
 // This is the sign that's least likely to give her away before her arched back does.
 fn least_mastered_locator(skills: Skills) -> Sign {
   claim result.locates
+  claim every sign: Sign {
+    not sign.locates or skills.at(sign).level <= skills.at(result).level
+  }
 
   var weakest = Sign.short_step
   if skills.brief_stance.level > skills.at(weakest).level { weakest = :brief_stance }

@@ -3,7 +3,7 @@ import json { Json }
 import ./deal { Cow }
 import ./legs { Answer, Verdict, judge }
 import ./signs { Sign }
-import ./skill { Skills, latest, outcome_of }
+import ./skill { Skill, Skills, latest, outcome_of }
 
 pub const remembered_calls = 20
 
@@ -27,6 +27,9 @@ pub fn Progress.times(self, call: Call) -> Int { @tally.get(call) else 0 }
 pub fn Progress.cows_seen(self) -> Int { @tally.values().sum() }
 
 pub fn Progress.total(self, verdict: Verdict) -> Int {
+  claim result
+    == @tally.keys().sum(call => if call.verdict() == verdict { @times(call) } else { 0 })
+
   var total = 0
   for call, times in @tally {
     if call.verdict() == verdict { total += times }
@@ -47,6 +50,10 @@ pub fn Progress.record(edit self, cow: Cow, called: Answer, is_first_pass: Bool)
     @times(call) == old @times(call) + if call == made { 1 } else { 0 }
   }
 
+  claim @cows_seen() == old @cows_seen() + 1
+  claim @correct_on_first_pass
+    == old @correct_on_first_pass + if is_first_pass and made.truth == called { 1 } else { 0 }
+
   // Only a test of a sign changes how strongly that sign is drawn.
   claim every sign: Sign {
     cow.tested == sign or @skills.at(sign).level == old @skills.at(sign).level
@@ -57,6 +64,14 @@ pub fn Progress.record(edit self, cow: Cow, called: Answer, is_first_pass: Bool)
       and cow.condition.signs().strength(sign) == old @skills.at(sign).level
       and cow.condition != :sound {
     @skills.at(sign) == (old @skills.at(sign)).after_test(sign, outcome_of(made.verdict()))
+  }
+
+  // Nothing else touches a skill, except that a false alarm ends the arch's run.
+  claim every sign: Sign {
+    skill = old @skills.at(sign)
+    is_a_test = cow.tested == sign and cow.condition.signs().strength(sign) == skill.level
+    ends_run = sign == :arched_back and made.truth == :sound and called != :sound
+    is_a_test or @skills.at(sign) == if ends_run { Skill { ..skill, hits: 0 } } else { skill }
   }
 
   call = Call { truth: cow.condition.answer(), called }

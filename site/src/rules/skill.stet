@@ -1,6 +1,6 @@
 // How well someone reads one sign, going by the cows that tested it alone.
 import json { Json }
-import ./legs { Verdict }
+import ./legs { Answer, Leg, Verdict, judge }
 import ./signs { Sign, faint, obvious }
 
 pub const hits_to_fade = 3
@@ -19,6 +19,12 @@ pub table outcome_of(verdict: Verdict) -> Outcome {
   :correct => :named
   :missed  => :overlooked
   _        => :noticed
+}
+
+pub proof fn a_call_has_its_outcome(sore: Leg, called: Answer) {
+  spec outcome = outcome_of(judge(:sore(sore), called))
+  claim (outcome == :named) == (called == :sore(sore))
+  claim (outcome == :overlooked) == (called == :sound)
 }
 
 // An arched back can't name a leg, so it has been read if she's seen to be lame at all.
@@ -49,6 +55,10 @@ pub fn Skill.after_test(self, sign: Sign, outcome: Outcome) -> Skill {
   claim result.level == if fades { @level - 1 } else if comes_back { @level + 1 } else { @level }
   claim result.hits == if is_hit and not fades { min(@hits + 1, 3) } else { 0 }
   claim result.misses == if is_hit or @misses == 1 { 0 } else { 1 }
+
+  // The test is counted, and joins the five before it.
+  claim result.tests == @tests + 1
+  claim result.recent == @recent[max(@recent.size - 5, 0)..] + [outcome]
 
   // Nobody is given a harder sign for getting it wrong, or an easier one for getting it right.
   claim if outcome == :overlooked { result.level >= @level }
