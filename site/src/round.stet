@@ -1,5 +1,4 @@
 // The state of the drill: which cow is in the lane, how far she has got, and what was said of her.
-import random
 import ./learner { Change }
 import ./parts/playback { Playback }
 import ./parts/replay
@@ -12,6 +11,8 @@ import ./rules/signs { Condition }
 // No call is taken until her front legs are out of the barn. That keeps the second half of a double
 // click from answering for a cow that nobody has seen.
 const strides_before_a_call = 0.75
+
+const seeds = 1 << 48
 
 pub data Review { cow: Cow, called: Answer, change: Change }
 pub type Phase = welcome | watching(Cow) | reviewing(Review)
@@ -26,8 +27,8 @@ pub live can_call = @phase is :watching(_) and (@passes > 1 or @clock.time >= st
 
 pub fn send_next_cow() {
   if @phase is :watching(_) { return }
-  var rng = random.new(Random.bytes(8).load_le64(0))
-  cow = deal.deal(learner.progress.skills, learner.progress.cows_seen(), deal.roll(edit rng))
+  dice = deal.roll(Random.below(seeds), Random.below(seeds))
+  cow = deal.deal(learner.progress.skills, learner.progress.cows_seen(), dice)
   @heading = cow.heading
   @phase = :watching(cow)
   @clock = Playback {}

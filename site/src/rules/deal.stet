@@ -1,6 +1,6 @@
 // Chooses the next cow. Chance picks her looks, her heading and her answer, each by itself, and
 // what the learner has shown so far only picks her signs.
-import random { Rng }
+import random
 import ./legs { Answer, Heading, answers }
 import ./look { Coat, Look, names }
 import ./signs { Condition, Limp, Sign, Signs, condition_of, faint }
@@ -15,20 +15,22 @@ pub data Cow { look: Look, heading: Heading, condition: Condition, tested: Sign?
 // All the chance that goes into a cow.
 pub data Dice { look: Look, heading: Heading, answer: Answer, is_test: Bool, follows_run: Bool }
 
-pub fn roll(edit rng: Rng) -> Dice {
+// One seed gives all that shows before she takes a step, and the other gives what's in her feet.
+pub fn roll(looks_seed: Int, feet_seed: Int) -> Dice {
+  var looks = random.new(looks_seed), feet = random.new(feet_seed)
   look = Look {
-    name: names[rng.below(names.size)],
-    coat: Coat.all[rng.below(Coat.all.size)],
-    size: rng.between(88, 110),
-    markings: rng.below(1_000_000),
+    name: names[looks.below(names.size)],
+    coat: Coat.all[looks.below(Coat.all.size)],
+    size: looks.between(88, 110),
+    markings: looks.below(1_000_000),
   }
 
   Dice {
     look,
-    heading: if rng.below(2) == 0 { :leftward } else { :rightward },
-    answer: answers[rng.below(answers.size)],
-    is_test: rng.below(3) > 0,
-    follows_run: rng.below(2) == 0,
+    heading: if looks.below(2) == 0 { :leftward } else { :rightward },
+    answer: answers[feet.below(answers.size)],
+    is_test: feet.below(3) > 0,
+    follows_run: feet.below(2) == 0,
   }
 }
 
@@ -64,6 +66,22 @@ pub proof fn looks_never_hint(skills: Skills, cows_seen: Int, dice: Dice, other:
   spec cow = deal(skills, cows_seen, dice)
   spec restyled = deal(skills, cows_seen, Dice { ..dice, look: other.look, heading: other.heading })
   claim restyled.condition == cow.condition and restyled.tested == cow.tested
+}
+
+// Any looks and heading can go with any feet. So if the two seeds are independent, neither half of
+// a cow tells anything about the other.
+pub proof fn each_seed_keeps_to_its_half(
+  skills: Skills,
+  cows_seen: Int,
+  looks: Int,
+  feet: Int,
+  other: Int,
+) {
+  spec cow = deal(skills, cows_seen, roll(looks, feet))
+  spec restyled = deal(skills, cows_seen, roll(other, feet))
+  spec reshod = deal(skills, cows_seen, roll(looks, other))
+  claim restyled.condition == cow.condition and restyled.tested == cow.tested
+  claim reshod.look == cow.look and reshod.heading == cow.heading
 }
 
 // The signs take turns, except that one which is close to fading sometimes goes again.

@@ -33,6 +33,8 @@ test "a test of the arch has a faint trace of the sign that's least mastered" {
   expect deal(skills, 30, test_dice).condition.signs() == Signs { brief_stance: 1, arched_back: 5 }
 }
 
+fn any_dice(edit rng: random.Rng) -> Dice { roll(rng.below(1 << 48), rng.below(1 << 48)) }
+
 fn traits(cow: Cow) -> List<Text> {
   look = cow.look
   [look.coat.name, "size {look.size}", look.name, "markings {look.markings % 4}", cow.heading.name]
@@ -41,7 +43,7 @@ fn traits(cow: Cow) -> List<Text> {
 test "whatever her coat, size, name or heading, each answer comes up a fifth of the time" {
   var rng = random.new(1), seen = Map<Text, Map<Answer, Int>>()
   for _ in 0..100_000 {
-    cow = deal(Skills {}, 10, roll(edit rng))
+    cow = deal(Skills {}, 10, any_dice(edit rng))
     for feature in traits(cow) {
       seen.get_or_insert(feature, Map()).get_or_insert(cow.condition.answer(), 0) += 1
     }
@@ -51,5 +53,28 @@ test "whatever her coat, size, name or heading, each answer comes up a fifth of 
   for _, counts in seen {
     total = F64(counts.values().sum())
     expect counts.size == 5 and counts.all((_, count) => (F64(count) / total).is_near(0.2, 0.025))
+  }
+}
+
+test "whatever her looks and heading, a sore leg is as likely to come with each set of signs" {
+  // These skills give every die an effect, since the nod is tested only to follow its run.
+  skills = Skills { head_nod: Skill { tests: 1, hits: 1 } }
+  var rng = random.new(2), seen = Map<Text, Map<(Answer, Sign?), Int>>()
+  for _ in 0..100_000 {
+    cow = deal(skills, 10, any_dice(edit rng))
+    together = "{cow.look.coat.name} {cow.look.size < 100} {cow.heading.name}"
+    for feature in traits(cow) + [together] {
+      seen.get_or_insert(feature, Map()).get_or_insert((cow.condition.answer(), cow.tested), 0) += 1
+    }
+  }
+
+  // Each leg's fifth is shared evenly by every sign together, the short step, and the nod.
+  expect seen.size == 6 + 23 + 24 + 4 + 2 + 6 * 2 * 2
+  for _, counts in seen {
+    expect counts.size == 1 + 4 * 3
+    total = F64(counts.values().sum())
+    for kind, count in counts {
+      if kind.0 != :sound { expect (F64(count) / total).is_near(1.0 / 15.0, 0.018) }
+    }
   }
 }

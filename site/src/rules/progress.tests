@@ -52,11 +52,16 @@ test "calling a sound cow lame breaks the arched back's run" {
   expect progress.skills.arched_back.hits == 0
 }
 
+fn next_cow(progress: Progress, edit rng: random.Rng) -> Cow {
+  dice = deal.roll(rng.below(1 << 48), rng.below(1 << 48))
+  deal.deal(progress.skills, progress.cows_seen(), dice)
+}
+
 // Runs the drill for someone who can see only these signs, and passes any other cow as sound.
 fn drilled(seen: [Sign], cows: Int) -> Progress {
   var progress = Progress {}, rng = random.new(5)
   for _ in 0..cows {
-    cow = deal.deal(progress.skills, progress.cows_seen(), deal.roll(edit rng))
+    cow = next_cow(progress, edit rng)
     is_seen =
       seen.any(sign => cow.condition.signs().strength(sign) > 0 and cow.tested != :arched_back)
     progress.record(cow, if is_seen { cow.condition.answer() } else { :sound }, true)
@@ -74,7 +79,7 @@ test "someone who watches only the head has the nod taken away, and nothing else
 test "someone who is always right masters every sign" {
   var progress = Progress {}, rng = random.new(5)
   for _ in 0..160 {
-    cow = deal.deal(progress.skills, progress.cows_seen(), deal.roll(edit rng))
+    cow = next_cow(progress, edit rng)
     progress.record(cow, cow.condition.answer(), true)
   }
 
