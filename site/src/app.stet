@@ -2,9 +2,12 @@
 import widgets/dialog
 import widgets/tabs
 import widgets/tooltips
+import ./chance { Chance, RandomChance }
 import ./drill { Drill }
 import ./keys
+import ./learner
 import ./record { Record }
+import ./round
 import ./study { Study }
 
 table Place | label: Str {
@@ -12,6 +15,12 @@ table Place | label: Str {
   study     | "Study pen"
   record    | "Your record"
 }
+
+with Chance = RandomChance {}
+
+// No handler gets round the claims in round.stet.
+claim never uses Chance.roll except [round.send_next_cow]
+claim never uses learner.record except [round.call]
 
 var place = Place.drill
 

@@ -20,6 +20,19 @@ test "on a small phone, the cow and every answer are in view together, and nothi
   expect last_column.x + last_column.width <= 360.0
 }
 
+test "a window that was scrolled down to the chart goes back up for the next cow" {
+  tab = open_tab("/")
+  tab.set_frame_rate(10)
+  tab.resize(660, 360)
+  tab.click("Send in the first cow")
+  wait(2s)
+  tab.click("Sound")
+  tab.hover("Moment in her walk")
+  expect tab.bounding_box(css(".lane")).y < 0.0
+  tab.press("n")
+  expect tab.is_visible("Pass 1") and 0.0 <= tab.bounding_box(css(".lane")).y < 20.0
+}
+
 test "a double click on an answer makes one call, and leaves it on the screen" {
   tab = open_tab("/")
   tab.set_frame_rate(10)

@@ -1,4 +1,5 @@
 // The state of the drill: which cow is in the lane, how far she has got, and what was said of her.
+import ./chance { Chance }
 import ./learner { Change }
 import ./parts/playback { Playback }
 import ./parts/replay
@@ -12,8 +13,6 @@ import ./rules/signs { Condition }
 // click from answering for a cow that nobody has seen.
 const strides_before_a_call = 0.75
 
-const seeds = 1 << 48
-
 pub data Review { cow: Cow, called: Answer, change: Change }
 pub type Phase = welcome | watching(Cow) | reviewing(Review)
 
@@ -26,19 +25,34 @@ pub live has_gone_in = @phase is :watching(_) and @clock.time >= pass_strides
 pub live can_call = @phase is :watching(_) and (@passes > 1 or @clock.time >= strides_before_a_call)
 
 pub fn send_next_cow() {
+  // The dice are rolled once, and the cow that they give sets off just as she was dealt.
+  claim Chance.roll.calls.size == if old @phase is :watching(_) { 0 } else { 1 }
+  claim before deal.deal(_, _, dice) { last Chance.roll returned rolled and rolled == dice }
+  claim if old @phase is not :watching(_) {
+    last deal.deal returned cow
+      and @phase == :watching(cow)
+      and @heading == cow.heading
+      and @clock == Playback {}
+      and @passes == 1
+  }
+
   if @phase is :watching(_) { return }
-  dice = deal.roll(Random.below(seeds), Random.below(seeds))
-  cow = deal.deal(learner.progress.skills, learner.progress.cows_seen(), dice)
+
+  // A small window may have been scrolled down to the last cow's chart. This comes first
+  // because a proof forgets what the vars hold when the window is called.
+  Window.scroll_to("drill")
+
+  cow = deal.deal(learner.progress.skills, learner.progress.cows_seen(), Chance.roll())
   @heading = cow.heading
   @phase = :watching(cow)
   @clock = Playback {}
   @passes = 1
-
-  // A small window may have been scrolled down to the last cow's chart.
-  Window.scroll_to("drill")
 }
 
 pub fn walk_her_back() {
+  // It's the same cow, and each new pass shows her other side.
+  claim @phase == old @phase and (@heading == old @heading) == (@passes == old @passes)
+
   if not @has_gone_in { return }
   @heading = @heading.reversed()
   @clock = Playback {}
@@ -48,6 +62,12 @@ pub fn walk_her_back() {
 pub fn toggle_pause() { @clock.is_playing = not @clock.is_playing }
 
 pub fn call(called: Answer) {
+  // The review is of the cow who was in the lane, and of this call.
+  claim @phase == old @phase
+    or (@phase is :reviewing(review)
+      and old @phase == :watching(review.cow)
+      and review.called == called)
+
   if not @can_call { return }
   :watching(cow) = @phase else return
   change = learner.record(cow, called, @passes == 1)

@@ -1,0 +1,126 @@
+// Tests of the drill that choose its cows, so that two can be compared who differ in one thing.
+import json
+import test_tabs { BrowserTab, css, open_tab, wait }
+import ./chance { Chance, LoadedDice, dice_for }
+import ./rules/deal { Dice }
+import ./rules/legs { Answer, Heading, answers }
+import ./rules/look { Coat, Look, names }
+import ./rules/progress { Call, Progress }
+import ./rules/skill { Skills }
+
+with test_tabs, Chance = LoadedDice {}
+
+fn open_slow_page() -> BrowserTab {
+  tab = open_tab("/")
+  tab.set_frame_rate(10)
+  tab
+}
+
+// Sends in a cow for a learner who's past the warm-up, and who forgets every earlier cow.
+fn send_in(tab: BrowserTab, dice: Dice, skills: Skills = Skills {}) {
+  var progress = Progress { skills }
+  progress.tally[Call { truth: :sound, called: :sound }] = 30
+  tab.store(:local, "progress", json.encode(progress))
+  Chance.dice = dice
+  tab.click(css(".next"))
+}
+
+fn read(tab: BrowserTab, selector: Str, name: Str) -> Text {
+  tab.attribute(css(selector), name) else ""
+}
+
+// A small cow and a large one with this coat. Over all the coats, they reach both limits of size.
+fn looks_with(coat: Coat) -> List<Look> {
+  [88 + 2 * Int(coat), 110 - 2 * Int(coat)].map(size => Look {
+    name: names[size - 88],
+    coat,
+    size,
+    markings: size,
+  })
+}
+
+fn appearance(tab: BrowserTab) -> List<Text> {
+  patches = List.filled_by(tab.count(css(".cow .patch")), i => {
+    read(tab, ".cow :nth-child({i + 1} of .patch)", "d")
+  })
+
+  [read(tab, ".cow", "class"), read(tab, ".cow", "transform")] + patches
+}
+
+test "a cow keeps the coat, size and heading that she was dealt, whatever is in her feet" {
+  set_time_limit(3m)
+  coat = each(Coat.all)
+  tab = open_slow_page()
+  for look in looks_with(coat) {
+    for heading in Heading.all {
+      var seen = Set<List<Text>>()
+      for answer in answers {
+        send_in(tab, dice_for(answer, heading: heading, look: look, is_test: heading == :leftward))
+        wait(1300ms)
+        (drawn, scale) = (appearance(tab), F64(look.size) / 100.0)
+        mirror = if heading == :leftward { "-" } else { "" }
+        expect drawn[..2]
+          == ["cow coat-{coat.name}", "scale({mirror}{scale} {scale}) translate(-28 0)"]
+        seen.add(drawn + [tab.screen()])
+
+        // The cow who's replayed is the one who was called.
+        tab.click(answer.label())
+        expect appearance(tab) == drawn and tab.texts(css("#verdict h2")) == ["Correct"]
+      }
+
+      expect seen.size == 1
+    }
+  }
+}
+
+// The shapes that her gait moves.
+const moving_parts = ".prints, .limb, .hoof, .body, .head, .muscle, .crease, #hide > *"
+
+// How this element and all that it holds are dressed and placed, apart from how she moves.
+fn describe(tab: BrowserTab, selector: Str) -> List<Text> {
+  moves = tab.count(css("{selector}:is({moving_parts})")) > 0
+  attributes: List<Text> = if moves {
+    ["class", "style"]
+  } else {
+    ["class", "style", "transform", "d"]
+  }
+
+  var lines: List<Text> = ["{selector}: {attributes.map(name => read(tab, selector, name))}"]
+  for child in 1..=tab.count(css("{selector} > *")) {
+    lines.append(describe(tab, "{selector} > :nth-child({child})"))
+  }
+
+  lines
+}
+
+test "until she's called, only her walk tells a lame cow from a sound one" {
+  set_time_limit(3m)
+  lame = each(dice_for(:sore(:left_front)), dice_for(:sore(:right_hind), is_test: true))
+  tab = open_slow_page()
+  var pages = List<List<Text>>()
+  for dice in [dice_for(:sound), lame] {
+    send_in(tab, dice)
+    wait(5s)
+    pages.push(describe(tab, "#drill"))
+    tab.click("Sound")
+  }
+
+  expect pages[0].size > 300 and pages[0].size == pages[1].size
+  for i, line in pages[0] { expect pages[1][i] == line }
+}
+
+test "a limp is drawn the same, whatever her coat and size" {
+  set_time_limit(1m)
+  tab = open_slow_page()
+  var poses = Set<List<Text>>()
+  for look in Coat.all.flat_map(coat => looks_with(coat)) {
+    send_in(tab, dice_for(:sore(:right_hind), look: look))
+
+    // Her sore foot is down and her head is nodding.
+    wait(1300ms)
+    poses.add([read(tab, ".near .hind .hoof", "transform"), read(tab, ".cow .body", "d")])
+    tab.click("Sound")
+  }
+
+  expect poses.size == 1
+}
