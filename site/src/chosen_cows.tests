@@ -7,6 +7,7 @@ import ./rules/legs { Answer, Heading, answers }
 import ./rules/look { Coat, Look, names }
 import ./rules/progress { Call, Progress }
 import ./rules/skill { Skills }
+import ./sight { read }
 
 with test_tabs, Chance = LoadedDice {}
 
@@ -23,10 +24,6 @@ fn send_in(tab: BrowserTab, dice: Dice, skills: Skills = Skills {}) {
   tab.store(:local, "progress", json.encode(progress))
   Chance.dice = dice
   tab.click(css(".next"))
-}
-
-fn read(tab: BrowserTab, selector: Str, name: Str) -> Text {
-  tab.attribute(css(selector), name) else ""
 }
 
 // A small cow and a large one with this coat. Over all the coats, they reach both limits of size.

@@ -3,6 +3,7 @@
 import json
 import test_tabs { BrowserTab, css, open_tab, wait }
 import ./rules/progress { Progress }
+import ./sight { Shape, Spot, survey }
 
 const frames_a_second = 40
 const frames_a_stride = 60
@@ -29,44 +30,69 @@ pub fn position(tab: BrowserTab, selector: Str) -> (F64, F64) {
   (numbers[0], numbers[1])
 }
 
-// One foot's height and place in each frame of a stride.
-data Trail { selector: Text, label: Text, xs: List<F64> = [], is_down: List<Bool> = [] }
+// Where one hoof's toe is in each frame of a stride, in centimetres forward and down.
+data Trail { hoof: Shape, toes: List<Spot> = [] }
 
-fn Trail.frames_down(self) -> Int { @is_down.count(is_down => is_down) }
+fn Trail.ground(self) -> F64 { @toes.map(toe => toe.y).max() else panic("no frames") }
+fn Trail.is_down(self, frame: Int) -> Bool { @toes[frame].y == @ground() }
+fn Trail.frames_down(self) -> Int { @toes.count(toe => toe.y == @ground()) }
+fn Trail.mean_x(self) -> F64 { @toes.sum(toe => toe.x) / F64(@toes.size) }
 
 // Watches one stride, and returns the label of the answer that her walk points to.
 pub fn diagnose(tab: BrowserTab) -> Text {
-  faces_right = position(tab, ".cow").0 > 0.0
-  (near, far) = if faces_right { ("Right", "Left") } else { ("Left", "Right") }
-  var trails = List<Trail>(), head = List<F64>()
-  for end in ["front", "hind"] {
-    trails.push(Trail { selector: ".near .{end} .hoof", label: "{near} {end}" })
-    trails.push(Trail { selector: ".far .{end} .hoof", label: "{far} {end}" })
-  }
+  shapes = survey(tab, ["hoof", "udder", "body", "head"])
+  (body, head) = (first_of(shapes, "body"), first_of(shapes, "head"))
+  trunk = body.outline(tab)
+  faces_right = head.spot(tab).x > trunk.sum(spot => spot.x) / F64(trunk.size)
+  down = 1.0 / body.scale()
+  forward = if faces_right { down } else { -down }
 
+  var trails = shapes.filter(shape => shape.kind == "hoof").map(hoof => Trail { hoof })
+  var heights = List<F64>()
   for _ in 0..frames_a_stride {
     wait(1s / frames_a_second)
-    head.push(-position(tab, ".cow .head").1)
+    heights.push(-head.spot(tab).y * down)
     for edit trail in trails {
-      (x, y) = position(tab, trail.selector)
-      trail.xs.push(x)
-      trail.is_down.push(y == 0.0)
+      toe = trail.hoof.spot(tab)
+      trail.toes.push(Spot { x: toe.x * forward, y: toe.y * down })
     }
   }
 
-  sore = [0, 1, 2, 3].filter(i => looks_sore(trails[i], trails[i ^ 1], head, i < 2))
+  // Her front feet are the two toward her head, and the nearer of a pair stands lower on the
+  // screen.
+  expect trails.size == 4
+  trails.sort_by(trail => -trail.mean_x())
+  (near_side, far_side) = if faces_right { ("Right", "Left") } else { ("Left", "Right") }
+  var sore = List<Text>()
+  for (end, pair) in [("front", trails[..2]), ("hind", trails[2..])] {
+    [far, near] = pair.sorted_by(trail => trail.ground()) else panic("a pair has two feet")
+    expect_depth(near, far, first_of(shapes, "udder"), body)
+    if looks_sore(near, far, heights, end == "front") { sore.push("{near_side} {end}") }
+    if looks_sore(far, near, heights, end == "front") { sore.push("{far_side} {end}") }
+  }
+
   expect sore.size <= 1
-  sore.first().map(i => trails[i].label) else "Sound"
+  sore.first() else "Sound"
+}
+
+fn first_of(shapes: [Shape], kind: Str) -> Shape {
+  shapes.first_where(shape => shape.kind == kind) else panic("she has no {kind}")
+}
+
+// What hides what has to agree with the ground about which leg is nearer.
+fn expect_depth(near: Trail, far: Trail, udder: Shape, body: Shape) {
+  expect near.ground() >= far.ground() + 5.0
+  expect far.hoof.layer < udder.layer < near.hoof.layer and far.hoof.layer < body.layer
 }
 
 fn looks_sore(foot: Trail, partner: Trail, head: [F64], is_front: Bool) -> Bool {
   if foot.frames_down() <= partner.frames_down() - 2 { return true }
   if foot.frames_down() >= partner.frames_down() + 2 { return false }
-  if foot.xs.sum() / 60.0 < partner.xs.sum() / 60.0 - 4.0 { return true }
+  if foot.mean_x() < partner.mean_x() - 4.0 { return true }
 
   // The head rests for half of each stride, so its middle height is its usual one.
   usual = head.sorted()[head.size / 2]
   nods = head.map(height => if is_front { height - usual } else { usual - height })
   peak = nods.find(nods.max() else 0.0) else 0
-  nods[peak] > 2.5 and foot.is_down[peak] and not partner.is_down[peak]
+  nods[peak] > 2.5 and foot.is_down(peak) and not partner.is_down(peak)
 }
