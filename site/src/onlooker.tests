@@ -40,7 +40,7 @@ fn Trail.mean_x(self) -> F64 { @toes.sum(toe => toe.x) / F64(@toes.size) }
 
 // Watches one stride, and returns the label of the answer that her walk points to.
 pub fn diagnose(tab: BrowserTab) -> Text {
-  shapes = survey(tab, ["hoof", "udder", "body", "head"])
+  shapes = survey(tab, ["hoof", "limb", "udder", "body", "head"])
   (body, head) = (first_of(shapes, "body"), first_of(shapes, "head"))
   trunk = body.outline(tab)
   faces_right = head.spot(tab).x > trunk.sum(spot => spot.x) / F64(trunk.size)
@@ -49,8 +49,9 @@ pub fn diagnose(tab: BrowserTab) -> Text {
 
   var trails = shapes.filter(shape => shape.kind == "hoof").map(hoof => Trail { hoof })
   var heights = List<F64>()
-  for _ in 0..frames_a_stride {
+  for frame in 0..frames_a_stride {
     wait(1s / frames_a_second)
+    if frame % 13 == 0 { expect_whole_legs(tab, shapes) }
     heights.push(-head.spot(tab).y * down)
     for edit trail in trails {
       toe = trail.hoof.spot(tab)
@@ -77,6 +78,22 @@ pub fn diagnose(tab: BrowserTab) -> Text {
 
 fn first_of(shapes: [Shape], kind: Str) -> Shape {
   shapes.first_where(shape => shape.kind == kind) else panic("she has no {kind}")
+}
+
+// Each hoof is on the end of a limb that's on its own side of her udder, and that comes out of her
+// body. Otherwise her legs would tell one story, and her feet another.
+fn expect_whole_legs(tab: BrowserTab, shapes: [Shape]) {
+  (udder, body) = (first_of(shapes, "udder"), first_of(shapes, "body"))
+  (trunk, centimetre) = (body.outline(tab), body.scale())
+  limbs = shapes.filter(shape => shape.kind == "limb")
+  hooves = shapes.filter(shape => shape.kind == "hoof")
+  expect limbs.size == hooves.size
+  for i, hoof in hooves {
+    (outline, middle) = (limbs[i].outline(tab), hoof.spot(tab, x: -7.0, y: -4.0))
+    expect (limbs[i].layer < udder.layer) == (hoof.layer < udder.layer)
+    expect outline.any(spot => spot.distance(middle) < 2.0 * centimetre)
+    expect (outline.min_by(spot => spot.y) else middle).is_inside(trunk)
+  }
 }
 
 // What hides what has to agree with the ground about which leg is nearer.

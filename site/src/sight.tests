@@ -7,6 +7,18 @@ pub data Spot { x: F64, y: F64 }
 
 pub fn Spot.distance(self, other: Spot) -> F64 { (@x - other.x).hypot(@y - other.y) }
 
+// It's inside an outline if a line from it to the right crosses that an odd number of times.
+pub fn Spot.is_inside(self, outline: [Spot]) -> Bool {
+  var crossings = 0
+  for i, from in outline {
+    to = outline[(i + 1) % outline.size]
+    if (from.y > @y) == (to.y > @y) { continue }
+    if from.x + (to.x - from.x) * (@y - from.y) / (to.y - from.y) > @x { crossings += 1 }
+  }
+
+  crossings % 2 == 1
+}
+
 // `layer` counts up in the order of painting, and `frame` has the transforms of the groups round
 // it.
 pub data Shape { kind: Text, selector: Text, layer: Int, frame: Text }

@@ -1,5 +1,6 @@
 import test_tabs { BrowserTab, css, open_blank_tab, open_tab, role, wait }
 import ./onlooker { diagnose, open_page, position }
+import ./sight { read, survey }
 
 with test_tabs
 
@@ -180,4 +181,42 @@ test "a planted hoof stands in its own print, and keeps its place on the passing
   }
 
   expect places[0].is_near(places[1], 0.02)
+}
+
+test "the leg that's marked is the one that steps short, and it stands in the marked print" {
+  tab = open_study()
+  tab.type("Short step", "5")
+  if each(false, true) { tab.click("Turn her round") }
+
+  // At these ticks a sound foot is 13 cm ahead of its shoulder or hip, which are 54 cm from her
+  // middle.
+  for (label, tick, toe) in [
+    ("Left front", 50, 42.0), ("Right front", 0, 42.0), ("Left hind", 25, -66.0),
+    ("Right hind", 75, -66.0),
+  ] {
+    tab.click(label)
+    tab.type("Moment in her walk", "{tick}")
+    expect position(tab, ".leg.marked .hoof").0.is_near(toe, 0.1)
+    expect position(tab, ".prints.marked").0.is_near(toe - 7.0, 0.1)
+    expect tab.count(css(".prints.marked ~ .leg.marked")) == 1
+  }
+}
+
+test "her hide is shaded over the near legs as they're drawn, and her neck holds her head" {
+  tab = open_study()
+  tab.type("Head nod", "5")
+  if each(false, true) { tab.click("Turn her round") }
+  [body, head] = survey(tab, ["body", "head"]) else panic("she has a body and then a head")
+  for answer in ["Left front", "Right hind"] {
+    tab.click(answer)
+    for tick in ["5", "55", "80"] {
+      tab.type("Moment in her walk", tick)
+      limbs = ["hind", "front"].map(end => read(tab, ".near .{end} .limb", "d"))
+      for copies in ["#hide > :not(:first-child)", ".muscle", ".crease:not(.faint)"] {
+        expect [1, 2].map(n => read(tab, ".cow :nth-child({n} of {copies})", "d")) == limbs
+      }
+
+      expect head.spot(tab, x: 3.0, y: 14.0).is_inside(body.outline(tab))
+    }
+  }
 }
