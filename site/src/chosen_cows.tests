@@ -2,11 +2,13 @@
 import json
 import test_tabs { BrowserTab, css, open_tab, wait }
 import ./chance { Chance, LoadedDice, dice_for }
+import ./onlooker { Sighting, open_page, watch_a_stride }
 import ./rules/deal { Dice }
 import ./rules/legs { Answer, Heading, answers }
 import ./rules/look { Coat, Look, names }
 import ./rules/progress { Call, Progress }
-import ./rules/skill { Skills }
+import ./rules/signs { Sign, Signs }
+import ./rules/skill { Skill, Skills }
 import ./sight { read }
 
 with test_tabs, Chance = LoadedDice {}
@@ -120,4 +122,63 @@ test "a limp is drawn the same, whatever her coat and size" {
   }
 
   expect poses.size == 1
+}
+
+// Each list has what's to be seen at strengths 0 to 5. A stance is timed to the nearest frame, and
+// every head bobs by 0.6 cm.
+fn expect_to_show(seen: Sighting, shown: Signs) {
+  expect seen.step.is_near([72.0, 65.0, 62.0, 58.0, 53.0, 47.0][shown.short_step], 0.1)
+  expect seen.stance.is_near([68.0, 62.0, 59.0, 53.0, 47.0, 41.0][shown.brief_stance], 1.67)
+  expect seen.nod.is_near([0.0, 4.0, 7.0, 11.0, 16.0, 22.0][shown.head_nod], 1.2)
+  expect seen.back.is_near([140.25, 143.87, 146.28, 149.9, 153.52, 158.34][shown.arched_back], 0.1)
+}
+
+test "a cow who tests a sign is drawn with that sign alone, at the learner's level" {
+  set_time_limit(3m)
+  sign = each(Sign.all)
+  tab = open_page()
+  for level in 1..=5 {
+    done = Skill { tests: 9 }
+    var skills = Skills { short_step: done, brief_stance: done, head_nod: done, arched_back: done }
+    skills.at(sign) = Skill { level }
+    answer = answers[(level + Int(sign)) % 4]
+    look = looks_with(Coat.all[level])[Int(sign) % 2]
+    send_in(
+      tab,
+      dice_for(answer, heading: Heading.all[level % 2], look: look, is_test: true),
+      skills: skills,
+    )
+    seen = watch_a_stride(tab)
+    expect seen.answer == answer.label()
+    companion = if sign == :arched_back { Signs { short_step: 1 } } else { Signs {} }
+    expect_to_show(seen, companion.changed(sign, level))
+    tab.click(seen.answer)
+  }
+}
+
+test "a sign that's leaned on is drawn two strengths fainter, and the others aren't" {
+  set_time_limit(1m)
+  sign = each(Sign.all)
+  var skills = Skills {}
+  skills.at(sign).recent = [:named, :named]
+  skills.at(if sign == :head_nod { :short_step } else { :head_nod }).recent = [
+    :overlooked, :overlooked,
+  ]
+  tab = open_page()
+  send_in(tab, dice_for(:sore(:left_hind)), skills: skills)
+  plain = Signs { short_step: 5, brief_stance: 5, head_nod: 5, arched_back: 5 }
+  expect_to_show(watch_a_stride(tab), plain.changed(sign, 3))
+  tab.click("Left hind")
+  expect tab.texts(css(".coaching"))
+    == ["You lean on the {sign.words()}, so she showed you less of that."]
+
+  // Her replay is no plainer than she was.
+  expect_to_show(watch_a_stride(tab), plain.changed(sign, 3))
+}
+
+test "a sound cow is drawn with no trace of any sign" {
+  set_time_limit(1m)
+  tab = open_page()
+  send_in(tab, dice_for(:sound, is_test: each(false, true)))
+  expect_to_show(watch_a_stride(tab), Signs {})
 }

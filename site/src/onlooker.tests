@@ -38,8 +38,20 @@ fn Trail.is_down(self, frame: Int) -> Bool { @toes[frame].y == @ground() }
 fn Trail.frames_down(self) -> Int { @toes.count(toe => toe.y == @ground()) }
 fn Trail.mean_x(self) -> F64 { @toes.sum(toe => toe.x) / F64(@toes.size) }
 
-// Watches one stride, and returns the label of the answer that her walk points to.
-pub fn diagnose(tab: BrowserTab) -> Text {
+// Where it lands on the ground, which passes under her at a stride of 144 cm.
+fn Trail.print(self) -> F64 {
+  frame = @toes.find_where(toe => toe.y == @ground()) else panic("it never lands")
+  @toes[frame].x + 144.0 * F64(frame) / F64(frames_a_stride)
+}
+
+// The label of the answer that her walk points to, and what there was to go by. That's her shortest
+// step, her briefest stance as a percentage of a stride, the furthest that her head moved from its
+// usual height, and the height of the middle of her back. Lengths are in centimetres.
+pub data Sighting { answer: Text, step: F64, stance: F64, nod: F64, back: F64 }
+
+pub fn diagnose(tab: BrowserTab) -> Text { watch_a_stride(tab).answer }
+
+pub fn watch_a_stride(tab: BrowserTab) -> Sighting {
   shapes = survey(tab, ["hoof", "limb", "udder", "body", "head"])
   (body, head) = (first_of(shapes, "body"), first_of(shapes, "head"))
   trunk = body.outline(tab)
@@ -64,16 +76,27 @@ pub fn diagnose(tab: BrowserTab) -> Text {
   expect trails.size == 4
   trails.sort_by(trail => -trail.mean_x())
   (near_side, far_side) = if faces_right { ("Right", "Left") } else { ("Left", "Right") }
-  var sore = List<Text>()
+  var sore = List<Text>(), step = 144.0
   for (end, pair) in [("front", trails[..2]), ("hind", trails[2..])] {
     [far, near] = pair.sorted_by(trail => trail.ground()) else panic("a pair has two feet")
     expect_depth(near, far, first_of(shapes, "udder"), body)
     if looks_sore(near, far, heights, end == "front") { sore.push("{near_side} {end}") }
     if looks_sore(far, near, heights, end == "front") { sore.push("{far_side} {end}") }
+    near_step = (near.print() - far.print()).floor_mod(144.0)
+    step = min(step, min(near_step, 144.0 - near_step))
   }
 
   expect sore.size <= 1
-  sore.first() else "Sound"
+  overhead = body.spot(tab, y: -200.0)
+  spine = trunk.min_by(spot => spot.distance(overhead)) else panic("she has no back")
+  Sighting {
+    answer: sore.first() else "Sound",
+    step,
+    stance: 100.0 * F64(trails.map(trail => trail.frames_down()).min() else 0)
+      / F64(frames_a_stride),
+    nod: heights.map(height => (height - usual_height(heights)).abs()).max() else 0.0,
+    back: (body.spot(tab).y - spine.y) * down,
+  }
 }
 
 fn first_of(shapes: [Shape], kind: Str) -> Shape {
@@ -107,9 +130,11 @@ fn looks_sore(foot: Trail, partner: Trail, head: [F64], is_front: Bool) -> Bool 
   if foot.frames_down() >= partner.frames_down() + 2 { return false }
   if foot.mean_x() < partner.mean_x() - 4.0 { return true }
 
-  // The head rests for half of each stride, so its middle height is its usual one.
-  usual = head.sorted()[head.size / 2]
+  usual = usual_height(head)
   nods = head.map(height => if is_front { height - usual } else { usual - height })
   peak = nods.find(nods.max() else 0.0) else 0
   nods[peak] > 2.5 and foot.is_down(peak) and not partner.is_down(peak)
 }
+
+// The head rests for half of each stride, so its middle height is its usual one.
+fn usual_height(head: [F64]) -> F64 { head.sorted()[head.size / 2] }
