@@ -53,12 +53,43 @@ pub fn diagnose(tab: BrowserTab) -> Text { watch_a_stride(tab).answer }
 
 pub fn watch_a_stride(tab: BrowserTab) -> Sighting {
   shapes = survey(tab, ["hoof", "limb", "udder", "body", "head"])
-  (body, head) = (first_of(shapes, "body"), first_of(shapes, "head"))
+  (body, udder) = (first_of(shapes, "body"), first_of(shapes, "udder"))
   trunk = body.outline(tab)
-  faces_right = head.spot(tab).x > trunk.sum(spot => spot.x) / F64(trunk.size)
-  down = 1.0 / body.scale()
-  forward = if faces_right { down } else { -down }
+  faces_right = first_of(shapes, "head").spot(tab).x > trunk.sum(spot => spot.x) / F64(trunk.size)
+  (near_side, far_side) = if faces_right { ("Right", "Left") } else { ("Left", "Right") }
+  (trails, heights) = follow(tab, shapes, faces_right)
 
+  // Her front feet are the two toward her head. The nearer of a pair stands lower on the screen.
+  expect trails.size == 4
+  feet = trails.sorted_by(trail => -trail.mean_x())
+  var sore = List<Text>(), step = 144.0
+  for (end, pair) in [("front", feet[..2]), ("hind", feet[2..])] {
+    [far, near] = pair.sorted_by(trail => trail.ground()) else panic("a pair has two feet")
+    expect_depth(near, far, udder, body)
+    if looks_sore(near, far, heights, end == "front") { sore.push("{near_side} {end}") }
+    if looks_sore(far, near, heights, end == "front") { sore.push("{far_side} {end}") }
+    near_step = (near.print() - far.print()).floor_mod(144.0)
+    step = min(step, min(near_step, 144.0 - near_step))
+  }
+
+  expect sore.size <= 1
+  (briefest, usual) = (feet.map(foot => foot.frames_down()).min() else 0, usual_height(heights))
+  overhead = body.spot(tab, y: -200.0)
+  spine = trunk.min_by(spot => spot.distance(overhead)) else panic("she has no back")
+  Sighting {
+    answer: sore.first() else "Sound",
+    step,
+    stance: 100.0 * F64(briefest) / F64(frames_a_stride),
+    nod: heights.map(height => (height - usual).abs()).max() else 0.0,
+    back: (body.spot(tab).y - spine.y) / body.scale(),
+  }
+}
+
+// Lets a stride go by, and returns each hoof's trail and her head's height in each frame.
+fn follow(tab: BrowserTab, shapes: [Shape], faces_right: Bool) -> (List<Trail>, List<F64>) {
+  head = first_of(shapes, "head")
+  down = 1.0 / head.scale()
+  forward = if faces_right { down } else { -down }
   var trails = shapes.filter(shape => shape.kind == "hoof").map(hoof => Trail { hoof })
   var heights = List<F64>()
   for frame in 0..frames_a_stride {
@@ -71,37 +102,19 @@ pub fn watch_a_stride(tab: BrowserTab) -> Sighting {
     }
   }
 
-  // Her front feet are the two toward her head, and the nearer of a pair stands lower on the
-  // screen.
-  expect trails.size == 4
-  trails.sort_by(trail => -trail.mean_x())
-  (near_side, far_side) = if faces_right { ("Right", "Left") } else { ("Left", "Right") }
-  var sore = List<Text>(), step = 144.0
-  for (end, pair) in [("front", trails[..2]), ("hind", trails[2..])] {
-    [far, near] = pair.sorted_by(trail => trail.ground()) else panic("a pair has two feet")
-    expect_depth(near, far, first_of(shapes, "udder"), body)
-    if looks_sore(near, far, heights, end == "front") { sore.push("{near_side} {end}") }
-    if looks_sore(far, near, heights, end == "front") { sore.push("{far_side} {end}") }
-    near_step = (near.print() - far.print()).floor_mod(144.0)
-    step = min(step, min(near_step, 144.0 - near_step))
+  // A limb comes out of the end of her that its hoof is under.
+  for i, limb in shapes.filter(shape => shape.kind == "limb") {
+    expect (top_of(limb.outline(tab)).x * forward).is_near(trails[i].mean_x(), 40.0)
   }
 
-  expect sore.size <= 1
-  overhead = body.spot(tab, y: -200.0)
-  spine = trunk.min_by(spot => spot.distance(overhead)) else panic("she has no back")
-  Sighting {
-    answer: sore.first() else "Sound",
-    step,
-    stance: 100.0 * F64(trails.map(trail => trail.frames_down()).min() else 0)
-      / F64(frames_a_stride),
-    nod: heights.map(height => (height - usual_height(heights)).abs()).max() else 0.0,
-    back: (body.spot(tab).y - spine.y) * down,
-  }
+  (trails, heights)
 }
 
 fn first_of(shapes: [Shape], kind: Str) -> Shape {
   shapes.first_where(shape => shape.kind == kind) else panic("she has no {kind}")
 }
+
+fn top_of(outline: [Spot]) -> Spot { outline.min_by(spot => spot.y) else panic("it's empty") }
 
 // Each hoof is on the end of a limb that's on its own side of her udder, and that comes out of her
 // body. Otherwise her legs would tell one story, and her feet another.
@@ -115,7 +128,7 @@ fn expect_whole_legs(tab: BrowserTab, shapes: [Shape]) {
     (outline, middle) = (limbs[i].outline(tab), hoof.spot(tab, x: -7.0, y: -4.0))
     expect (limbs[i].layer < udder.layer) == (hoof.layer < udder.layer)
     expect outline.any(spot => spot.distance(middle) < 2.0 * centimetre)
-    expect (outline.min_by(spot => spot.y) else middle).is_inside(trunk)
+    expect top_of(outline).is_inside(trunk)
   }
 }
 
