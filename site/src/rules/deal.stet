@@ -52,6 +52,12 @@ pub fn deal(skills: Skills, cows_seen: Int, dice: Dice) -> Cow {
     every sign: Sign { shown.strength(sign) == skills.level_in_a_mix(sign) }
   }
 
+  // No sign is passed over, unless the dice say to follow a run and there's one to follow.
+  claim if result.tested is some(sign) {
+    (dice.follows_run and skills.at(sign).hits > 0 and not skills.at(sign).is_mastered())
+      or every other: Sign { skills.at(sign).tests <= skills.at(other).tests }
+  }
+
   is_test = dice.is_test and cows_seen >= warm_up_cows and dice.answer != :sound
   tested = if is_test { some(sign_to_test(skills, dice.follows_run)) } else { none }
   limp = if tested is some(sign) { test_of(skills, sign) } else { mix(skills) }
@@ -86,10 +92,6 @@ pub proof fn each_seed_keeps_to_its_half(
 
 // The signs take turns, except that one which is close to fading sometimes goes again.
 fn sign_to_test(skills: Skills, follows_run: Bool) -> Sign {
-  // No sign is passed over, unless the dice say to follow a run and there's one to follow.
-  claim (follows_run and skills.at(result).hits > 0 and not skills.at(result).is_mastered())
-    or every sign: Sign { skills.at(result).tests <= skills.at(sign).tests }
-
   on_a_run = Sign.all.filter(sign => skills.at(sign).hits > 0 and not skills.at(sign).is_mastered())
   if follows_run and on_a_run.max_by(sign => skills.at(sign).hits) is some(sign) { return sign }
   Sign.all.min_by(sign => skills.at(sign).tests) else panic("there are four signs")
