@@ -21,30 +21,32 @@ There are four signs, each with five strengths from obvious to faint. A short st
 
 - Each of the five answers is equally likely for every cow. Among the first three cows, a lame one shows every sign. After that, two lame cows in three test a single sign, and the rest show them all.
 - Three passed tests in a row fade a sign by one strength, and two failed ones in a row bring it back by one. Three in a row at its faintest master it.
-- You *lean on* a sign if, over the last six tests of each, your pass rate with it is at least 50 points above that with some locating sign that's drawn no fainter. Each needs two tests to count. Both signs' tests are marked as the first sign's would be. So when the arch is in question, calling any leg passes the other sign's tests too: if you pass both tests of the arch and name the wrong leg in both tests of the nod, you saw all four cows to be lame, and don't lean on the arch. You would if you'd called the nodding cows sound.
+- You *lean on* a sign if, over the last six tests of each, your pass rate with it is at least 50 points above that with some locating sign that has faded no further. Each needs two tests to count. Both signs' tests are marked as the first sign's would be. So when the arch is in question, calling any leg passes the other sign's tests too: if you pass both tests of the arch and name the wrong leg in both tests of the nod, you saw all four cows to be lame, and don't lean on the arch. You would if you'd called the nodding cows sound.
 - A sign that you lean on is drawn two strengths fainter, down to faint, on cows that show every sign.
 - The brief asks both that signs be tested one at a time and that a lame cow always show which leg is sore. An arched back alone would break the second rule, so its test also has a faint trace of your least mastered locating sign. Calling any leg passes it, though a wrong leg still counts as a confusion. Calling a sound cow lame ends your run on the arch.
 
 ## The rules, and how they're checked
 
-The claims are in site/src/rules/. They hold for calls that return, and none says what a view draws.
+The claims are in site/src/rules/, with a few in chance.stet, round.stet and app.stet that follow a cow from the dice to the lane. They hold for calls that return, and those about the page's state rest on Stet's experimental model of a page. No claim says what a view draws, so every proof stops short of the screen.
 
 | Rule | Proved | Only tested |
 |-|-|-|
 | Each cow is sound or has exactly one sore leg. | Her type can't hold two. | |
-| A lame cow always shows a sign that identifies her sore leg. | Her gait points to that leg, by at least 14 cm between the pair's steps, 6% of a stride on the ground or a 4 cm nod, and never points to a good leg. A sign that she wasn't given doesn't show. The study pen's rule keeps her last locating sign. | That the drawing follows the gait. A test onlooker works out the answer from the drawn hooves and head alone, for each leg, heading and locating sign at its faintest. |
-| Left and right are the cow's own. | The side that faces you follows from her heading. Her heading has no effect on her condition. | That the near and far legs are drawn and labelled accordingly. |
-| Coat and size never hint at the answer. | For the same other dice, changing her looks changes neither her answer nor her signs, and her looks don't depend on your record. | That the dice are independent, over 100,000 cows. |
-| Signs are tested one at a time. | A test shows its sign at your level and no other, apart from the arch's one faint companion. | Which sign is tested next. |
-| Mastered signs get subtler. | A level moves only on a test of that sign, by the runs above. A lower strength is a smaller departure from a sound walk. | |
-| A sign that you depend on is weakened. | A sign is leaned on just when the rule above says so. On a cow with every sign it's then dealt two strengths fainter, down to faint, and the others are dealt at their levels. | |
-| Side and front-to-back confusions are tracked. | Each call gets the verdict that fits it, and is tallied once. | The totals, the map and the table that are made from the tally, and saving it. |
-| The chart explains the answer. | A foot's bars cover just the moments when the gait has it on the ground. | The figures and words that are shown. |
+| A lame cow always shows a sign that identifies her sore leg. | Her gait points to that leg, by at least 14 cm between the pair's steps, 6% of a stride on the ground or a 4 cm nod, and never points to a good leg. A sign that she wasn't given isn't in her gait. The study pen's rule keeps her last locating sign. | That the drawing follows the gait. The onlooker finds each leg, in each heading, by each locating sign at its faintest, and checks that each limb runs from her body to its own hoof. She's in full view for three strides on a phone. |
+| Left and right are the cow's own. | The side that faces you follows from her heading. Her heading has no effect on her condition, and walking her back changes her heading and not the cow. | That her near legs are the ones painted in front and lower on the ground. That each button of the pad is by its own leg of the cow seen from above, and that the map of mix-ups and the chart are labelled to match. |
+| Coat and size never hint at the answer. | Her looks and heading come from one random draw and nothing else. Her answer and signs come from a second draw and your record. The dice are rolled once, and the cow that's dealt from them is the one who's sent in, with her own heading. This assumes that the browser's two draws are independent. | That the dice are fair, over 100,000 cows. That she's drawn with the looks that she was dealt, for every coat, 12 sizes, both headings and all five answers. That until she's called, only her walk tells her from a sound cow. |
+| Signs are tested one at a time. | A test has its sign at your level and no other, apart from the arch's one faint companion. The sign is one that has had the fewest tests, unless the dice say to follow a run. | That she's dealt from your saved record, and drawn with just those signs, at each strength. Which run is followed, and which sign keeps the arch company. |
+| Mastered signs get subtler. | A level moves only on a test of that sign, by the runs above. A lower strength is a smaller departure from a sound walk. | That the drawing departs by that much. |
+| A sign that you depend on is weakened. | Each sign's last six tests are kept, and a sign is leaned on just when the rule above says so. On a cow with every sign it's then dealt two strengths fainter, down to faint, and the others are dealt at their levels. You never lean on all three locating signs, or on any if you named every leg in those tests. | That she's drawn so, for each of the four signs. |
+| Side and front-to-back confusions are tracked. | Each call gets the verdict that fits it, and is tallied once. Each verdict's total is the sum of its calls in the tally. | That the page records the call that you made, and saves it. The map, the table and the totals that it shows. |
+| The chart explains the answer. | A foot's bars cover just the moments when the gait has it on the ground. The cow who's reviewed is the one who was called. | The figures and words that are shown. |
+
+The *onlooker* is a test helper that's never told the answer. It goes by where her head, hooves and limbs are drawn, and by what's painted over what. It reads the drawing's figures and not its pixels, and tests in Chromium check that the style sheets leave those shapes in their places. No test sees color or opacity, so look at the page after changing either.
 
 Nobody has tested whether a person can see the faintest signs, or whether the drill helps with real cows.
 
 ## The code
 
-In site/src/, rules/ has plain types and functions, picture/ draws the cow and the lane, and parts/ has the views that screens share. round.stet and learner.stet hold the drill's state, and drill.stet, study.stet and record.stet are the three screens.
+In site/src/, rules/ has plain types and functions, picture/ draws the cow and the lane, and parts/ has the views that screens share. chance.stet rolls the dice, behind a port so that a test can choose the cows. round.stet and learner.stet hold the drill's state, and drill.stet, study.stet and record.stet are the three screens.
 
 It uses Stet's look, icons, tabs, dialog, tooltips, shortcuts and data_table. It leaves out toasts, since a verdict has to stay beside the chart that explains it. The footfall chart is drawn by hand, since it's a timeline with one playhead and Stet has no part for charts here.
