@@ -86,6 +86,14 @@ test "someone who is always right masters every sign" {
   expect Sign.all.all(sign => progress.skills.at(sign).is_mastered())
 }
 
+test "calling the left front on every cow doesn't master the arched back" {
+  var progress = Progress {}, rng = random.new(1)
+  for _ in 0..300 {
+    progress.record(next_cow(progress, edit rng), :sore(:left_front), true)
+    expect not progress.skills.arched_back.is_mastered()
+  }
+}
+
 test "progress reads back as it was saved" (calls: List<(Cow, Answer)>) {
   var progress = Progress {}
   for (cow, called) in calls { progress.record(cow, called, true) }
