@@ -94,6 +94,38 @@ test "calling the left front on every cow doesn't master the arched back" {
   }
 }
 
+// The signs that are mastered at any time in 300 cows, by someone who calls this many in ten by
+// what he sees, and picks one of `guesses` for the rest.
+fn ever_mastered(seen_in_ten: Int, guesses: [Answer], seed: Int) -> Set<Sign> {
+  var progress = Progress {}, rng = random.new(seed), mastered = Set<Sign>()
+  for _ in 0..300 {
+    cow = next_cow(progress, edit rng)
+    guess = guesses[rng.below(guesses.size)]
+    progress.record(
+      cow,
+      if rng.below(10) < seen_in_ten { cow.condition.answer() } else { guess },
+      true,
+    )
+    for sign in Sign.all {
+      if progress.skills.at(sign).is_mastered() { mastered.add(sign) }
+    }
+  }
+
+  mastered
+}
+
+test "no habit of guessing masters a sign, and looking at nine cows in ten masters them all" {
+  // Each bit says whether one of the five answers is among his guesses.
+  (habit, seed) = (each(1..32), each(0..4))
+  var guesses = List<Answer>()
+  for i, answer in legs.answers {
+    if (habit >> i) & 1 == 1 { guesses.push(answer) }
+  }
+
+  expect ever_mastered(0, guesses, 100 * habit + seed).is_empty()
+  expect ever_mastered(9, guesses, 100 * habit + seed).size == 4
+}
+
 test "progress reads back as it was saved" (calls: List<(Cow, Answer)>) {
   var progress = Progress {}
   for (cow, called) in calls { progress.record(cow, called, true) }
