@@ -74,8 +74,9 @@ pub fn coaching(cow: Cow, before: Skills, after: Skills) -> Text? {
   }
 
   if cow.condition == :sound {
-    if after.arched_back.hits == before.arched_back.hits { return none }
-    return "A false alarm ends your run on the arched back."
+    if after.arched_back == before.arched_back { return none }
+    standing = progress_made(before.arched_back, after.arched_back)
+    return "A false alarm counts as a miss on the arched back. {standing}"
   }
 
   shown = cow.condition.signs()

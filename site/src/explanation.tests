@@ -62,9 +62,13 @@ test "a cow whose sign was turned down says so" {
   expect coaching(deal.deal(Skills {}, 9, dice), Skills {}, Skills {}) is none
 }
 
-test "a false alarm that ends a run says so" {
+test "a false alarm says what it has cost the arched back" {
   cow = Cow { look: model, heading: :leftward, condition: :sound, tested: none }
-  on_a_run = Skills { arched_back: Skill { hits: 2 } }
-  expect coaching(cow, on_a_run, Skills {}) == "A false alarm ends your run on the arched back."
+  on_a_run = Skills { arched_back: Skill { level: 4, hits: 2 } }
+  missed_once = Skills { arched_back: Skill { level: 4, misses: 1 } }
+  expect coaching(cow, on_a_run, missed_once)
+    == "A false alarm counts as a miss on the arched back. Get 3 in a row to make it subtler."
+  expect coaching(cow, missed_once, Skills {})
+    == "A false alarm counts as a miss on the arched back. That's two misses in a row, so it goes back from clear to obvious."
   expect coaching(cow, on_a_run, on_a_run) is none
 }

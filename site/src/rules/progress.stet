@@ -54,9 +54,9 @@ pub fn Progress.record(edit self, cow: Cow, called: Answer, is_first_pass: Bool)
   claim @correct_on_first_pass
     == old @correct_on_first_pass + if is_first_pass and made.truth == called { 1 } else { 0 }
 
-  // Only a test of a sign changes how strongly that sign is drawn.
+  // Only a test of a sign makes that sign fainter.
   claim every sign: Sign {
-    cow.tested == sign or @skills.at(sign).level == old @skills.at(sign).level
+    cow.tested == sign or @skills.at(sign).level >= old @skills.at(sign).level
   }
 
   // A test at the sign's present level is marked by the call that was made.
@@ -66,12 +66,20 @@ pub fn Progress.record(edit self, cow: Cow, called: Answer, is_first_pass: Bool)
     @skills.at(sign) == (old @skills.at(sign)).after_test(sign, outcome_of(made.verdict()))
   }
 
-  // Nothing else touches a skill, except that a false alarm ends the arch's run.
+  // Nothing else touches a skill, except that a false alarm is a miss in the arch's run.
   claim every sign: Sign {
     skill = old @skills.at(sign)
     is_a_test = cow.tested == sign and cow.condition.signs().strength(sign) == skill.level
-    ends_run = sign == :arched_back and made.truth == :sound and called != :sound
-    is_a_test or @skills.at(sign) == if ends_run { Skill { ..skill, hits: 0 } } else { skill }
+    is_a_miss = sign == :arched_back and made.truth == :sound and called != :sound
+    (level, misses) = if skill.misses == 1 {
+      (min(skill.level + 1, 5), 0)
+    } else {
+      (skill.level, 1)
+    }
+
+    is_a_test
+      or @skills.at(sign)
+        == if is_a_miss { Skill { ..skill, level, hits: 0, misses } } else { skill }
   }
 
   call = Call { truth: cow.condition.answer(), called }
@@ -79,8 +87,9 @@ pub fn Progress.record(edit self, cow: Cow, called: Answer, is_first_pass: Bool)
   @recent = latest(@recent + [call], remembered_calls)
   if is_first_pass and call.verdict() == :correct { @correct_on_first_pass += 1 }
 
-  // Any leg passes a test of the arch, so calling every cow lame has to cost something.
-  if call.verdict() == :false_alarm { @skills.arched_back.hits = 0 }
+  // Any leg passes a test of the arch, so someone who calls every cow lame never fails one. The
+  // sound cows are what show that he can't read it.
+  if call.verdict() == :false_alarm { @skills.arched_back.count_a_miss() }
 
   sign = cow.tested else return
   edit skill = @skills.at(sign)

@@ -52,6 +52,12 @@ test "calling a sound cow lame breaks the arched back's run" {
   expect progress.skills.arched_back.hits == 0
 }
 
+test "two false alarms bring the arched back up a strength, and aren't among its tests" {
+  var progress = Progress { skills: Skills { arched_back: Skill { level: 2 } } }
+  for _ in 0..2 { progress.record(cow_with(:sound), :sore(:right_front), true) }
+  expect progress.skills == Skills { arched_back: Skill { level: 3 } }
+}
+
 fn next_cow(progress: Progress, edit rng: random.Rng) -> Cow {
   dice = deal.roll(rng.below(1 << 48), rng.below(1 << 48))
   deal.deal(progress.skills, progress.cows_seen(), dice)
@@ -94,11 +100,11 @@ test "calling the left front on every cow doesn't master the arched back" {
   }
 }
 
-// The signs that are mastered at any time in 300 cows, by someone who calls this many in ten by
+// The signs that are mastered at any time in 500 cows, by someone who calls this many in ten by
 // what he sees, and picks one of `guesses` for the rest.
 fn ever_mastered(seen_in_ten: Int, guesses: [Answer], seed: Int) -> Set<Sign> {
   var progress = Progress {}, rng = random.new(seed), mastered = Set<Sign>()
-  for _ in 0..300 {
+  for _ in 0..500 {
     cow = next_cow(progress, edit rng)
     guess = guesses[rng.below(guesses.size)]
     progress.record(

@@ -64,24 +64,30 @@ pub fn Skill.after_test(self, sign: Sign, outcome: Outcome) -> Skill {
   claim if outcome == :overlooked { result.level >= @level }
   claim if outcome == :named { result.level <= @level }
 
-  var skill = if outcome.reads(sign) { @after_hit() } else { @after_miss() }
+  var skill = self
+  if outcome.reads(sign) { skill.count_a_hit() } else { skill.count_a_miss() }
   skill.tests += 1
   skill.recent = latest(@recent + [outcome], remembered_tests)
   skill
 }
 
-fn Skill.after_hit(self) -> Skill {
-  hits = min(@hits + 1, hits_to_fade)
-  if hits == hits_to_fade and @level > faint {
-    return Skill { ..self, level: @level - 1, hits: 0, misses: 0 }
+fn Skill.count_a_hit(edit self) {
+  @misses = 0
+  @hits = min(@hits + 1, hits_to_fade)
+  if @hits == hits_to_fade and @level > faint {
+    @level -= 1
+    @hits = 0
   }
-
-  Skill { ..self, hits, misses: 0 }
 }
 
-fn Skill.after_miss(self) -> Skill {
-  if @misses + 1 < misses_to_restore { return Skill { ..self, hits: 0, misses: @misses + 1 } }
-  Skill { ..self, level: min(@level + 1, obvious), hits: 0, misses: 0 }
+pub fn Skill.count_a_miss(edit self) {
+  @hits = 0
+  if @misses + 1 < misses_to_restore {
+    @misses += 1
+  } else {
+    @level = min(@level + 1, obvious)
+    @misses = 0
+  }
 }
 
 // How many of the recent tests were passed, if they're marked as a test of `sign` would be.
