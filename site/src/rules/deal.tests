@@ -33,6 +33,29 @@ test "a test of the arch has a faint trace of the sign that's least mastered" {
   expect deal(skills, 30, test_dice).condition.signs() == Signs { brief_stance: 1, arched_back: 5 }
 }
 
+test "a test of the arch doesn't bring along the sign that's leaned on" {
+  unread = Skill { tests: 2, recent: [:overlooked, :overlooked] }
+  skills = Skills {
+    short_step: Skill { tests: 2, hits: 2, recent: [:named, :named] },
+    brief_stance: unread,
+    head_nod: unread,
+  }
+
+  expect skills.lean_on(:short_step)
+  expect deal(skills, 30, test_dice).condition.signs() == Signs { brief_stance: 1, arched_back: 5 }
+}
+
+test "a test of the arch doesn't bring along a mastered sign while another isn't" {
+  mastered = Skill { tests: 15, level: 1, hits: 3 }
+  skills = Skills {
+    short_step: mastered,
+    brief_stance: mastered,
+    head_nod: Skill { tests: 15, level: 1 },
+  }
+
+  expect deal(skills, 99, test_dice).condition.signs() == Signs { head_nod: 1, arched_back: 5 }
+}
+
 fn any_dice(edit rng: random.Rng) -> Dice { roll(rng.below(1 << 48), rng.below(1 << 48)) }
 
 fn traits(cow: Cow) -> List<Text> {
