@@ -48,6 +48,14 @@ pub fn deal(skills: Skills, cows_seen: Int, dice: Dice) -> Cow {
       and total(shown) == shown.strength(sign) + if sign.locates { 0 } else { faint }
   }
 
+  // That other sign is never one that he leans on, and he can't be further along with it than with
+  // one that could have come instead.
+  claim if result.tested == :arched_back {
+    every trace: Sign {
+      if trace.locates and shown.strength(trace) > 0 { is_least_help(skills, trace) }
+    }
+  }
+
   claim if result.tested is none and dice.answer != :sound {
     every sign: Sign { shown.strength(sign) == skills.level_in_a_mix(sign) }
   }
@@ -66,6 +74,17 @@ pub fn deal(skills: Skills, cows_seen: Int, dice: Dice) -> Cow {
 
 spec fn total(shown: Signs) -> Int {
   shown.short_step + shown.brief_stance + shown.head_nod + shown.arched_back
+}
+
+spec fn is_least_help(skills: Skills, trace: Sign) -> Bool {
+  not skills.lean_on(trace) and every other: Sign {
+    (chosen, passed_over) = (skills.at(trace), skills.at(other))
+    if other.locates {
+      passed_over.level < chosen.level
+        or (passed_over.level == chosen.level
+          and (skills.lean_on(other) or passed_over.hits >= chosen.hits))
+    }
+  }
 }
 
 pub proof fn looks_never_hint(skills: Skills, cows_seen: Int, dice: Dice, other: Dice) {
