@@ -23,7 +23,7 @@ There are four signs, each with five strengths from obvious to faint. A short st
 - Three passed tests in a row fade a sign by one strength, and two failed ones in a row bring it back by one. Three in a row at its faintest master it.
 - You *lean on* a sign if, over the last six tests of each, your pass rate with it is at least 50 points above that with some locating sign that has faded no further. Each needs two tests to count. Both signs' tests are marked as the first sign's would be. So when the arch is in question, calling any leg passes the other sign's tests too: if you pass both tests of the arch and name the wrong leg in both tests of the nod, you saw all four cows to be lame, and don't lean on the arch. You would if you'd called the nodding cows sound.
 - A sign that you lean on is drawn two strengths fainter, down to faint, on cows that show every sign.
-- The brief asks both that signs be tested one at a time and that a lame cow always show which leg is sore. An arched back alone would break the second rule, so its test also has a faint trace of your least mastered locating sign. Calling any leg passes it, though a wrong leg still counts as a confusion. So that calling every cow lame doesn't fade the arch, calling a sound cow lame counts as a miss in its run, though not as one of its last six tests.
+- The brief asks both that signs be tested one at a time and that a lame cow always show which leg is sore. An arched back alone would break the second rule, so its test also has a faint trace of your least mastered locating sign. That's the plainest of them, and among equals one that you don't lean on, with the shortest run. Calling any leg passes it, though a wrong leg still counts as a confusion. So that calling every cow lame doesn't fade the arch, calling a sound cow lame counts as a miss in its run, though not as one of its last six tests.
 
 ## The rules, and how they're checked
 
@@ -35,7 +35,7 @@ The claims are in site/src/rules/, with a few in chance.stet, round.stet and app
 | A lame cow always shows a sign that identifies her sore leg. | Her gait points to that leg, by at least 14 cm between the pair's steps, 6% of a stride on the ground or a 4 cm nod, and never points to a good leg. A sign that she wasn't given isn't in her gait. The study pen's rule keeps her last locating sign. | That the drawing follows the gait. The onlooker finds each leg, in each heading, by each locating sign at its faintest, and checks that each limb runs from her body to its own hoof. She's in full view for three strides on a phone. |
 | Left and right are the cow's own. | The side that faces you follows from her heading. Her heading has no effect on her condition, and walking her back changes her heading and not the cow. | That her near legs are the ones painted in front and lower on the ground. That each button of the pad is by its own leg of the cow seen from above, and that the map of mix-ups and the chart are labelled to match. |
 | Coat and size never hint at the answer. | Her looks and heading come from one random draw and nothing else. Her answer and signs come from a second draw and your record. The dice are rolled once, and the cow that's dealt from them is the one who's sent in, with her own heading. This assumes that the browser's two draws are independent. | That the dice are fair, over 100,000 cows. That she's drawn with the looks that she was dealt, for every coat, 12 sizes, both headings and all five answers. That until she's called, only her walk tells her from a sound cow. |
-| Signs are tested one at a time. | A test has its sign at your level and no other, apart from the arch's one faint companion. The sign is one that has had the fewest tests, unless the dice say to follow a run. | That she's dealt from your saved record, and drawn with just those signs, at each strength. Which run is followed, and which sign keeps the arch company. |
+| Signs are tested one at a time. | A test has its sign at your level and no other, apart from the arch's one faint companion, which is your least mastered and never one that you lean on. The sign is one that has had the fewest tests, unless the dice say to follow a run. | That she's dealt from your saved record, and drawn with just those signs, at each strength. Which run is followed. |
 | Mastered signs get subtler. | A level moves by the runs above, and only on a test of that sign or, to bring the arch back, on a false alarm. A lower strength is a smaller departure from a sound walk. | That the drawing departs by that much. That someone who only guesses masters nothing in 500 cows, for 31 habits of guessing, though luck can fade a sign for a while. |
 | A sign that you depend on is weakened. | Each sign's last six tests are kept, and a sign is leaned on just when the rule above says so. On a cow with every sign it's then dealt two strengths fainter, down to faint, and the others are dealt at their levels. You never lean on all three locating signs, or on any if you named every leg in those tests. | That she's drawn so, for each of the four signs. |
 | Side and front-to-back confusions are tracked. | Each call gets the verdict that fits it, and is tallied once. Each verdict's total is the sum of its calls in the tally. | That the page records the call that you made, and saves it. The map, the table and the totals that it shows. |

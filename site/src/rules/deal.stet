@@ -123,15 +123,20 @@ fn test_of(skills: Skills, sign: Sign) -> Limp {
 
 // This is the sign that's least likely to give her away before her arched back does.
 fn least_mastered_locator(skills: Skills) -> Sign {
-  claim result.locates
-  claim every sign: Sign {
-    not sign.locates or skills.at(sign).level <= skills.at(result).level
-  }
+  claim result.locates and is_least_help(skills, result)
 
+  proof skill.some_locating_sign_is_left(skills)
   var weakest = Sign.short_step
-  if skills.brief_stance.level > skills.at(weakest).level { weakest = :brief_stance }
-  if skills.head_nod.level > skills.at(weakest).level { weakest = :head_nod }
+  if is_less_mastered(skills, :brief_stance, weakest) { weakest = :brief_stance }
+  if is_less_mastered(skills, :head_nod, weakest) { weakest = :head_nod }
   weakest
+}
+
+fn is_less_mastered(skills: Skills, sign: Sign, other: Sign) -> Bool {
+  (own, rival) = (skills.at(sign), skills.at(other))
+  if own.level != rival.level { return own.level > rival.level }
+  if skills.lean_on(sign) != skills.lean_on(other) { return skills.lean_on(other) }
+  own.hits < rival.hits
 }
 
 fn mix(skills: Skills) -> Limp {

@@ -193,6 +193,13 @@ pub proof fn some_locating_sign_is_left(skills: Skills) {
     or not skills.lean_on(:brief_stance)
     or not skills.lean_on(:head_nod)
 
+  // One that's left is as plain as any of the three.
+  spec plainest =
+    max(skills.short_step.level, max(skills.brief_stance.level, skills.head_nod.level))
+  claim (skills.short_step.level == plainest and not skills.lean_on(:short_step))
+    or (skills.brief_stance.level == plainest and not skills.lean_on(:brief_stance))
+    or (skills.head_nod.level == plainest and not skills.lean_on(:head_nod))
+
   // A 50-point lead needs half of one sign's tests passed and at most half of the other's, so no
   // ring of signs can each be ahead of the next.
   prove every sign: Sign {
