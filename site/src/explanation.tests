@@ -29,6 +29,11 @@ test "a wrong end is explained by a sign that she really shows" {
     == "A head lifts for a sore front foot, and dips for a sore hind."
 }
 
+test "someone who missed a nod isn't sent to watch a foot that moves soundly" {
+  expect correction(:lame(:left_hind, Signs { head_nod: 5 }), :sound, :leftward)
+    == "Play her in slow motion, and watch her head."
+}
+
 test "every wrong call is corrected, and no other" (condition: Condition, called: Answer) {
   expect (correction(condition, called, :leftward) is none) == (condition.answer() == called)
 }
