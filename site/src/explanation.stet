@@ -2,7 +2,7 @@
 import ./rules/deal { Cow }
 import ./rules/gait { Gait, gait_of }
 import ./rules/legs { Answer, Heading, Leg, judge }
-import ./rules/signs { Condition, Sign, strength_word }
+import ./rules/signs { Condition, Sign, Signs, strength_word }
 import ./rules/skill { Skill, Skills, hits_to_fade }
 
 pub data Finding { key title: Text, detail: Text }
@@ -58,8 +58,22 @@ pub fn correction(condition: Condition, called: Answer, heading: Heading) -> Tex
     :wrong_side => which_side(sore, heading)
     :wrong_end => which_end
     :diagonal => "{which_end} {which_side(sore, heading)}"
-    :missed => "Play her in slow motion, and watch the orange foot."
+    :missed => "Play her in slow motion, and watch {listed(parts_to_watch(shown))}."
   }
+}
+
+fn parts_to_watch(shown: Signs) -> List<Text> {
+  var parts = List<Text>()
+  if shown.short_step > 0 or shown.brief_stance > 0 { parts.push("the orange foot") }
+  if shown.head_nod > 0 { parts.push("her head") }
+  if shown.arched_back > 0 { parts.push("her back") }
+  parts
+}
+
+// Joins them as in "a, b and c".
+fn listed(items: [Text]) -> Text {
+  if items.size < 3 { return items.join(" and ") }
+  "{items[..items.size - 1].join(", ")} and {items[items.size - 1]}"
 }
 
 fn which_side(sore: Leg, heading: Heading) -> Text {
@@ -83,7 +97,7 @@ pub fn coaching(cow: Cow, before: Skills, after: Skills) -> Text? {
   weakened =
     Sign.all.filter(sign => before.lean_on(sign) and shown.strength(sign) < before.at(sign).level)
   if weakened.is_empty() { return none }
-  "You lean on {weakened.map(sign => "the {sign.words()}").join(" and ")}, so she showed you less of that."
+  "You lean on {listed(weakened.map(sign => "the {sign.words()}"))}, so she showed you less of that."
 }
 
 fn purpose(sign: Sign) -> Text {

@@ -34,6 +34,12 @@ test "someone who missed a nod isn't sent to watch a foot that moves soundly" {
     == "Play her in slow motion, and watch her head."
 }
 
+test "someone who missed every sign is sent to watch them all" {
+  shown = Signs { short_step: 5, brief_stance: 5, head_nod: 5, arched_back: 5 }
+  expect correction(:lame(:left_hind, shown), :sound, :leftward)
+    == "Play her in slow motion, and watch the orange foot, her head and her back."
+}
+
 test "every wrong call is corrected, and no other" (condition: Condition, called: Answer) {
   expect (correction(condition, called, :leftward) is none) == (condition.answer() == called)
 }
