@@ -1,5 +1,5 @@
 import test_tabs { BrowserTab, css, open_blank_tab, open_tab, role, wait }
-import ./onlooker { diagnose, open_page, position }
+import ./onlooker { diagnose, open_page, position, watch_a_stride }
 import ./sight { read, survey }
 
 with test_tabs
@@ -163,6 +163,16 @@ test "an arched back raises the middle of her spine" {
   expect (tab.attribute(css(".cow .body"), "d") else "").contains("Q -2.00 -140.00 ")
   tab.type("Arched back", "5")
   expect (tab.attribute(css(".cow .body"), "d") else "").contains("Q -2.00 -159.50 ")
+}
+
+test "her spine is raised by as much as the chart says" {
+  tab = open_page()
+  tab.click("Study pen")
+  tab.type("Arched back", "0")
+  level = watch_a_stride(tab).back
+  tab.type("Arched back", "5")
+  raised = watch_a_stride(tab).back - level
+  expect tab.texts(css(".topline > :last-child")) == ["Back arched {raised.to_fixed(0)} cm"]
 }
 
 test "a planted hoof stands in its own print, and keeps its place on the passing ground" {
