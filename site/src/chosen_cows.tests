@@ -133,7 +133,21 @@ fn expect_to_show(seen: Sighting, shown: Signs) {
   expect seen.back.is_near([140.25, 143.87, 146.28, 149.9, 153.52, 158.34][shown.arched_back], 0.1)
 }
 
-test "a cow who tests a sign is drawn with that sign alone, at the learner's level" {
+// The number in this part of the chart, or 0 if it has only words, such as "Head steady".
+fn figure(tab: BrowserTab, selector: Str) -> F64 {
+  [text] = tab.texts(css(".chart {selector}")) else panic("there's one {selector}")
+  text.words().list().filter_map(word => word.to_float()).first() else 0.0
+}
+
+// A stride takes 1.5 s, and the middle of a level back is 140.25 cm high.
+fn expect_the_chart_to_agree(tab: BrowserTab, seen: Sighting) {
+  expect seen.step.is_near(figure(tab, ".marked .step"), 0.1)
+  expect seen.stance.is_near(100.0 * figure(tab, ".marked .down") / 1.5, 2.0)
+  expect seen.nod.is_near(figure(tab, ".topline > :first-child"), 1.2)
+  expect (seen.back - 140.25).is_near(figure(tab, ".topline > :last-child"), 0.1)
+}
+
+test "a cow who tests a sign is drawn with that sign alone, at the learner's level, and charted so" {
   set_time_limit(3m)
   sign = each(Sign.all)
   tab = open_page()
@@ -153,6 +167,7 @@ test "a cow who tests a sign is drawn with that sign alone, at the learner's lev
     companion = if sign == :arched_back { Signs { short_step: 1 } } else { Signs {} }
     expect_to_show(seen, companion.changed(sign, level))
     tab.click(seen.answer)
+    expect_the_chart_to_agree(tab, seen)
   }
 }
 
