@@ -39,7 +39,7 @@ The claims are in site/src/rules/, with a few in chance.stet, round.stet and app
 | Mastered signs get subtler. | A level moves by the runs above, and only on a test of that sign or, to bring the arch back, on a false alarm. A lower strength is a smaller departure from a sound walk. | That the drawing departs by that much. That someone who only guesses masters nothing in 500 cows, for 31 habits of guessing, though luck can fade a sign for a while. |
 | A sign that you depend on is weakened. | Each sign's last six tests are kept, and a sign is leaned on just when the rule above says so. On a cow with every sign it's then dealt two strengths fainter, down to faint, and the others are dealt at their levels. You never lean on all three locating signs, or on any if you named every leg in those tests. | That she's drawn so, for each of the four signs. |
 | Side and front-to-back confusions are tracked. | Each call gets the verdict that fits it, and is tallied once. Each verdict's total is the sum of its calls in the tally. | That the page records the call that you made, and saves it. The map, the table and the totals that it shows. |
-| The chart explains the answer. | A foot's bars cover just the moments when the gait has it on the ground. The cow who's reviewed is the one who was called. | The figures and words that are shown, and that the advice points at a part of her that gives her away. |
+| The chart explains the answer. | A foot's bars cover just the moments when the gait has it on the ground. The cow who's reviewed is the one who was called. | The figures and words that are shown, that those figures are the ones that were drawn, and that the advice points at a part of her that gives her away. |
 
 The *onlooker* is a test helper that's never told the answer. It goes by where her head, hooves and limbs are drawn, and by what's painted over what. It reads the drawing's figures and not its pixels, and tests in Chromium check that the style sheets leave those shapes in their places. No test sees color or opacity, so look at the page after changing either.
 

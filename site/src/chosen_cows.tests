@@ -130,7 +130,7 @@ fn expect_to_show(seen: Sighting, shown: Signs) {
   expect seen.step.is_near([72.0, 65.0, 62.0, 58.0, 53.0, 47.0][shown.short_step], 0.1)
   expect seen.stance.is_near([68.0, 62.0, 59.0, 53.0, 47.0, 41.0][shown.brief_stance], 1.67)
   expect seen.nod.is_near([0.0, 4.0, 7.0, 11.0, 16.0, 22.0][shown.head_nod], 1.2)
-  expect seen.back.is_near([140.25, 143.87, 146.28, 149.9, 153.52, 158.34][shown.arched_back], 0.1)
+  expect seen.back.is_near([140.25, 144.25, 146.25, 150.25, 153.25, 158.25][shown.arched_back], 0.1)
 }
 
 // The number in this part of the chart, or 0 if it has only words, such as "Head steady".

@@ -7,7 +7,7 @@ test "each sign that she shows is described with its own figures" {
     "Short step, moderate: Her right hind steps 58 cm, its partner 86 cm.",
     "Brief stance, slight: Her right hind is down 0.89 s, its partner 1.02 s.",
     "Head nod, faint: Her head dips 4 cm as her right hind takes her weight.",
-    "Arched back, obvious: Her spine is raised 15 cm, so she hurts somewhere.",
+    "Arched back, obvious: Her spine is raised 18 cm, so she hurts somewhere.",
   ]
   expect findings(:lame(:left_front, Signs { head_nod: 5 })).map(it => it.detail)
     == ["Her head lifts 22 cm as her left front takes her weight."]

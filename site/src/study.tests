@@ -109,10 +109,10 @@ test "the chart shows each sign on the row of the sore leg" {
   expect bars(tab, "left_front") == ["34+41", "134+41"]
   expect tab.texts(css(".down")) == ["0.61 s", "1.02 s", "1.02 s", "1.02 s"]
   expect tab.texts(css(".step")) == ["62 cm", "82 cm", "72 cm", "72 cm"]
-  expect tab.texts(css(".topline")) == ["Head lifts 16 cm Back arched 11 cm"]
+  expect tab.texts(css(".topline")) == ["Head lifts 16 cm Back arched 13 cm"]
   expect (tab.attribute(css(".trace"), "points") else "").contains(" 59,-16.0 ")
   tab.click("Right hind")
-  expect tab.texts(css(".topline")) == ["Head dips 16 cm Back arched 11 cm"]
+  expect tab.texts(css(".topline")) == ["Head dips 16 cm Back arched 13 cm"]
   expect (tab.attribute(css(".trace"), "points") else "").contains(" 84,16.0 ")
 }
 
@@ -162,7 +162,7 @@ test "an arched back raises the middle of her spine" {
   tab.type("Arched back", "0")
   expect (tab.attribute(css(".cow .body"), "d") else "").contains("Q -2.00 -140.00 ")
   tab.type("Arched back", "5")
-  expect (tab.attribute(css(".cow .body"), "d") else "").contains("Q -2.00 -159.50 ")
+  expect (tab.attribute(css(".cow .body"), "d") else "").contains("Q -2.00 -159.35 ")
 }
 
 test "her spine is raised by as much as the chart says" {

@@ -15,15 +15,16 @@ pub fn head_at(lift: F64) -> Head {
 
 fn Head.place(self, x: F64, y: F64) -> Point { @poll + at(x, y).turned(@tilt) }
 
-// Her trunk and neck, clockwise from the root of her tail.
+// Her trunk and neck, clockwise from the root of her tail. A rounded corner rises by 3/4 of its own
+// lift and 1/8 of each neighbor's, so the middle of her back rises by just `arch`.
 pub fn body(arch: F64, head: Head) -> Text {
   lift = -137.0 - head.poll.y
   rounded_shape([
-    at(-82.0, -139.0 + arch * 0.3), at(-62.0, -143.0), at(-46.0, -145.0 - arch * 0.35),
-    at(-30.0, -141.0 - arch * 0.95), at(-2.0, -140.0 - arch * 1.3), at(26.0, -141.0 - arch * 0.9),
+    at(-82.0, -139.0 + arch * 0.25), at(-62.0, -143.0), at(-46.0, -145.0 - arch * 0.3),
+    at(-30.0, -141.0 - arch * 0.8), at(-2.0, -140.0 - arch * 1.075), at(26.0, -141.0 - arch * 0.75),
     at(50.0, -146.0), at(76.0, -137.0 - lift * 0.4), head.place(4.0, -1.0), head.place(12.0, 14.0),
     head.place(4.0, 30.0), at(88.0, -98.0 - lift * 0.35), at(78.0, -72.0), at(52.0, -69.0),
-    at(24.0, -63.0 - arch * 0.4), at(-10.0, -60.0 - arch * 0.5), at(-40.0, -72.0 - arch * 0.2),
+    at(24.0, -63.0 - arch * 0.33), at(-10.0, -60.0 - arch * 0.42), at(-40.0, -72.0 - arch * 0.17),
     at(-62.0, -88.0), at(-78.0, -112.0),
   ])
 }

@@ -26,11 +26,11 @@ data Amounts { step_lost: Int, stance_lost: Int, nod: Int, arch: Int }
 
 table amounts(strength: Strength) -> Amounts {
   0    => Amounts { step_lost: 0, stance_lost: 0, nod: 0, arch: 0 }
-  1    => Amounts { step_lost: 7, stance_lost: 6, nod: 4, arch: 3 }
-  2    => Amounts { step_lost: 10, stance_lost: 9, nod: 7, arch: 5 }
-  3    => Amounts { step_lost: 14, stance_lost: 15, nod: 11, arch: 8 }
-  4    => Amounts { step_lost: 19, stance_lost: 21, nod: 16, arch: 11 }
-  else => Amounts { step_lost: 25, stance_lost: 27, nod: 22, arch: 15 }
+  1    => Amounts { step_lost: 7, stance_lost: 6, nod: 4, arch: 4 }
+  2    => Amounts { step_lost: 10, stance_lost: 9, nod: 7, arch: 6 }
+  3    => Amounts { step_lost: 14, stance_lost: 15, nod: 11, arch: 10 }
+  4    => Amounts { step_lost: 19, stance_lost: 21, nod: 16, arch: 13 }
+  else => Amounts { step_lost: 25, stance_lost: 27, nod: 22, arch: 18 }
 }
 
 pub type Ticks = Int where 0 <= it < stride_ticks
