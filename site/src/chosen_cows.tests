@@ -197,3 +197,18 @@ test "a sound cow is drawn with no trace of any sign" {
   send_in(tab, dice_for(:sound, is_test: each(false, true)))
   expect_to_show(watch_a_stride(tab), Signs {})
 }
+
+test "a test that another tab has overtaken says that it doesn't count" {
+  (first, second) = (open_slow_page(), open_slow_page())
+  skills = Skills { short_step: Skill { hits: 2 } }
+  for tab in [first, second] {
+    send_in(tab, dice_for(:sore(:left_hind), is_test: true), skills: skills)
+  }
+
+  wait(2s)
+  for tab in [first, second] { tab.click("Left hind") }
+  expect first.has_text(css(".coaching"), "it fades from obvious to clear")
+  expect second.texts(css(".coaching")) == [
+    "She tested the short step alone. It changed strength in another tab, so she doesn't count toward it.",
+  ]
+}
