@@ -1,5 +1,6 @@
 import ./rules/look { model }
-import ./rules/signs { Signs }
+import ./rules/progress { Progress }
+import ./rules/skill { Level }
 
 test "each sign that she shows is described with its own figures" {
   shown = Signs { short_step: 3, brief_stance: 2, head_nod: 1, arched_back: 5 }
@@ -52,6 +53,28 @@ test "a test's result says how far the sign has to go" {
     == "That's two misses in a row, so it goes back from faint to slight."
   expect progress_made(Skill { level: 1 }, Skill { level: 1, misses: 1 })
     == "Get 3 in a row to master it."
+}
+
+type Run = Int where 0 <= it < hits_to_fade
+
+test "the coaching speaks of a run just when the call has moved one" (
+  level: Level,
+  hits: Run,
+  dealt_at: Level,
+  sign: Sign,
+  is_test: Bool,
+  truth: Answer,
+  called: Answer,
+) {
+  var before = Skills {}
+  before.at(sign) = Skill { level, hits }
+  condition = signs.condition_of(truth, Signs { short_step: 1 }.changed(sign, dealt_at))
+  tested = if is_test and truth != :sound { some(sign) } else { none }
+  cow = Cow { look: model, heading: :leftward, condition, tested }
+  var progress = Progress { skills: before }
+  progress.record(cow, called, true)
+  words = coaching(cow, before, progress.skills) else ""
+  expect (words.contains("in a row") or words.contains("mastered")) == (progress.skills != before)
 }
 
 test "a cow whose sign was turned down says so" {
