@@ -21,6 +21,7 @@ There are four signs, each with five strengths from obvious to faint. A short st
 
 - Each of the five answers is equally likely for every cow. Among the first three cows, a lame one shows every sign. After that, two lame cows in three test a single sign, and the rest show them all.
 - Three passed tests in a row fade a sign by one strength, and two failed ones in a row bring it back by one. Three in a row at its faintest master it.
+- A test doesn't count toward its sign if another tab has changed that sign's strength since she was sent in, though the call is still tallied.
 - You *lean on* a sign if, over the last six tests of each, your pass rate with it is at least 50 points above that with some locating sign that has faded no further. Each needs two tests to count. Both signs' tests are marked as the first sign's would be. So when the arch is in question, calling any leg passes the other sign's tests too: if you pass both tests of the arch and name the wrong leg in both tests of the nod, you saw all four cows to be lame, and don't lean on the arch. You would if you'd called the nodding cows sound.
 - A sign that you lean on is drawn two strengths fainter, down to faint, on cows that show every sign.
 - The brief asks both that signs be tested one at a time and that a lame cow always show which leg is sore. An arched back alone would break the second rule, so its test also has a faint trace of your least mastered locating sign. That's the plainest of them, and among equals one that you don't lean on, with the shortest run. Calling any leg passes it, though a wrong leg still counts as a confusion. So that calling every cow lame doesn't fade the arch, calling a sound cow lame counts as a miss in its run, though not as one of its last six tests.

@@ -84,6 +84,10 @@ fn which_side(sore: Leg, heading: Heading) -> Text {
 // What this cow was for, and what the call has changed.
 pub fn coaching(cow: Cow, before: Skills, after: Skills) -> Text? {
   if cow.tested is some(sign) {
+    if after.at(sign) == before.at(sign) {
+      return "{purpose(sign)} It changed strength in another tab, so she doesn't count toward it."
+    }
+
     return "{purpose(sign)} {progress_made(before.at(sign), after.at(sign))}"
   }
 
