@@ -49,3 +49,13 @@ test "nothing that someone clicks or types at random breaks the page" {
   tab.set_frame_rate(4)
   tab.run_random_steps(80)
 }
+
+test "on a phone that's held sideways, the verdict is in view after a call" {
+  tab = open_tab("/")
+  tab.set_frame_rate(10)
+  tab.resize(740, 360)
+  tab.click("Send in the first cow")
+  wait(2s)
+  tab.click("Sound")
+  expect tab.bounding_box(css("#verdict")).y >= 0.0
+}
