@@ -127,3 +127,49 @@ test "a cow of any size is in full view for three strides, even on a phone" {
     wait(750ms)
   }
 }
+
+// Short, narrow and upright windows. In the last three, the lane stays put as the rest scrolls.
+const windows: List<(Int, Int)> = [
+  (1280, 600), (740, 360), (320, 500), (375, 553), (360, 660), (640, 700), (700, 760),
+]
+
+fn open_window(width: Int, height: Int) -> BrowserTab {
+  tab = open_tab("/")
+  tab.set_frame_rate(10)
+  tab.resize(width, height)
+  tab
+}
+
+// A browser scrolls by whole pixels, so this allows for the part of one that's left over.
+fn expect_in_view(tab: BrowserTab, target: Str, height: Int) {
+  whole = tab.bounding_box(target)
+  box = BoundingBox { ..whole, y: whole.y + 1.0, height: whole.height - 2.0 }
+  expect 0.0 <= box.y and box.y + box.height <= F64(height)
+  expect not box.overlaps(tab.bounding_box(css(".stage")))
+}
+
+test "in any window, a call leaves its verdict in view, however it's made" {
+  set_time_limit(2m)
+  (width, height) = each(windows)
+  tab = open_window(width, height)
+  for way in ["key", "Left front", "Sound"] {
+    tab.press("n")
+    wait(2s)
+    if way == "key" { tab.press("x") } else { tab.double_click(way) }
+    expect_in_view(tab, css("#verdict"), height)
+  }
+}
+
+test "in any window, the lane doesn't hide a control that the keyboard has reached" {
+  set_time_limit(2m)
+  (width, height) = each(windows)
+  tab = open_window(width, height)
+  tab.click("Study pen")
+  tab.focus("Arched back")
+  for _ in 0..8 {
+    tab.press("shift+tab")
+    expect_in_view(tab, css(":focus"), height)
+  }
+
+  expect tab.is_focused("Left front")
+}
