@@ -10,6 +10,8 @@
   --tint: light-dark(#e9f0dc, #2c3627);
   --rule: light-dark(#e2d9c4, #3a3b32);
 
+  --lane-shape: 560 / 256;
+
   /* Orange marks the sore leg, so mistakes are shown in other colors. */
   --sore: #e8501a;
   --sore-text: light-dark(#b8380a, #ff9466);
@@ -75,9 +77,15 @@ h1 em { color: var(--sore-text); }
 /* In one column, the cow stays in view while her chart and her sliders scroll under her. */
 @media (max-width: 60rem) and (min-height: 40rem) and (orientation: portrait) {
   .stage { position: sticky; top: 0; z-index: 1; }
+
+  /* Whatever is scrolled into view has to clear the lane and its row of buttons. */
+  .workbench .panel * { scroll-margin-top: calc(100vw / (var(--lane-shape)) + 3rem); }
 }
 
 @media (max-width: 40rem) {
+  /* A phone sees less of the lane, so that the cow stays large. */
+  :root { --lane-shape: 3 / 2; }
+
   .controls { gap: 0.3rem; padding-inline: 0.4rem; }
   .controls button { padding-inline: 0.5rem; font-size: 0.8125rem; }
   .controls .play { min-width: 4.75rem; }

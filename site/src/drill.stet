@@ -133,6 +133,9 @@ view Result(review: Review) {
   live truth = review.cow.condition.answer()
   live verdict = legs.judge(@truth, review.called)
 
+  // The browser scrolls to the button that takes the focus, which can push the verdict out of view.
+  task show_the_verdict { Window.scroll_into_view("verdict") }
+
   <aside class="panel">
     <hgroup id="verdict" class.correct={@verdict == :correct}>
       <h2>

@@ -1,9 +1,4 @@
-.lane { display: block; width: 100%; aspect-ratio: 560 / 256; }
-
-/* A phone sees less of the lane, so that the cow stays large. */
-@media (max-width: 40rem) {
-  .lane { aspect-ratio: 3 / 2; }
-}
+.lane { display: block; width: 100%; aspect-ratio: var(--lane-shape); }
 
 .cloud { fill: #fff; opacity: 0.85; }
 .hill { fill: #b3cf9f; }
