@@ -1,5 +1,5 @@
 import json
-import test_tabs { BrowserTab, css, open_tab, wait }
+import test_tabs { BrowserTab, css, open_tab, role, wait }
 import ./rules/legs { Answer }
 import ./rules/progress { Call }
 import ./rules/skill { Skill }
@@ -109,4 +109,18 @@ test "a damaged record doesn't stop the drill" {
   tab.click("Sound")
   tab.click("Your record")
   expect totals(tab)[0] == "1"
+}
+
+test "the keyboard can find out what each recent mistake was" {
+  var progress = example()
+  progress.recent.push(call(:sound, :sore(:left_hind)))
+  tab = open_record(progress)
+  var tips = List<Text>()
+  for _ in 0..6 {
+    tab.press("tab")
+    wait(1s)
+    tips.append(tab.texts(role(:tooltip)))
+  }
+
+  expect tips == ["Wrong side", "Wrong side", "False alarm"]
 }
