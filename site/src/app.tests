@@ -1,4 +1,4 @@
-import test_tabs { css, open_tab, wait }
+import test_tabs { BrowserTab, css, open_tab, wait }
 
 with test_tabs
 
@@ -58,4 +58,30 @@ test "on a phone that's held sideways, the verdict is in view after a call" {
   wait(2s)
   tab.click("Sound")
   expect tab.bounding_box(css("#verdict")).y >= 0.0
+}
+
+// Counts what has a tooltip that the Tab key doesn't stop at.
+fn tips_out_of_reach(tab: BrowserTab) -> Int {
+  tab.count(
+    css(":is([data-tip], [title]):not(button:enabled, input:enabled, a[href], [tabindex='0'])")
+  )
+}
+
+test "no screen has a tooltip that only a mouse can see" {
+  tab = open_tab("/")
+  tab.set_frame_rate(10)
+  for _ in 0..3 {
+    expect tips_out_of_reach(tab) == 0
+    tab.press("n")
+    wait(2s)
+    expect tips_out_of_reach(tab) == 0
+    tab.press("x")
+  }
+
+  for place in ["Study pen", "Your record"] {
+    tab.click(place)
+    expect tips_out_of_reach(tab) == 0
+  }
+
+  expect tab.count(css("[data-tip]")) > 0
 }
