@@ -10,9 +10,13 @@ pub view RecentCalls(progress: Progress) {
     <ol>
       for i, call in progress.recent key i {
         verdict = call.verdict()
-        <li class.correct={verdict == :correct} aria-label={verdict.label} data-tip={verdict.label}>
-          <Icon name={if verdict == :correct { icons.check } else { icons.x }}/>
-        </li>
+        if verdict == :correct {
+          <li class="correct" aria-label={verdict.label}><Icon name={icons.check}/></li>
+        } else {
+          <li tabindex="0" aria-label={verdict.label} data-tip={verdict.label}>
+            <Icon name={icons.x}/>
+          </li>
+        }
       }
     </ol>
   </div>
