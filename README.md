@@ -10,6 +10,7 @@ To run it, with Node 22.15 or later:
 
     stet run --watch    # serves it at http://127.0.0.1:8080
     stet test           # runs the tests, some of them in Chromium
+    test/colors.py      # checks the cow's colors, as `stet test --scripts` also does
     stet prove          # proves the claims
     stet release        # writes the site to site/dist
 
@@ -42,7 +43,7 @@ The claims are in site/src/rules/, with a few in chance.stet, round.stet and app
 | Side and front-to-back confusions are tracked. | Each call gets the verdict that fits it, and is tallied once. Each verdict's total is the sum of its calls in the tally. | That the page records the call that you made, and saves it. The map, the table and the totals that it shows. |
 | The chart explains the answer. | A foot's bars cover just the moments when the gait has it on the ground. The cow who's reviewed is the one who was called. | The figures and words that are shown, that those figures are the ones that were drawn, and that the advice points at a part of her that gives her away. |
 
-The *onlooker* is a test helper that's never told the answer. It goes by where her head, hooves and limbs are drawn, and by what's painted over what. It reads the drawing's figures and not its pixels, and tests in Chromium check that the style sheets leave those shapes in their places. No test sees color or opacity, so look at the page after changing either.
+The *onlooker* is a test helper that's never told the answer. It goes by where her head, hooves and limbs are drawn, and by what's painted over what. It reads the drawing's figures and not its pixels, and tests in Chromium check that the style sheets leave those shapes in their places. test/colors.py reads screenshots of each coat at one moment of her walk. It checks that her limbs, hooves, prints, body and head stand out from the scenery, that her far legs are darker, and that only her sore hoof turns orange, once she's called. No test sees the colors of the chart or the rest of the page.
 
 Nobody has tested whether a person can see the faintest signs, or whether the drill helps with real cows.
 

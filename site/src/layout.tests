@@ -9,7 +9,7 @@ with test_tabs, Chance = LoadedDice {}
 
 const labels = ["Left front", "Right front", "Left hind", "Right hind"]
 
-fn middle(box: BoundingBox) -> Spot {
+pub fn middle(box: BoundingBox) -> Spot {
   Spot { x: box.x + box.width / 2.0, y: box.y + box.height / 2.0 }
 }
 
@@ -67,11 +67,17 @@ test "the map of mix-ups has her feet where the pad has them" {
   }
 }
 
+// The picture is 560 by 256 about the point (0, -84), and is cropped to fill the lane.
+fn zoom(lane: BoundingBox) -> F64 { max(lane.width / 560.0, lane.height / 256.0) }
+
+pub fn on_screen(drawn: Spot, lane: BoundingBox) -> Spot {
+  center = middle(lane)
+  Spot { x: center.x + drawn.x * zoom(lane), y: center.y + (drawn.y + 84.0) * zoom(lane) }
+}
+
 // The onlooker reads the drawing's figures, so this checks that the browser paints her by them.
 fn expect_painted_as_drawn(tab: BrowserTab) {
-  // The picture is 560 by 256 about the point (0, -84), and is cropped to fill the lane.
   lane = tab.bounding_box(css(".lane"))
-  (center, zoom) = (middle(lane), max(lane.width / 560.0, lane.height / 256.0))
   shapes = survey(tab, ["hoof", "limb", "body", "head"])
   expect shapes.size == 10
   for shape in shapes {
@@ -82,10 +88,7 @@ fn expect_painted_as_drawn(tab: BrowserTab) {
     }
 
     painted = middle_of(tab, css(shape.selector))
-    expect painted.distance(Spot {
-      x: center.x + drawn.x * zoom,
-      y: center.y + (drawn.y + 84.0) * zoom,
-    }) < 3.0 * zoom
+    expect painted.distance(on_screen(drawn, lane)) < 3.0 * zoom(lane)
   }
 }
 

@@ -1,0 +1,64 @@
+// Takes the screenshots for test/colors.py, since a page test can't read a drawing's pixels.
+import test_tabs { BrowserTab, css, open_tab, wait }
+import ./chance { Chance, LoadedDice, dice_for }
+import ./layout { middle, on_screen }
+import ./rules/legs { Heading }
+import ./rules/look { Coat, Look }
+import ./sight { Spot, survey }
+
+with test_tabs, Chance = LoadedDice {}
+
+// Saves a picture of a cow with this coat before she's called, and one after. Her near hind is
+// sore. It returns where her parts are in both, as in "@ jersey hoof 120 240;".
+pub fn take_portraits(coat: Coat) -> Text {
+  heading = Heading.all[Int(coat) % 2]
+  sore = legs.leg_at(heading.near_side(), :hind)
+  Chance.dice = dice_for(:sore(sore), heading: heading, look: Look { name: "Meg", coat })
+  tab = open_tab("/")
+  tab.set_frame_rate(10)
+  tab.set_dark_mode(Int(coat) >= 3)
+  tab.resize(700, 900)
+  tab.press("n")
+
+  // She's clear of both barns, and no leg hides another.
+  wait(5200ms)
+  tab.press("p")
+  parts = places(tab)
+  tab.screenshot("{coat.name}-uncalled")
+  tab.press("x")
+  expect places(tab) == parts
+  tab.screenshot("{coat.name}-called")
+  parts.map(((kind, spot)) => "@ {coat.name} {kind} {spot.x.round()} {spot.y.round()};").join("")
+}
+
+// A spot inside each part of her, from the first that's painted to the last.
+fn places(tab: BrowserTab) -> List<(Text, Spot)> {
+  lane = tab.bounding_box(css(".lane"))
+  shapes = survey(tab, ["hoof", "limb", "body", "head"])
+  var found = List<(Text, Spot)>()
+  for i, shape in shapes {
+    drawn = match shape.kind {
+      "hoof" => shape.spot(tab, x: -7.0, y: -4.0)
+      "head" => shape.spot(tab, x: 10.0, y: 25.0)
+      "body" => shape.spot(tab, y: -150.0)
+      else => shin(shape.outline(tab), shapes[i + 1].spot(tab))
+    }
+
+    found.push((shape.kind, on_screen(drawn, lane)))
+  }
+
+  // The last print of each foot that's still in the picture is the furthest from her legs.
+  for trail in [".far .front", ".far .hind", ".near .front", ".near .hind"] {
+    prints = tab.bounding_boxes(css("{trail}.prints ellipse")).map(box => middle(box))
+    last = prints.last_where(spot => lane.x + 5.0 < spot.x < lane.x + lane.width - 5.0)
+    found.push(("print", last else panic("{trail} has left no print")))
+  }
+
+  found
+}
+
+fn shin(limb: [Spot], toe: Spot) -> Spot {
+  edge = limb.filter(spot => 24.0 < spot.distance(toe) < 44.0)
+  count = F64(edge.size)
+  Spot { x: edge.sum(spot => spot.x) / count, y: edge.sum(spot => spot.y) / count }
+}
