@@ -22,6 +22,9 @@ with Chance = RandomChance {}
 claim never uses Chance.roll except [round.send_next_cow]
 claim never uses learner.record except [round.call]
 
+// A record is erased only when its learner has said so.
+claim before learner.forget() { dialog.confirm returned true }
+
 var place = Place.drill
 
 view Page() {

@@ -52,6 +52,7 @@ pub fn send_next_cow() {
 pub fn walk_her_back() {
   // It's the same cow, and each new pass shows her other side.
   claim @phase == old @phase and (@heading == old @heading) == (@passes == old @passes)
+  claim @passes == old @passes + if old @has_gone_in { 1 } else { 0 }
 
   if not @has_gone_in { return }
   @heading = @heading.reversed()
@@ -67,6 +68,9 @@ pub fn call(called: Answer) {
     or (@phase is :reviewing(review)
       and old @phase == :watching(review.cow)
       and review.called == called)
+
+  // A call that's made in time is taken, and no other is.
+  claim (@phase != old @phase) == old @can_call
 
   if not @can_call { return }
   :watching(cow) = @phase else return
