@@ -4,7 +4,7 @@ A drill that teaches hoof trimmers to find a cow's lame leg, and weakens whichev
 
 - **Drill.** A cow walks from one barn to the other. Pick a leg or call her sound, or walk her back to see her other side. She's then replayed with her sore leg marked, above a footfall chart that you can drag through. The keys are Q, W, A and S for the legs, X for sound, N for the next cow, B to walk her back and P to pause.
 - **Study pen.** Choose the sore leg yourself, and turn each sign up and down.
-- **Your record.** See how far each sign has faded, which you lean on, and which legs you mix up. It's kept in your browser.
+- **Your record.** See how far each sign has faded, which you lean on, and which legs you mix up. It's kept in your browser. If it can't be read, you start afresh, and its text is set aside under the key "progress.unread".
 
 To run it, with Node 22.15 or later:
 
@@ -16,15 +16,21 @@ To run it, with Node 22.15 or later:
 
 The cow is a simplification. Her figures were chosen to be teachable, aren't clinical measurements, and are given for a cow of middling size whatever size she's drawn.
 
+## Open questions for the owner
+
+- **Should a second look count toward mastery?** The brief gives an apprentice a few steps. He can pause her and walk her back as often as he likes, and such a call fades a sign just as a first-pass call does. The alternative is to count only unpaused first passes.
+- **Is the arch tested fairly?** Its test has to include a faint locating sign, so someone who reads every faint sign can master the arch without seeing it. And a false alarm counts against the arch, whatever misled him. The alternative is to stop testing the arch by itself.
+- **Are the faintest signs fair?** Nobody has tested whether a person can see them, or whether the drill helps with real cows. On a 360-pixel phone, the smallest cow's faint nod and faint arch are each about 3 pixels. A sound back sags by 4 cm, so a faint arch is a back that's about straight. The alternative is to raise the figures in rules/gait.stet.
+
 ## How the drill adapts
 
 There are four signs, each with five strengths from obvious to faint. A short step, a brief stance and a head nod each locate the sore leg. An arched back says only that she's lame.
 
 - Each of the five answers is equally likely for every cow. Among the first three cows, a lame one shows every sign. After that, two lame cows in three test a single sign, and the rest show them all.
-- Three passed tests in a row fade a sign by one strength, and two failed ones in a row bring it back by one. Three in a row at its faintest master it.
+- Three passed tests in a row fade a sign by one strength, and two failed ones in a row bring it back by one. Three in a row at its faintest master it, until the next miss.
 - A test doesn't count toward its sign if another tab has changed that sign's strength since she was sent in, though the call is still tallied.
 - You *lean on* a sign if, over the last six tests of each, your pass rate with it is at least 50 points above that with some locating sign that has faded no further. Each needs two tests to count. Both signs' tests are marked as the first sign's would be. So when the arch is in question, calling any leg passes the other sign's tests too: if you pass both tests of the arch and name the wrong leg in both tests of the nod, you saw all four cows to be lame, and don't lean on the arch. You would if you'd called the nodding cows sound.
-- A sign that you lean on is drawn two strengths fainter, down to faint, on cows that show every sign.
+- A sign that you lean on is drawn two strengths fainter, down to faint, on cows that show every sign. So one that's already faint stays as it is.
 - The brief asks both that signs be tested one at a time and that a lame cow always show which leg is sore. An arched back alone would break the second rule, so its test also has a faint trace of your least mastered locating sign. That's the plainest of them, and among equals one that you don't lean on, with the shortest run. Calling any leg passes it, though a wrong leg still counts as a confusion. So that calling every cow lame doesn't fade the arch, calling a sound cow lame counts as a miss in its run, though not as one of its last six tests.
 
 ## The rules, and how they're checked
@@ -44,8 +50,6 @@ The claims are in site/src/rules/, with a few in chance.stet, round.stet and app
 | The chart explains the answer. | A foot's bars cover just the moments when the gait has it on the ground. The cow who's reviewed is the one who was called. | The figures and words that are shown, that those figures are the ones that were drawn, and that the advice points at a part of her that gives her away. |
 
 The *onlooker* is a test helper that's never told the answer. It goes by where her head, hooves and limbs are drawn, and by what's painted over what. It reads the drawing's figures and not its pixels, and tests in Chromium check that the style sheets leave those shapes in their places. test/colors.py reads screenshots of each coat at one moment of her walk. It checks that her limbs, hooves, prints, body and head stand out from the scenery, that her far legs are darker, and that only her sore hoof turns orange, once she's called. No test sees the colors of the chart or the rest of the page.
-
-Nobody has tested whether a person can see the faintest signs, or whether the drill helps with real cows.
 
 ## The code
 
