@@ -16,11 +16,12 @@ To run it, with Node 22.15 or later:
 
 The cow is a simplification. Her figures were chosen to be teachable, aren't clinical measurements, and are given for a cow of middling size whatever size she's drawn.
 
-## Open questions for the owner
+## The owner's decisions, and their limits
 
-- **Should a second look count toward mastery?** The brief gives an apprentice a few steps. He can pause her and walk her back as often as he likes, and such a call fades a sign just as a first-pass call does. The alternative is to count only unpaused first passes.
-- **Is the arch tested fairly?** Its test has to include a faint locating sign, so someone who reads every faint sign can master the arch without seeing it. And a false alarm counts against the arch, whatever misled him. The alternative is to stop testing the arch by itself.
-- **Are the faintest signs fair?** Nobody has tested whether a person can see them, or whether the drill helps with real cows. On a 360-pixel phone, the smallest cow's faint nod and faint arch are each about 3 pixels. A sound back sags by 4 cm, so a faint arch is a back that's about straight. The alternative is to raise the figures in rules/gait.stet.
+- **The arch keeps its own test,** with its faint companion, and a false alarm is a miss on it. So someone who reads every faint locating sign can master the arch without seeing it, and a false alarm counts against the arch whatever misled him.
+- **Three hits fade a sign, and two misses bring it back.** Luck can fade a sign for a while, and nobody has tested whether the drill helps with real cows.
+- **The faintest figures stay as they are** in rules/gait.stet. Nobody has tested whether a person can see them. On a 360-pixel phone, the smallest cow's faint nod and faint arch are each about 3 pixels. A sound back sags by 4 cm, so a faint arch is a back that's about straight.
+- **A second look earns no mastery,** since a real cow can't be paused. A record that was saved before this rule keeps its strengths and its counts, so those may include cows that were paused.
 
 ## How the drill adapts
 
@@ -28,6 +29,8 @@ There are four signs, each with five strengths from obvious to faint. A short st
 
 - Each of the five answers is equally likely for every cow. Among the first three cows, a lame one shows every sign. After that, two lame cows in three test a single sign, and the rest show them all.
 - Three passed tests in a row fade a sign by one strength, and two failed ones in a row bring it back by one. Three in a row at its faintest master it, until the next miss.
+- You've taken a *second look* at a cow once you've paused her before she's gone in, by button or key, or have walked her back. Visiting another screen isn't one, and nor is thinking, or pressing P, after she's gone in. From then until you call her, the lane says that she's practice, in the same words for every cow.
+- A test that's passed after a second look leaves its sign's strength, and its run of hits or misses, as they were, and the explanation says why. It's still tallied, takes that sign's turn, and joins its last six tests, so it counts toward leaning. A failed test or a false alarm counts however long you looked. "On the first pass" counts only correct calls with no second look.
 - A test doesn't count toward its sign if another tab has changed that sign's strength since she was sent in, though the call is still tallied.
 - You *lean on* a sign if, over the last six tests of each, your pass rate with it is at least 50 points above that with some locating sign that has faded no further. Each needs two tests to count. Both signs' tests are marked as the first sign's would be. So when the arch is in question, calling any leg passes the other sign's tests too: if you pass both tests of the arch and name the wrong leg in both tests of the nod, you saw all four cows to be lame, and don't lean on the arch. You would if you'd called the nodding cows sound.
 - A sign that you lean on is drawn two strengths fainter, down to faint, on cows that show every sign. So one that's already faint stays as it is.
