@@ -161,6 +161,10 @@ view Result(review: Review) {
 }
 
 view Reasons(review: Review) {
+  live coaching = explanation.coaching(
+    review.cow, review.called, review.is_first_look, review.change.before, review.change.after,
+  )
+
   if explanation.correction(review.cow.condition, review.called, round.heading) is some(words) {
     <p class="correction">{words}</p>
   }
@@ -169,7 +173,7 @@ view Reasons(review: Review) {
       <div><dt>{finding.title}</dt><dd>{finding.detail}</dd></div>
     }
   </dl>
-  if explanation.coaching(review.cow, review.change.before, review.change.after) is some(words) {
+  if @coaching is some(words) {
     <p class="tip coaching"><Icon name={icons.graduation_cap}/>{words}</p>
   }
 }

@@ -3,7 +3,7 @@ import ./rules/deal { Cow }
 import ./rules/gait { Gait, gait_of }
 import ./rules/legs { Answer, Heading, Leg, judge }
 import ./rules/signs { Condition, Sign, Signs, strength_word }
-import ./rules/skill { Skill, Skills, hits_to_fade }
+import ./rules/skill { Skill, Skills, hits_to_fade, outcome_of }
 
 pub data Finding { key title: Text, detail: Text }
 
@@ -82,10 +82,21 @@ fn which_side(sore: Leg, heading: Heading) -> Text {
 }
 
 // What this cow was for, and what the call has changed.
-pub fn coaching(cow: Cow, before: Skills, after: Skills) -> Text? {
+pub fn coaching(
+  cow: Cow,
+  called: Answer,
+  is_first_look: Bool,
+  before: Skills,
+  after: Skills,
+) -> Text? {
   if cow.tested is some(sign) {
     if after.at(sign) == before.at(sign) {
       return "{purpose(sign)} It changed strength in another tab, so she doesn't count toward it."
+    }
+
+    if not is_first_look and outcome_of(judge(cow.condition.answer(), called)).reads(sign) {
+      level = strength_word(after.at(sign).level)
+      return "{purpose(sign)} You took a second look, so it stays {level} and your run is unchanged."
     }
 
     return "{purpose(sign)} {progress_made(before.at(sign), after.at(sign))}"

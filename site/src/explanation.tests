@@ -57,6 +57,10 @@ test "a test's result says how far the sign has to go" {
 
 type Run = Int where 0 <= it < hits_to_fade
 
+fn runs(skills: Skills) -> List<Skill> {
+  Sign.all.map(sign => Skill { ..skills.at(sign), tests: 0, recent: [] })
+}
+
 test "the coaching speaks of a run just when the call has moved one" (
   level: Level,
   hits: Run,
@@ -65,6 +69,7 @@ test "the coaching speaks of a run just when the call has moved one" (
   is_test: Bool,
   truth: Answer,
   called: Answer,
+  is_first_look: Bool,
 ) {
   var before = Skills {}
   before.at(sign) = Skill { level, hits }
@@ -72,9 +77,12 @@ test "the coaching speaks of a run just when the call has moved one" (
   tested = if is_test and truth != :sound { some(sign) } else { none }
   cow = Cow { look: model, heading: :leftward, condition, tested }
   var progress = Progress { skills: before }
-  progress.record(cow, called, true)
-  words = coaching(cow, before, progress.skills) else ""
-  expect (words.contains("in a row") or words.contains("mastered")) == (progress.skills != before)
+  progress.record(cow, called, is_first_look)
+  words = coaching(cow, called, is_first_look, before, progress.skills) else ""
+  has_moved = runs(progress.skills) != runs(before)
+  expect (words.contains("in a row") or words.contains("mastered")) == has_moved
+  expect words.contains("second look") == (progress.skills != before and not has_moved)
+  expect words.contains("another tab") == (tested is not none and dealt_at != level)
 }
 
 test "a cow whose sign was turned down says so" {
@@ -91,18 +99,19 @@ test "a cow whose sign was turned down says so" {
     follows_run: false,
   }
 
-  expect coaching(deal.deal(skills, 9, dice), skills, skills)
+  expect coaching(deal.deal(skills, 9, dice), :sound, true, skills, skills)
     == "You lean on the head nod, so she showed you less of that."
-  expect coaching(deal.deal(Skills {}, 9, dice), Skills {}, Skills {}) is none
+  expect coaching(deal.deal(Skills {}, 9, dice), :sound, true, Skills {}, Skills {}) is none
 }
 
 test "a false alarm says what it has cost the arched back" {
+  is_first_look = each(true, false)
   cow = Cow { look: model, heading: :leftward, condition: :sound, tested: none }
   on_a_run = Skills { arched_back: Skill { level: 4, hits: 2 } }
   missed_once = Skills { arched_back: Skill { level: 4, misses: 1 } }
-  expect coaching(cow, on_a_run, missed_once)
+  expect coaching(cow, :sore(:left_hind), is_first_look, on_a_run, missed_once)
     == "A false alarm counts as a miss on the arched back. Get 3 in a row to make it subtler."
-  expect coaching(cow, missed_once, Skills {})
+  expect coaching(cow, :sore(:left_hind), is_first_look, missed_once, Skills {})
     == "A false alarm counts as a miss on the arched back. That's two misses in a row, so it goes back from clear to obvious."
-  expect coaching(cow, on_a_run, on_a_run) is none
+  expect coaching(cow, :sound, is_first_look, on_a_run, on_a_run) is none
 }

@@ -12,10 +12,10 @@ pub live progress = @saved.value
 // The learner's skills on either side of one call.
 pub data Change { before: Skills, after: Skills }
 
-pub fn record(cow: Cow, called: Answer, is_first_pass: Bool) -> Change {
+pub fn record(cow: Cow, called: Answer, is_first_look: Bool) -> Change {
   @saved.change(it => {
     before = copy it.skills
-    it.record(cow, called, is_first_pass)
+    it.record(cow, called, is_first_look)
     Change { before, after: it.skills }
   })
 }

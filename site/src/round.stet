@@ -13,7 +13,7 @@ import ./rules/signs { Condition }
 // click from answering for a cow that nobody has seen.
 const strides_before_a_call = 0.75
 
-pub data Review { cow: Cow, called: Answer, change: Change }
+pub data Review { cow: Cow, called: Answer, is_first_look: Bool, change: Change }
 pub type Phase = welcome | watching(Cow) | reviewing(Review)
 
 pub var phase = Phase.welcome
@@ -74,8 +74,9 @@ pub fn call(called: Answer) {
 
   if not @can_call { return }
   :watching(cow) = @phase else return
-  change = learner.record(cow, called, @passes == 1)
-  @phase = :reviewing(Review { cow, called, change })
+  is_first_look = @passes == 1
+  change = learner.record(cow, called, is_first_look)
+  @phase = :reviewing(Review { cow, called, is_first_look, change })
 }
 
 // Sends away any cow in the lane, since her signs were chosen for a record that has been erased.

@@ -43,7 +43,7 @@ pub fn Progress.mix_ups(self, one: Answer, other: Answer) -> Int {
   @times(Call { truth: one, called: other }) + @times(Call { truth: other, called: one })
 }
 
-pub fn Progress.record(edit self, cow: Cow, called: Answer, is_first_pass: Bool) {
+pub fn Progress.record(edit self, cow: Cow, called: Answer, is_first_look: Bool) {
   // The call is counted once, under what she really was and what was said.
   spec made = Call { truth: cow.condition.answer(), called }
   claim every call: Call {
@@ -52,18 +52,25 @@ pub fn Progress.record(edit self, cow: Cow, called: Answer, is_first_pass: Bool)
 
   claim @cows_seen() == old @cows_seen() + 1
   claim @correct_on_first_pass
-    == old @correct_on_first_pass + if is_first_pass and made.truth == called { 1 } else { 0 }
+    == old @correct_on_first_pass + if is_first_look and made.truth == called { 1 } else { 0 }
 
   // Only a test of a sign makes that sign fainter.
   claim every sign: Sign {
     cow.tested == sign or @skills.at(sign).level >= old @skills.at(sign).level
   }
 
+  // After a second look, no sign is faded or mastered, or brought any nearer to either.
+  claim is_first_look or every sign: Sign {
+    (was, now) = (old @skills.at(sign), @skills.at(sign))
+    now.level >= was.level and now.hits <= was.hits and (was.is_mastered() or not now.is_mastered())
+  }
+
   // A test at the sign's present level is marked by the call that was made.
   claim if cow.tested is some(sign)
       and cow.condition.signs().strength(sign) == old @skills.at(sign).level
       and cow.condition != :sound {
-    @skills.at(sign) == (old @skills.at(sign)).after_test(sign, outcome_of(made.verdict()))
+    @skills.at(sign)
+      == (old @skills.at(sign)).after_test(sign, outcome_of(made.verdict()), is_first_look)
   }
 
   // Nothing else touches a skill, except that a false alarm is a miss in the arch's run.
@@ -85,7 +92,7 @@ pub fn Progress.record(edit self, cow: Cow, called: Answer, is_first_pass: Bool)
   call = Call { truth: cow.condition.answer(), called }
   @tally.get_or_insert(call, 0) += 1
   @recent = latest(@recent + [call], remembered_calls)
-  if is_first_pass and call.verdict() == :correct { @correct_on_first_pass += 1 }
+  if is_first_look and call.verdict() == :correct { @correct_on_first_pass += 1 }
 
   // Any leg passes a test of the arch, so someone who calls every cow lame never fails one. The
   // sound cows are what show that he can't read it.
@@ -96,7 +103,7 @@ pub fn Progress.record(edit self, cow: Cow, called: Answer, is_first_pass: Bool)
 
   // Another tab may have changed the level since she was dealt, and then she's no test of it.
   if cow.condition.signs().strength(sign) == skill.level {
-    skill = skill.after_test(sign, outcome_of(call.verdict()))
+    skill = skill.after_test(sign, outcome_of(call.verdict()), is_first_look)
   }
 }
 

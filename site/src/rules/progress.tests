@@ -92,6 +92,21 @@ test "someone who is always right masters every sign" {
   expect Sign.all.all(sign => progress.skills.at(sign).is_mastered())
 }
 
+test "someone who is always right after a second look fades nothing, and the signs take turns" {
+  var progress = Progress {}, rng = random.new(each(0..5))
+  for _ in 0..160 {
+    cow = next_cow(progress, edit rng)
+    progress.record(cow, cow.condition.answer(), false)
+  }
+
+  expect progress.total(:correct) == 160 and progress.correct_on_first_pass == 0
+  for sign in Sign.all {
+    skill = progress.skills.at(sign)
+    expect skill.level == 5 and skill.hits == 0 and skill.passes(sign) == 6
+    expect Sign.all.all(other => skill.tests <= progress.skills.at(other).tests + 1)
+  }
+}
+
 test "calling the left front on every cow doesn't master the arched back" {
   var progress = Progress {}, rng = random.new(1)
   for _ in 0..300 {

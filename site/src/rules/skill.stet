@@ -48,13 +48,14 @@ pub Skill is Json
 // The run of hits is only ever complete at the faintest level, since elsewhere it starts again.
 pub fn Skill.is_mastered(self) -> Bool { @level == faint and @hits == hits_to_fade }
 
-pub fn Skill.after_test(self, sign: Sign, outcome: Outcome) -> Skill {
-  spec is_hit = outcome.reads(sign)
+pub fn Skill.after_test(self, sign: Sign, outcome: Outcome, is_first_look: Bool) -> Skill {
+  spec is_hit = outcome.reads(sign) and is_first_look
+  spec is_miss = not outcome.reads(sign)
   spec fades = is_hit and @hits >= 2 and @level > faint
-  spec comes_back = not is_hit and @misses == 1 and @level < obvious
+  spec comes_back = is_miss and @misses == 1 and @level < obvious
   claim result.level == if fades { @level - 1 } else if comes_back { @level + 1 } else { @level }
-  claim result.hits == if is_hit and not fades { min(@hits + 1, 3) } else { 0 }
-  claim result.misses == if is_hit or @misses == 1 { 0 } else { 1 }
+  claim result.hits == if is_miss or fades { 0 } else if is_hit { min(@hits + 1, 3) } else { @hits }
+  claim result.misses == if is_miss { 1 - @misses } else if is_hit { 0 } else { @misses }
 
   // The test is counted, and joins the five before it.
   claim result.tests == @tests + 1
@@ -65,7 +66,8 @@ pub fn Skill.after_test(self, sign: Sign, outcome: Outcome) -> Skill {
   claim if outcome == :named { result.level <= @level }
 
   var skill = self
-  if outcome.reads(sign) { skill.count_a_hit() } else { skill.count_a_miss() }
+  if not outcome.reads(sign) { skill.count_a_miss() } else if is_first_look { skill.count_a_hit() }
+
   skill.tests += 1
   skill.recent = latest(@recent + [outcome], remembered_tests)
   skill

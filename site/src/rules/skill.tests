@@ -1,6 +1,6 @@
 fn after(sign: Sign, outcomes: [Outcome]) -> Skill {
   var skill = Skill {}
-  for outcome in outcomes { skill = skill.after_test(sign, outcome) }
+  for outcome in outcomes { skill = skill.after_test(sign, outcome, true) }
   skill
 }
 
@@ -21,6 +21,18 @@ test "one miss breaks a run, and two in a row bring the sign back a level" {
 
 test "the wrong leg passes a test of the arched back, and of nothing else" {
   expect Sign.all.map(sign => after(sign, [:noticed, :noticed, :noticed]).level) == [5, 5, 5, 4]
+}
+
+test "a pass after a second look joins the last six tests, and moves neither level nor run" {
+  skill = each(Skill { hits: 2 }, Skill { level: 4, misses: 1 }, Skill { level: 1, hits: 2 })
+  (sign, outcome) = each((Sign.head_nod, Outcome.named), (Sign.arched_back, Outcome.noticed))
+  expect skill.after_test(sign, outcome, false) == Skill { ..skill, tests: 1, recent: [outcome] }
+}
+
+test "a failed test counts the same after a second look" {
+  skill = each(Skill { hits: 2 }, Skill { level: 4, misses: 1 }, Skill { level: 1, hits: 3 })
+  outcome = each(Outcome.noticed, Outcome.overlooked)
+  expect skill.after_test(:head_nod, outcome, false) == skill.after_test(:head_nod, outcome, true)
 }
 
 test "only the last six tests are remembered" {
