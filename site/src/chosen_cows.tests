@@ -13,14 +13,14 @@ import ./sight { read }
 
 with test_tabs, Chance = LoadedDice {}
 
-fn open_slow_page() -> BrowserTab {
+pub fn open_slow_page() -> BrowserTab {
   tab = open_tab("/")
   tab.set_frame_rate(10)
   tab
 }
 
 // Sends in a cow for a learner who's past the warm-up, and who forgets every earlier cow.
-fn send_in(tab: BrowserTab, dice: Dice, skills: Skills = Skills {}) {
+pub fn send_in(tab: BrowserTab, dice: Dice, skills: Skills = Skills {}) {
   var progress = Progress { skills }
   progress.tally[Call { truth: :sound, called: :sound }] = 30
   tab.store(:local, "progress", json.encode(progress))
@@ -95,11 +95,13 @@ fn describe(tab: BrowserTab, selector: Str) -> List<Text> {
 test "until she's called, only her walk tells a lame cow from a sound one" {
   set_time_limit(3m)
   lame = each(dice_for(:sore(:left_front)), dice_for(:sore(:right_hind), is_test: true))
+  is_paused = each(false, true)
   tab = open_slow_page()
   var pages = List<List<Text>>()
   for dice in [dice_for(:sound), lame] {
     send_in(tab, dice)
     wait(5s)
+    if is_paused { tab.press("p") }
     pages.push(describe(tab, "#drill"))
     tab.click("Sound")
   }

@@ -30,6 +30,20 @@ hgroup.correct h2 { color: var(--primary-text); }
 
 .gone-in h2 { font-size: 1.5rem; }
 
+/* It lies on the verge, so that it hides none of her and moves no answer from under a finger. */
+.practice {
+  position: absolute;
+  bottom: 0.25rem;
+  left: 50%;
+  translate: -50%;
+  width: max-content;
+  max-width: 100%;
+  padding: 0.125rem 0.625rem;
+  border-radius: var(--radius);
+  background: var(--panel);
+  font-weight: 600;
+}
+
 @keyframes fade-in { from { opacity: 0; } }
 
 .reminders { grid-area: chart; grid-template-columns: repeat(auto-fit, minmax(9rem, 1fr)); gap: 1rem; margin: 0; }

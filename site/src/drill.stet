@@ -95,6 +95,11 @@ view Pass(cow: Cow) {
           </button>
         </div>
       }
+      <div role="status">
+        if not round.is_first_look {
+          <p class="practice">"Second look: this cow is now practice."</p>
+        }
+      </div>
     </div>
     <div class="controls">
       if not round.has_gone_in { <round.PlayButton/> }

@@ -176,3 +176,19 @@ test "in any window, the lane doesn't hide a control that the keyboard has reach
 
   expect tab.is_focused("Left front")
 }
+
+test "in any window, the notice of practice is in view, hides none of her and moves no answer" {
+  set_time_limit(2m)
+  (width, height) = each(windows)
+  Chance.dice = dice_for(:sore(:left_front), look: Look { name: "Meg", coat: :jersey, size: 110 })
+  tab = open_window(width, height)
+  tab.press("n")
+  wait(4s)
+  answers = tab.bounding_boxes(css(".pad button"))
+  tab.press("p")
+  notice = tab.bounding_box(css(".practice"))
+  expect 0.0 <= notice.y and notice.y + notice.height <= F64(height)
+  expect not tab.bounding_boxes(css(".cow :is(.hoof, .limb, .prints)"))
+    .any(it => it.overlaps(notice))
+  expect tab.bounding_boxes(css(".pad button")) == answers
+}

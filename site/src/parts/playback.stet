@@ -13,7 +13,7 @@ pub fn unasked() -> Playback {
 }
 
 // Runs the clock for as long as it's drawn, so that no cow goes by while she's off the screen.
-pub view PlayButton(edit playback: Playback) {
+pub view PlayButton(edit playback: Playback, on.toggle) {
   task play {
     run while @playback.is_playing
 
@@ -28,7 +28,7 @@ pub view PlayButton(edit playback: Playback) {
     }
   }
 
-  <button class="play" on.click={@playback.is_playing = not @playback.is_playing}>
+  <button class="play" on.click={on.toggle()}>
     if @playback.is_playing {
       <Icon name={icons.pause}/>"Pause"
     } else {

@@ -22,7 +22,10 @@ pub view Replay(condition: Condition, look: Look, edit heading: Heading, edit pl
       has_barns={false}
     />
     <div class="controls">
-      <PlayButton playback={edit @playback}/>
+      <PlayButton
+        playback={edit @playback}
+        on.toggle={@playback.is_playing = not @playback.is_playing}
+      />
       <SlowButton playback={edit @playback}/>
       <button on.click={@heading = @heading.reversed()}>
         <Icon name={icons.arrow_left_right}/>"Turn her round"
