@@ -85,3 +85,13 @@ test "no screen has a tooltip that only a mouse can see" {
 
   expect tab.count(css("[data-tip]")) > 0
 }
+
+test "on a phone that's held sideways, the cow and every answer are in view together" {
+  tab = open_tab("/")
+  tab.set_frame_rate(10)
+  tab.resize(844, 390)
+  tab.click("Send in the first cow")
+  wait(2s)
+  (lane, pad) = (tab.bounding_box(css(".lane")), tab.bounding_box(css(".pad")))
+  expect lane.y >= 0.0 and pad.y + pad.height <= 390.0 and not lane.overlaps(pad)
+}
