@@ -37,10 +37,11 @@ fn expect_buttons_by_their_legs(tab: BrowserTab) {
 
 test "each button of the pad is by its own leg of the cow who's seen from above" {
   set_time_limit(2m)
-  (width, language) = each((1280, "en"), (360, "en"), (1280, "ar"))
+  (width, height, language) =
+    each((1280, 800, "en"), (360, 800, "en"), (1280, 800, "ar"), (640, 360, "en"), (932, 430, "ar"))
   tab = open_blank_tab()
   tab.set_language(language)
-  tab.resize(width, 800)
+  tab.resize(width, height)
   tab.visit("/")
   tab.set_frame_rate(10)
   tab.click("Send in the first cow")
@@ -68,7 +69,7 @@ test "the map of mix-ups has her feet where the pad has them" {
 }
 
 // The picture is 560 by 256 about the point (0, -84), and is cropped to fill the lane.
-fn zoom(lane: BoundingBox) -> F64 { max(lane.width / 560.0, lane.height / 256.0) }
+pub fn zoom(lane: BoundingBox) -> F64 { max(lane.width / 560.0, lane.height / 256.0) }
 
 pub fn on_screen(drawn: Spot, lane: BoundingBox) -> Spot {
   center = middle(lane)
@@ -118,6 +119,11 @@ test "a cow of any size is in full view for three strides, even on a phone" {
   tab.set_frame_rate(10)
   tab.resize(360, 660)
   tab.click("Send in the first cow")
+  expect_three_strides_in_full_view(tab)
+}
+
+// She has to have just been sent in.
+pub fn expect_three_strides_in_full_view(tab: BrowserTab) {
   wait(3s)
   for _ in 0..=6 {
     (lane, walls) = (tab.bounding_box(css(".lane")), tab.bounding_boxes(css(".wall")))
@@ -136,7 +142,7 @@ const windows: List<(Int, Int)> = [
   (1280, 600), (740, 360), (320, 500), (375, 553), (360, 660), (640, 700), (700, 760),
 ]
 
-fn open_window(width: Int, height: Int) -> BrowserTab {
+pub fn open_window(width: Int, height: Int) -> BrowserTab {
   tab = open_tab("/")
   tab.set_frame_rate(10)
   tab.resize(width, height)
