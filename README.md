@@ -6,6 +6,8 @@ A drill that teaches hoof trimmers to find a cow's lame leg, and weakens whichev
 - **Study pen.** Choose the sore leg yourself, and turn each sign up and down.
 - **Your record.** See how far each sign has faded, which you lean on, and which legs you mix up. It's kept in your browser. If it can't be read, you start afresh, and its text is set aside under the key "progress.unread".
 
+On a phone that's held sideways, in a window from 640x360 to 932x430, the lane is beside the answers, and she's at least as large as on a 360-pixel upright phone. The lane, the five answers and Pause or Walk her back are in view together, and so are her replay and the verdict.
+
 To run it, with Node 22.15 or later:
 
     stet run --watch    # serves it at http://127.0.0.1:8080

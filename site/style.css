@@ -82,7 +82,7 @@ h1 em { color: var(--sore-text); }
   .workbench .panel * { scroll-margin-top: calc(100vw / (var(--lane-shape)) + 3rem); }
 }
 
-@media (max-width: 40rem) {
+@media (max-width: 40rem), (640px <= width <= 932px) and (360px <= height <= 430px) {
   /* A phone sees less of the lane, so that the cow stays large. */
   :root { --lane-shape: 3 / 2; }
 
@@ -92,4 +92,24 @@ h1 em { color: var(--sore-text); }
   .page { padding-inline: 0.625rem; }
   .panel { padding: 0.875rem; }
   h1 { font-size: 1.4rem; }
+}
+
+/* A phone that's held sideways is laid out as a wide window is, but at a phone's sizes. */
+@media (640px <= width <= 932px) and (360px <= height <= 430px) {
+  .page { padding-top: 0.25rem; }
+  .page > header { margin-bottom: 0.25rem; }
+  .workbench { grid-template: "stage aside" auto "chart aside" 1fr / minmax(0, 1fr) max(16rem, 34%); gap: 0.5rem; }
+
+  /* This leaves room for the page's header above the lane, and for its buttons below. */
+  .stage .lane { max-height: calc(100dvh - 7.5rem); }
+  .controls .wide-only { display: none; }
+
+  .workbench > aside.panel { gap: 0.5rem; padding: 0.625rem; font-size: 0.875rem; }
+  .workbench > aside.panel h2 { font-size: 1.125rem; }
+  .workbench > aside.panel hgroup p { font-size: 0.8125rem; }
+  .workbench > aside .pad { grid-template-columns: 1fr 3.25rem 1fr; }
+  .workbench > aside .pad button { font-size: 0.9375rem; }
+
+  /* Scrolling up to the verdict brings back the top of the lane too. */
+  #verdict { scroll-margin-top: 1rem; }
 }
