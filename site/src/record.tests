@@ -124,3 +124,12 @@ test "the keyboard can find out what each recent mistake was" {
 
   expect tips == ["Wrong side", "Wrong side", "False alarm"]
 }
+
+test "a damaged record is owned up to" {
+  tab = open_tab("/")
+  tab.store(:local, "progress", `{"skills":{"head_nod":{"level":0}}}`)
+  tab.reload()
+  expect tab.has_text(css("main"), "couldn't be read")
+  tab.click("Your record")
+  expect tab.has_text(css("main"), "couldn't be read")
+}
