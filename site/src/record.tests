@@ -133,3 +133,95 @@ test "a damaged record is owned up to" {
   tab.click("Your record")
   expect tab.has_text(css("main"), "couldn't be read")
 }
+
+const notice: List<Text> = [
+  "Your saved record couldn't be read, so you're starting afresh. Its text is kept in this browser.",
+]
+
+// Looks at the drill and at Your record, and goes back to the drill.
+fn expect_notices(tab: BrowserTab, expected: [Text]) {
+  for place in ["Your record", "Drill"] {
+    tab.click(place)
+    expect tab.texts(css(".unread")) == expected
+  }
+}
+
+fn open_saved(text: Str?) -> BrowserTab {
+  tab = open_tab("/")
+  tab.store(:local, "progress", text)
+  tab.reload()
+  tab.set_frame_rate(10)
+  tab
+}
+
+fn call_a_cow(tab: BrowserTab) {
+  tab.press("n")
+  wait(2s)
+  tab.click("Sound")
+}
+
+// These break a limit, have the wrong type, name an unknown case, are cut short, or aren't JSON.
+fn damaged_records() -> List<Text> {
+  whole = json.encode(example())
+  [
+    `{"skills":{"head_nod":{"level":0}}}`,
+    `{"correct_on_first_pass":-1}`,
+    `{"recent":7}`,
+    "[]",
+    "null",
+    whole.replace("left_hind", "tail"),
+    whole.first_bytes(whole.size - 1),
+    "",
+    "<html>",
+  ]
+}
+
+test "however a record is damaged, both screens say so until a call is saved, and its text is kept" {
+  set_time_limit(2m)
+  damaged = each(damaged_records())
+  tab = open_saved(damaged)
+  expect_notices(tab, notice)
+  tab.reload()
+  expect_notices(tab, notice)
+  tab.click("Send in the first cow")
+  wait(2s)
+  expect_notices(tab, notice)
+  expect tab.stored(:local, "progress") == damaged
+
+  tab.click("Sound")
+  expect_notices(tab, [])
+  tab.reload()
+  expect_notices(tab, [])
+  tab.click("Your record")
+  expect totals(tab)[0] == "1" and tab.stored(:local, "progress.unread") == damaged
+
+  tab.click("Start over")
+  tab.click("Erase it")
+  expect_notices(tab, [])
+  tab.reload()
+  expect_notices(tab, [])
+}
+
+test "a newcomer, and anyone whose record can be read, sees no notice" {
+  saved = each(none, some(json.encode(Progress {})), some(json.encode(example())))
+  expect_notices(open_saved(saved), [])
+}
+
+test "the notice stays if his call can't be saved, and goes with the first that can" {
+  tab = open_saved("<html>")
+  tab.set_storage_full(true)
+  call_a_cow(tab)
+  expect_notices(tab, notice)
+  tab.set_storage_full(false)
+  call_a_cow(tab)
+  expect_notices(tab, [])
+  expect tab.stored(:local, "progress.unread") == "<html>"
+}
+
+test "the notice comes and goes in every tab" {
+  (first, second) = (open_saved(json.encode(example())), open_tab("/"))
+  first.store(:local, "progress", "<html>")
+  for tab in [first, second] { expect_notices(tab, notice) }
+  call_a_cow(first)
+  for tab in [first, second] { expect_notices(tab, []) }
+}

@@ -123,3 +123,17 @@ test "on any sideways phone, the study pen has her beside the choice of her sore
   phone.tab.tap("Study pen")
   phone.expect_ready_to_call("Pause")
 }
+
+test "on any sideways phone, the notice of a damaged record is in view and in nobody's way" {
+  set_time_limit(2m)
+  (width, height) = each(phones)
+  phone = open_phone(width, height)
+  phone.tab.store(:local, "progress", "<html>")
+  _ = phone.seen(css(".unread"))
+  phone.tab.tap("Send in the first cow")
+  wait(2s)
+  _ = phone.seen(css(".unread"))
+  phone.expect_ready_to_call("Pause")
+  phone.tab.tap("Sound")
+  phone.expect_verdict_beside_replay()
+}
