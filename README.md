@@ -4,7 +4,7 @@ A drill that teaches hoof trimmers to find a cow's lame leg, and weakens whichev
 
 - **Drill.** A cow walks from one barn to the other. Pick a leg or call her sound, or walk her back to see her other side. She's then replayed with her sore leg marked, above a footfall chart that you can drag through. The keys are Q, W, A and S for the legs, X for sound, N for the next cow, B to walk her back and P to pause.
 - **Study pen.** Choose the sore leg yourself, and turn each sign up and down.
-- **Your record.** See how far each sign has faded, which you lean on, and which legs you mix up. It's kept in your browser. If it can't be read, you start afresh, and its text is set aside under the key "progress.unread".
+- **Your record.** See how far each sign has faded, which you lean on, and which legs you mix up. It's kept in your browser. If it can't be read, you start afresh, and the drill and Your record both say so until your next call is saved. That save sets its text aside under the key "progress.unread".
 
 On a phone that's held sideways, in a window from 640x360 to 932x430, the lane is beside the answers, and she's at least as large as on a 360-pixel upright phone. The lane, the five answers and Pause or Walk her back are in view together, and so are her replay and the verdict.
 

@@ -8,6 +8,7 @@ import ./parts/level_meter { LevelMeter }
 import ./parts/pad { Pad }
 import ./parts/recent_calls { RecentCalls }
 import ./picture/lane { Lane, pass_strides }
+import ./record { UnreadNotice }
 import ./round { Review }
 import ./rules/deal { Cow }
 import ./rules/gait { gait_of }
@@ -37,6 +38,7 @@ pub view Drill() {
 
 view Welcome() {
   <aside class="panel welcome">
+    <UnreadNotice/>
     <h2>"This is how a sound cow walks"</h2>
     <p>
       "Four even beats, a level back and a steady head. Each hind foot lands in the print of the front foot."
@@ -118,6 +120,8 @@ view Question(cow: Cow) {
     <Pad label="Your call" truth={none} is_locked={not round.can_call} on.pick={round.call(value)}>
       view hint(answer) { <keys.Hint of={:call(answer)}/> }
     </Pad>
+    // It's below the answers, so that they don't move when it goes.
+    <UnreadNotice/>
     <p class="muted">"Answer with her own left and right, whichever way she's walking."</p>
     if not learner.progress.recent.is_empty() { <RecentCalls progress={learner.progress}/> }
   </aside>
@@ -161,6 +165,7 @@ view Result(review: Review) {
       on.pick={}
     />
     <NextButton label="Next cow" has_focus={true}/>
+    <UnreadNotice/>
     <Reasons review={review}/>
   </aside>
 }

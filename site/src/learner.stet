@@ -9,6 +9,9 @@ live saved = storage.slot("progress", Progress {})
 
 pub live progress = @saved.value
 
+// What's saved can't be read, so `progress` has started afresh. The next save sets that text aside.
+pub live is_unreadable = @saved.is_unreadable
+
 // The learner's skills on either side of one call.
 pub data Change { before: Skills, after: Skills }
 

@@ -14,6 +14,7 @@ pub view Record(on.go_to_drill) {
   live progress = learner.progress
 
   <div class="record">
+    <UnreadNotice/>
     if @progress.cows_seen() == 0 {
       <section class="panel nothing-yet">
         <h2>"No cows yet"</h2>
@@ -38,6 +39,14 @@ pub view Record(on.go_to_drill) {
       </footer>
     }
   </div>
+}
+
+pub view UnreadNotice() {
+  if learner.is_unreadable {
+    <p class="alert warning unread" role="status">
+      "Your saved record couldn't be read, so you're starting afresh. Its text is kept in this browser."
+    </p>
+  }
 }
 
 fn start_over() {
