@@ -12,7 +12,7 @@ To run it, with Node 22.15 or later:
 
     stet run --watch    # serves it at http://127.0.0.1:8080
     stet test           # runs the tests, some of them in Chromium
-    test/colors.py      # checks the cow's colors, as `stet test --scripts` also does
+    test/colors.py      # checks the cow's and the chart's colors, as `stet test --scripts` also does
     stet prove          # proves the claims
     stet release        # writes the site to site/dist
 
@@ -52,9 +52,9 @@ The claims are in site/src/rules/, with a few in chance.stet, round.stet and app
 | Mastered signs get subtler. | A level moves by the runs above, and only on a test of that sign or, to bring the arch back, on a false alarm. A lower strength is a smaller departure from a sound walk. | That the drawing departs by that much. That someone who only guesses masters nothing in 500 cows, for 31 habits of guessing, though luck can fade a sign for a while. |
 | A sign that you depend on is weakened. | Each sign's last six tests are kept, and a sign is leaned on just when the rule above says so. On a cow with every sign it's then dealt two strengths fainter, down to faint, and the others are dealt at their levels. You never lean on all three locating signs, or on any if you named every leg in those tests. | That she's drawn so, for each of the four signs. |
 | Side and front-to-back confusions are tracked. | Each call gets the verdict that fits it, and is tallied once. Each verdict's total is the sum of its calls in the tally. The page erases the record only after you've said yes. | That the page records the call that you made, and saves it. The map, the table and the totals that it shows. |
-| The chart explains the answer. | A foot's bars cover just the moments when the gait has it on the ground. The cow who's reviewed is the one who was called. | The figures and words that are shown, that those figures are the ones that were drawn, and that the advice points at a part of her that gives her away. |
+| The chart explains the answer. | A foot's bars cover just the moments when the gait has it on the ground. The cow who's reviewed is the one who was called. | The figures and words that are shown, the colors of the bars, that those figures are the ones that were drawn, and that the advice points at a part of her that gives her away. |
 
-The *onlooker* is a test helper that's never told the answer. It goes by where her head, hooves and limbs are drawn, and by what's painted over what. It reads the drawing's figures and not its pixels, and tests in Chromium check that the style sheets leave those shapes in their places. test/colors.py reads screenshots of each coat at one moment of her walk. It checks that her limbs, hooves, prints, body and head stand out from the scenery, that her far legs are darker, and that only her sore hoof turns orange, once she's called. No test sees the colors of the chart or the rest of the page.
+The *onlooker* is a test helper that's never told the answer. It goes by where her head, hooves and limbs are drawn, and by what's painted over what. It reads the drawing's figures and not its pixels, and tests in Chromium check that the style sheets leave those shapes in their places. test/colors.py reads screenshots of each coat at one moment of her walk. It checks that her limbs, hooves, prints, body and head stand out from the scenery, that her far legs are darker, and that only her sore hoof turns orange, once she's called. It also reads the chart for each of the five answers, in light and dark mode, and checks that every foot's bars stand out from the panel and that only the sore foot's are orange. No test sees the colors of the chart's head trace, dashes and words, or of the rest of the page.
 
 ## The code
 

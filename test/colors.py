@@ -1,9 +1,10 @@
 #!/usr/bin/env python3
-"""Checks in screenshots that a cow of each coat can be seen, and that only her sore hoof is marked.
+"""Checks in screenshots that the cow and her chart can be seen, and mark only her sore foot.
 
-The page tests read where her shapes are, and can't tell if a style sheet has made one invisible.
-site/src/portraits.tests takes the pictures, and says where her parts are in them.
+The page tests read where shapes are, and can't tell if a style sheet has made one invisible.
+site/src/portraits.tests takes the pictures, and says where the parts are in them.
 """
+import colorsys
 import math
 import re
 import statistics
@@ -11,6 +12,8 @@ import struct
 import subprocess
 import sys
 import zlib
+
+LEGS = ["left_front", "right_front", "left_hind", "right_hind"]
 
 
 def read_rows(path, count):
@@ -55,6 +58,12 @@ def is_orange(color):
     return math.dist(color, (232, 80, 26)) < 40
 
 
+def has_orange_hue(color):
+    """A bar lets the panel show through while its foot is up, so its shade varies."""
+    hue, saturation, _ = colorsys.rgb_to_hsv(*color)
+    return 5 < 360 * hue < 40 and saturation > 0.5
+
+
 def faults(coat, parts):
     for moment in ["uncalled", "called"]:
         rows = read_rows(f"tmp/screenshots/{coat}-{moment}.png", max(y for _, _, y in parts) + 1)
@@ -72,16 +81,43 @@ def faults(coat, parts):
             yield f"{moment}: the wrong hooves are orange: {seen['hoof']}"
 
 
-def main():
-    command = ["stet", "eval", "site/src/portraits.tests", "take_portraits(each(Coat.all))"]
-    output = subprocess.run(command, stdout=subprocess.PIPE, text=True, check=True).stdout
-    cows = {}
-    for coat, kind, x, y in re.findall(r"@ (\w+) (\w+) (\d+) (\d+);", output):
-        cows.setdefault(coat, []).append((kind, int(x), int(y)))
+def chart_faults(name, spots):
+    rows = read_rows(f"tmp/screenshots/{name}.png", max(y for _, _, y in spots) + 1)
+    colors = [(kind, rows[y][x]) for kind, x, y in spots]
+    panel = dict(colors)["panel"]
+    if (sum(panel) < 384) != name.endswith("dark"):
+        yield f"the panel is {panel}"
+    for leg in LEGS:
+        bars = [color for kind, color in colors if kind == leg]
+        if len(bars) < 2:
+            yield f"the {leg} doesn't have a bar for each stride"
+        for bar in bars:
+            if math.dist(bar, panel) < 80:
+                yield f"a bar of the {leg}, {bar}, doesn't stand out from {panel}"
+            if has_orange_hue(bar) != (leg in name):
+                yield f"a bar of the {leg} is the wrong color: {bar}"
 
+
+def take(call):
+    """Runs a call that takes pictures, and returns the spots that it lists for each."""
+    command = ["stet", "eval", "--json", "--for", "5m", "site/src/portraits.tests", call]
+    output = subprocess.run(command, stdout=subprocess.PIPE, text=True, check=True).stdout
+    pictures = {}
+    for name, kind, x, y in re.findall(r"@ ([\w-]+) (\w+) (\d+) (\d+);", output):
+        pictures.setdefault(name, []).append((kind, int(x), int(y)))
+    return pictures
+
+
+def main():
     # Each has four limbs, four hooves, four prints, a body and a head.
-    assert len(cows) >= 6 and all(len(parts) == 14 for parts in cows.values()), output
+    cows = take("take_portraits(each(Coat.all))")
+    assert len(cows) >= 6 and all(len(parts) == 14 for parts in cows.values()), cows
     found = [f"{coat}, {fault}" for coat, parts in cows.items() for fault in faults(coat, parts)]
+
+    # There's one for each of the five answers, in light and in dark.
+    charts = take("take_chart(each(legs.answers), each(false, true))")
+    assert len(charts) == 10, charts
+    found += [f"{name}: {fault}" for name, spots in charts.items() for fault in chart_faults(name, spots)]
     sys.exit("\n".join(found) or None)
 
 

@@ -2,7 +2,7 @@
 import test_tabs { BrowserTab, css, open_tab, wait }
 import ./chance { Chance, LoadedDice, dice_for }
 import ./layout { middle, on_screen }
-import ./rules/legs { Heading }
+import ./rules/legs { Answer, Heading, Leg }
 import ./rules/look { Coat, Look }
 import ./sight { Spot, survey }
 
@@ -61,4 +61,38 @@ fn shin(limb: [Spot], toe: Spot) -> Spot {
   edge = limb.filter(spot => 24.0 < spot.distance(toe) < 44.0)
   count = F64(edge.size)
   Spot { x: edge.sum(spot => spot.x) / count, y: edge.sum(spot => spot.y) / count }
+}
+
+// Saves a picture of the chart for a cow with every sign, or a sound one. It returns a spot in each
+// leg's bars, and one on the bare panel, as in "@ chart-sound-dark left_hind 120 240;".
+pub fn take_chart(answer: Answer, is_dark: Bool) -> Text {
+  Chance.dice = dice_for(answer)
+  tab = open_tab("/")
+  tab.set_frame_rate(10)
+  tab.set_dark_mode(is_dark)
+  tab.resize(1000, 900)
+  tab.press("n")
+
+  // One foot is in the air, and its bars are paler.
+  wait(2s)
+  tab.press("p")
+  tab.press("x")
+  expect tab.count(css(".foot.planted")) < 4
+  name = "chart-{answer.name()}-{if is_dark { "dark" } else { "light" }}"
+  tab.screenshot(name)
+
+  // A bar belongs to the leg whose name is level with it.
+  (bars, playhead) = (tab.bounding_boxes(css(".stance")), tab.bounding_box(css(".head .playhead")))
+  var found = ""
+  for leg in Leg.all {
+    label = tab.bounding_box(css(".chart .name", showing: leg.label))
+    for spot in bars.filter(bar => bar.width > 8.0).map(bar => middle(bar)) {
+      if (spot.y - middle(label).y).abs() > label.height / 2.0 { continue }
+      x = if (spot.x - playhead.x).abs() < 3.0 { spot.x + 5.0 } else { spot.x }
+      found.add("@ {name} {leg.name} {x.round()} {spot.y.round()};")
+    }
+  }
+
+  panel = tab.bounding_box(css(".chart"))
+  found + "@ {name} panel {(panel.x + 8.0).round()} {middle(panel).y.round()};"
 }
