@@ -6,7 +6,7 @@ A drill that teaches hoof trimmers to find a cow's lame leg, and weakens whichev
 - **Study pen.** Choose the sore leg yourself, and turn each sign up and down.
 - **Your record.** See how far each sign has faded, which you lean on, and which legs you mix up. It's kept in your browser. If it can't be read, you start afresh, and the drill and Your record both say so until your next call is saved. That save sets its text aside under the key "progress.unread".
 
-On a phone that's held sideways, in a window from 640x360 to 932x430, the lane is beside the answers, and she's at least as large as on a 360-pixel upright phone. The lane, the five answers and Pause or Walk her back are in view together, and so are her replay and the verdict.
+On a phone that's held sideways, in a window from 640x360 to 932x430, the lane is beside the answers, and she's at least as large as on a 360-pixel upright phone. The lane, the five answers and Pause or Walk her back are in view together, and so are her replay and the verdict. A window outside that range keeps the usual layout, even one that a browser's own bars have made shorter than 360 pixels.
 
 To run it, with Node 22.15 or later:
 
@@ -30,7 +30,7 @@ The cow is a simplification. Her figures were chosen to be teachable, aren't cli
 There are four signs, each with five strengths from obvious to faint. A short step, a brief stance and a head nod each locate the sore leg. An arched back says only that she's lame.
 
 - Each of the five answers is equally likely for every cow. Among the first three cows, a lame one shows every sign. After that, two lame cows in three test a single sign, and the rest show them all.
-- Three passed tests in a row fade a sign by one strength, and two failed ones in a row bring it back by one. Three in a row at its faintest master it, until the next miss.
+- Three tests in a row that are passed on a first look fade a sign by one strength, and two failed ones in a row bring it back by one. Three in a row at its faintest master it, until the next miss.
 - You've taken a *second look* at a cow once you've paused her before she's gone in, by button or key, or have walked her back. Visiting another screen isn't one, and nor is thinking, or pressing P, after she's gone in. From then until you call her, the lane says that she's practice, in the same words for every cow.
 - A test that's passed after a second look leaves its sign's strength, and its run of hits or misses, as they were, and the explanation says why. It's still tallied, takes that sign's turn, and joins its last six tests, so it counts toward leaning. A failed test or a false alarm counts however long you looked. "On the first pass" counts only correct calls with no second look.
 - A test doesn't count toward its sign if another tab has changed that sign's strength since she was sent in, though the call is still tallied.
@@ -46,13 +46,16 @@ The claims are in site/src/rules/, with a few in chance.stet, round.stet and app
 |-|-|-|
 | Each cow is sound or has exactly one sore leg. | Her type can't hold two. | |
 | A lame cow always shows a sign that identifies her sore leg. | Her gait points to that leg, by at least 14 cm between the pair's steps, 6% of a stride on the ground or a 4 cm nod, and never points to a good leg. A sign that she wasn't given isn't in her gait. The study pen's rule keeps her last locating sign. | That the drawing follows the gait. The onlooker finds each leg, in each heading, by each locating sign at its faintest, and checks that each limb runs from her body to its own hoof. She's in full view for three strides on a phone. |
-| Left and right are the cow's own. | The side that faces you follows from her heading. Her heading has no effect on her condition, and walking her back changes her heading and not the cow. | That her near legs are the ones painted in front and lower on the ground. That each button of the pad is by its own leg of the cow seen from above, and that the map of mix-ups and the chart are labelled to match. |
-| Coat and size never hint at the answer. | Her looks and heading come from one random draw and nothing else. Her answer and signs come from a second draw and your record. The dice are rolled once, and the cow that's dealt from them is the one who's sent in, with her own heading. This assumes that the browser's two draws are independent. | That the dice are fair, over 100,000 cows. That she's drawn with the looks that she was dealt, for every coat, 12 sizes, both headings and all five answers. That until she's called, only her walk tells her from a sound cow. |
+| Left and right are the cow's own. | The side that faces you follows from her heading. Her heading has no effect on her condition, and walking her back changes her heading and not the cow. | That her near legs are the ones painted in front and lower on the ground. That each button of the pad is by its own leg of the cow seen from above, in wide, upright and sideways windows, and that the map of mix-ups and the chart are labelled to match. |
+| Coat and size never hint at the answer. | Her looks and heading come from one random draw and nothing else. Her answer and signs come from a second draw and your record. The dice are rolled once, and the cow that's dealt from them is the one who's sent in, with her own heading. This assumes that the browser's two draws are independent. | That the dice are fair, over 100,000 cows. That she's drawn with the looks that she was dealt, for every coat, 12 sizes, both headings and all five answers. That until she's called, only her walk tells her from a sound cow, even if she's a test or is paused. |
 | Signs are tested one at a time. | A test has its sign at your level and no other, apart from the arch's one faint companion, which is your least mastered and never one that you lean on. The sign is one that has had the fewest tests, unless the dice say to follow a run. | That she's dealt from your saved record, and drawn with just those signs, at each strength. Which run is followed. |
 | Mastered signs get subtler. | A level moves by the runs above, and only on a test of that sign or, to bring the arch back, on a false alarm. A lower strength is a smaller departure from a sound walk. | That the drawing departs by that much. That someone who only guesses masters nothing in 500 cows, for 31 habits of guessing, though luck can fade a sign for a while. |
+| No sign is faded or mastered after a second look. | A call that's recorded as following a second look makes no sign fainter or mastered, lengthens no run of hits, and adds nothing to "On the first pass". Such a pass leaves the run as it was, and a miss counts as any other does. A new cow starts on a first look. The rules for pausing her and walking her back end it just as described above, and neither playing her on nor asking for the next cow undoes that. | That the buttons and keys go through those rules, and that the record is told of the second look. Every page test checks, after each event, that a cow on her first look hasn't been stopped in the lane or walked back. The notice of practice, and the explanation. |
 | A sign that you depend on is weakened. | Each sign's last six tests are kept, and a sign is leaned on just when the rule above says so. On a cow with every sign it's then dealt two strengths fainter, down to faint, and the others are dealt at their levels. You never lean on all three locating signs, or on any if you named every leg in those tests. | That she's drawn so, for each of the four signs. |
 | Side and front-to-back confusions are tracked. | Each call gets the verdict that fits it, and is tallied once. Each verdict's total is the sum of its calls in the tally. The page erases the record only after you've said yes. | That the page records the call that you made, and saves it. The map, the table and the totals that it shows. |
 | The chart explains the answer. | A foot's bars cover just the moments when the gait has it on the ground. The cow who's reviewed is the one who was called. | The figures and words that are shown, the colors of the bars, that those figures are the ones that were drawn, and that the advice points at a part of her that gives her away. |
+
+The sideways layout is only tested, in eight windows that include the corners of its range. So is the notice of an unreadable record, for nine kinds of damage, a full storage and two tabs.
 
 The *onlooker* is a test helper that's never told the answer. It goes by where her head, hooves and limbs are drawn, and by what's painted over what. It reads the drawing's figures and not its pixels, and tests in Chromium check that the style sheets leave those shapes in their places. test/colors.py reads screenshots of each coat at one moment of her walk. It checks that her limbs, hooves, prints, body and head stand out from the scenery, that her far legs are darker, and that only her sore hoof turns orange, once she's called. It also reads the chart for each of the five answers, in light and dark mode, and checks that every foot's bars stand out from the panel and that only the sore foot's are orange. No test sees the colors of the chart's head trace, dashes and words, or of the rest of the page.
 

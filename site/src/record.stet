@@ -26,7 +26,7 @@ pub view Record(on.go_to_drill) {
       <section class="panel">
         <h2>"One sign at a time"</h2>
         <p class="muted">
-          "Some cows test a single sign. Read it three times in a row and it gets subtler. Miss it twice in a row and it comes back. Calling a sound cow lame is a miss on the arched back."
+          "Some cows test a single sign. Read it three times in a row, without pausing her or walking her back, and it gets subtler. Miss it twice in a row and it comes back. Calling a sound cow lame is a miss on the arched back."
         </p>
         <div class="signs">
           for sign in Sign.all { <SignCard skills={@progress.skills} sign={sign}/> }
