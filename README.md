@@ -2,11 +2,12 @@
 
 A drill that teaches hoof trimmers to find a cow's lame leg, and weakens whichever sign they depend on. It's a web page with no server, written in Stet. Stet's pages are experimental, and this one has been tried only in Chromium.
 
-- **Drill.** A cow walks from one barn to the other. Pick a leg or call her sound, or walk her back to see her other side. She's then replayed with her sore leg marked, above a footfall chart that you can drag through. The keys are Q, W, A and S for the legs, X for sound, N for the next cow, B to walk her back and P to pause.
+- **Drill.** A cow walks from one barn to the other. Pick a leg or call her sound, or walk her back to see her other side. She's then replayed with her sore leg marked, above a footfall chart that you can drag through. The keys are Q, W, A and S for the legs, X for sound, N for the next cow, B to walk her back and P to pause. A correct call's button turns green with a tick. A wrong call's gets a cross, the true answer is labelled, and no answer is green.
+- **Herd check.** Call 20 cows with no verdicts, of whom about one in four is lame, and get a report and a trim list.
 - **Study pen.** Choose the sore leg yourself, and turn each sign up and down.
-- **Your record.** See how far each sign has faded, which you lean on, and which legs you mix up. It's kept in your browser. If it can't be read, you start afresh, and the drill and Your record both say so until your next call is saved. That save sets its text aside under the key "progress.unread".
+- **Your record.** See how far each sign has faded, which you lean on, which legs you mix up, and your last ten herd checks. It's kept in your browser. If it can't be read, you start afresh, and the drill, Herd check and Your record all say so until your next call is saved. The first save sets its text aside under the key "progress.unread".
 
-On a phone that's held sideways, in a window from 640x360 to 932x430, the lane is beside the answers, and she's at least as large as on a 360-pixel upright phone. The lane, the five answers and Pause or Walk her back are in view together, and so are her replay and the verdict. A window outside that range keeps the usual layout, even one that a browser's own bars have made shorter than 360 pixels.
+On a phone that's held sideways, in a window from 640x300 to 960x500, the lane is beside the answers, and she's at least as large as on a 360-pixel upright phone. The lane, the five answers and Pause or Walk her back are in view together, and so are her replay and the verdict. A window outside that range keeps the usual layout.
 
 To run it, with Node 22.15 or later:
 
@@ -24,12 +25,13 @@ The cow is a simplification. Her figures were chosen to be teachable, aren't cli
 - **Three hits fade a sign, and two misses bring it back.** Luck can fade a sign for a while, and nobody has tested whether the drill helps with real cows.
 - **The faintest figures stay as they are** in rules/gait.stet. Nobody has tested whether a person can see them. On a 360-pixel phone, the smallest cow's faint nod and faint arch are each about 3 pixels. A sound back sags by 4 cm, so a faint arch is a back that's about straight.
 - **A second look earns no mastery,** since a real cow can't be paused. A record that was saved before this rule keeps its strengths and its counts, so those may include cows that were paused.
+- **A pass after a second look still counts toward leaning.** So it can turn a sign down on cows that show every sign, though that sign's strength doesn't move.
 
 ## How the drill adapts
 
 There are four signs, each with five strengths from obvious to faint. A short step, a brief stance and a head nod each locate the sore leg. An arched back says only that she's lame.
 
-- Each of the five answers is equally likely for every cow. Among the first three cows, a lame one shows every sign. After that, two lame cows in three test a single sign, and the rest show them all.
+- Each of the five answers is equally likely for every cow. Among the drill's first three cows, a lame one shows every sign. After that, two lame cows in three test a single sign, and the rest show them all.
 - Three tests in a row that are passed on a first look fade a sign by one strength, and two failed ones in a row bring it back by one. Three in a row at its faintest master it, until the next miss.
 - You've taken a *second look* at a cow once you've paused her before she's gone in, by button or key, or have walked her back. Visiting another screen isn't one, and nor is thinking, or pressing P, after she's gone in. From then until you call her, the lane says that she's practice, in the same words for every cow.
 - A test that's passed after a second look leaves its sign's strength, and its run of hits or misses, as they were, and the explanation says why. It's still tallied, takes that sign's turn, and joins its last six tests, so it counts toward leaning. A failed test or a false alarm counts however long you looked. "On the first pass" counts only correct calls with no second look.
@@ -37,6 +39,16 @@ There are four signs, each with five strengths from obvious to faint. A short st
 - You *lean on* a sign if, over the last six tests of each, your pass rate with it is at least 50 points above that with some locating sign that has faded no further. Each needs two tests to count. Both signs' tests are marked as the first sign's would be. So when the arch is in question, calling any leg passes the other sign's tests too: if you pass both tests of the arch and name the wrong leg in both tests of the nod, you saw all four cows to be lame, and don't lean on the arch. You would if you'd called the nodding cows sound.
 - A sign that you lean on is drawn two strengths fainter, down to faint, on cows that show every sign. So one that's already faint stays as it is.
 - The brief asks both that signs be tested one at a time and that a lame cow always show which leg is sore. An arched back alone would break the second rule, so its test also has a faint trace of your least mastered locating sign. That's the plainest of them, and among equals one that you don't lean on, with the shortest run. Calling any leg passes it, though a wrong leg still counts as a confusion. So that calling every cow lame doesn't fade the arch, calling a sound cow lame counts as a miss in its run, though not as one of its last six tests.
+
+## How a herd check works
+
+- **The herd** is 20 numbered cows, with looks and headings as in the drill, and your record has no bearing on it. Each cow, independently, is lame one time in four. Four sore legs in five are hind, and the sides are equally likely. A lame cow has one of the five strengths, at which she shows one of the seven choices of locating signs, and an arched back half the time.
+- **You send in each cow and call her** with the drill's keys. She passes once, so P and B do nothing. You get no verdict, and the first call on a cow stands. Visiting another screen holds her, unseen, and keys act only on the screen in view.
+- **An unfinished check is saved, and tabs share it.** After a reload, or in another tab, a cow who was sent in has gone in and awaits your call. A call is for the cow that its tab was showing, and is dropped if she has been called already.
+- **Giving up** asks first, and records and reveals nothing. A cow in the lane walks on while it asks, since she can't be paused. If another tab has finished that check or begun a new one meanwhile, nothing is given up.
+- **The report** follows the twentieth call, and stays until you start another check, even one that you then give up. N doesn't start one from there, so that it can't be lost to a habit. It gives the lame cows caught (called lame on any leg), the right legs among those, and the false alarms among the sound cows. A figure with nothing to count says so in words. Then come the cows that you called lame, the lame ones that you missed, and any cow's replay, chart and findings.
+- **A finished check's calls join your totals, mix-ups and recent calls** once, in order, as first looks. They test no sign, a false alarm here isn't a miss on the arch, and they don't use up the drill's first three cows.
+- **Your record lists your last ten finished checks,** newest first, each dated by its last call, and the lame cows caught at each strength over those ten. Start over erases every check, finished or not.
 
 ## The rules, and how they're checked
 
