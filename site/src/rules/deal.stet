@@ -18,6 +18,17 @@ pub data Dice { look: Look, heading: Heading, answer: Answer, is_test: Bool, fol
 // One seed gives all that shows before she takes a step, and the other gives what's in her feet.
 pub fn roll(looks_seed: Int, feet_seed: Int) -> Dice {
   var looks = random.new(looks_seed), feet = random.new(feet_seed)
+  (look, heading) = roll_looks(edit looks)
+  Dice {
+    look,
+    heading,
+    answer: answers[feet.below(answers.size)],
+    is_test: feet.below(3) > 0,
+    follows_run: feet.below(2) == 0,
+  }
+}
+
+pub fn roll_looks(edit looks: random.Rng) -> (Look, Heading) {
   look = Look {
     name: names[looks.below(names.size)],
     coat: Coat.all[looks.below(Coat.all.size)],
@@ -25,13 +36,7 @@ pub fn roll(looks_seed: Int, feet_seed: Int) -> Dice {
     markings: looks.below(1_000_000),
   }
 
-  Dice {
-    look,
-    heading: if looks.below(2) == 0 { :leftward } else { :rightward },
-    answer: answers[feet.below(answers.size)],
-    is_test: feet.below(3) > 0,
-    follows_run: feet.below(2) == 0,
-  }
+  (look, if looks.below(2) == 0 { :leftward } else { :rightward })
 }
 
 pub fn deal(skills: Skills, cows_seen: Int, dice: Dice) -> Cow {

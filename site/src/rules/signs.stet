@@ -42,6 +42,13 @@ pub fn Signs.strength(self, sign: Sign) -> Strength {
   }
 }
 
+pub fn Signs.strongest(self) -> Strength {
+  claim every sign: Sign { @strength(sign) <= result }
+  claim any sign: Sign { @strength(sign) == result }
+
+  max(max(@short_step, @brief_stance), max(@head_nod, @arched_back))
+}
+
 pub fn Signs.changed(self, sign: Sign, strength: Strength) -> Signs {
   claim every other: Sign {
     result.strength(other) == if other == sign { strength } else { @strength(other) }
