@@ -1,4 +1,5 @@
 // Deals the herd for a check. It's never shown the learner's record, so checks can be compared.
+import json { Json }
 import random
 import ./deal
 import ./legs { Heading, leg_at }
@@ -9,6 +10,7 @@ pub const herd_size = 20
 
 // Unlike a cow in the drill, she can't be a test of a sign.
 pub data HerdCow { look: Look, heading: Heading, condition: Condition }
+pub HerdCow is Json
 
 pub type Herd = List<HerdCow> where it.size == herd_size
 

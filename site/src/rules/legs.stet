@@ -44,6 +44,8 @@ pub table Heading | dx: Int {
   rightward       | 1
 }
 
+pub Heading is Json
+
 pub fn Heading.reversed(self) -> Heading {
   claim result != self
 

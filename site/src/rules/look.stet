@@ -1,4 +1,5 @@
 // Everything about a cow that has no bearing on her feet.
+import json { Json }
 
 pub table Coat | breed: Str {
   holstein     | "Holstein"
@@ -8,6 +9,8 @@ pub table Coat | breed: Str {
   belted       | "Dutch Belted"
   guernsey     | "Guernsey"
 }
+
+pub Coat is Json
 
 pub const names: List<Text> = [
   "Bramble", "Buttercup", "Clover", "Damson", "Dolly", "Fern", "Hazel", "Juniper", "Mabel", "Maple",
@@ -19,6 +22,7 @@ pub type SizePercent = Int where 88 <= it <= 110
 
 // `markings` seeds the patches on her coat.
 pub data Look { name: Text, coat: Coat, size: SizePercent = 100, markings: Int = 0 }
+pub Look is Json
 
 pub fn Look.scale(self) -> F64 { F64(@size) / 100.0 }
 

@@ -1,4 +1,5 @@
 // The signs of lameness, and which sets of them a cow can show.
+import json { Json }
 import ./legs { Answer, Leg }
 
 // An arched back says that she hurts, but not where. Each of the others locates the sore leg.
@@ -32,6 +33,8 @@ pub data Signs {
   head_nod: Strength = 0,
   arched_back: Strength = 0,
 }
+
+pub Signs is Json
 
 pub fn Signs.strength(self, sign: Sign) -> Strength {
   match sign {
@@ -80,6 +83,7 @@ pub fn adjusted(limp: Limp, sign: Sign, strength: Strength) -> Limp {
 }
 
 pub type Condition = sound | lame(leg: Leg, signs: Limp)
+pub Condition is Json
 
 pub fn Condition.answer(self) -> Answer {
   if self is :lame(leg, _) { :sore(leg) } else { :sound }

@@ -1,0 +1,72 @@
+// What a finished check comes to: its figures, its trim list and the lame cows that were missed.
+import json { Json }
+import ./check { CalledCow }
+import ./legs { Answer, Verdict, judge }
+import ./signs { Strength, faint, obvious }
+
+// So many cows, out of so many.
+pub data Share { count: Size = 0, among: Size = 0 }
+pub Share is Json
+
+// `caught_by_strength` runs from faint to obvious.
+pub data Score {
+  caught: Share,
+  right_legs: Share,
+  false_alarms: Share,
+  caught_by_strength: List<Share> where it.size == obvious,
+}
+
+pub Score is Json
+
+pub fn truth(one: CalledCow) -> Answer { one.cow.condition.answer() }
+pub fn verdict(one: CalledCow) -> Verdict { judge(truth(one), one.called) }
+
+fn is_lame(one: CalledCow) -> Bool { truth(one) != :sound }
+fn is_called_lame(one: CalledCow) -> Bool { one.called != :sound }
+fn strength(one: CalledCow) -> Strength { one.cow.condition.signs().strongest() }
+
+fn share_called_lame(cows: [CalledCow]) -> Share {
+  Share { count: cows.count(is_called_lame), among: cows.size }
+}
+
+pub fn score(cows: [CalledCow]) -> Score {
+  // A lame cow is caught by calling any leg.
+  claim result.caught.among == cows.count(one => one.cow.condition != :sound)
+  claim result.caught.count
+    == cows.count(one => verdict(one) is not :missed | :false_alarm and one.called != :sound)
+  claim result.right_legs.among == result.caught.count
+  claim result.right_legs.count
+    == cows.count(one => one.cow.condition is :lame(leg, _) and one.called == :sore(leg))
+  claim result.false_alarms.among == cows.size - result.caught.among
+  claim result.false_alarms.count == cows.count(one => verdict(one) == :false_alarm)
+
+  lame = cows.filter(is_lame)
+  caught = lame.filter(is_called_lame)
+  Score {
+    caught: share_called_lame(lame),
+    right_legs: Share { count: caught.count(one => one.called == truth(one)), among: caught.size },
+    false_alarms: share_called_lame(cows.filter(one => not is_lame(one))),
+    caught_by_strength: List.filled_by(obvious, index => {
+      share_called_lame(lame.filter(one => strength(one) == faint + index))
+    }),
+  }
+}
+
+pub fn trim_list(cows: [CalledCow]) -> List<CalledCow> {
+  claim result == cows.filter(one => one.called is :sore(_))
+
+  cows.filter(is_called_lame)
+}
+
+pub fn missed(cows: [CalledCow]) -> List<CalledCow> {
+  claim result == cows.filter(one => verdict(one) == :missed)
+
+  cows.filter(one => is_lame(one) and not is_called_lame(one))
+}
+
+// No lame cow is left off both lists.
+pub proof fn every_lame_cow_is_listed(cows: [CalledCow]) {
+  claim every one in cows {
+    one.cow.condition == :sound or trim_list(cows).has(one) or missed(cows).has(one)
+  }
+}
