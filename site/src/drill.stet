@@ -48,7 +48,7 @@ view Welcome() {
     </p>
     <NextButton
       label={
-        if learner.progress.cows_seen() == 0 {
+        if learner.progress.cows_drilled() == 0 {
           "Send in the first cow"
         } else {
           "Send in the next cow"

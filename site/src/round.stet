@@ -54,7 +54,7 @@ pub fn send_next_cow() {
   // because a proof forgets what the vars hold when the window is called.
   Window.scroll_to("drill")
 
-  cow = deal.deal(learner.progress.skills, learner.progress.cows_seen(), Chance.roll())
+  cow = deal.deal(learner.progress.skills, learner.progress.cows_drilled(), Chance.roll())
   @heading = cow.heading
   @phase = :watching(cow)
   @clock = Playback {}

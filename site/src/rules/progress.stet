@@ -1,23 +1,36 @@
 // Everything that's remembered about a learner.
 import json { Json }
+import ./check { CalledCow, Check, Turn }
 import ./deal { Cow }
+import ./herd { Herd }
 import ./legs { Answer, Verdict, judge }
+import ./score { Score }
 import ./signs { Sign }
 import ./skill { Skill, Skills, latest, outcome_of }
 
 pub const remembered_calls = 20
+pub const remembered_checks = 10
 
 pub data Call { truth: Answer, called: Answer }
 pub Call is Json
 
 pub fn Call.verdict(self) -> Verdict { judge(@truth, @called) }
 
+pub data PastCheck { finished: Moment, score: Score }
+pub PastCheck is Json
+
 // `tally` counts every call ever made, and `recent` has the last few, with the newest last.
+// `check` is the latest herd check, finished or not. It's saved with the totals, so that its last
+// call and the counting of all twenty are one save. `past_checks` has the newest last, and
+// `cows_checked` is how many of the tally's calls came from checks.
 pub data Progress {
   skills: Skills = Skills {},
   tally: Map<Call, Size> = Map(),
   recent: List<Call> = [],
   correct_on_first_pass: Size = 0,
+  check: Check? = none,
+  past_checks: List<PastCheck> = [],
+  cows_checked: Size = 0,
 }
 
 pub Progress is Json
@@ -25,6 +38,8 @@ pub Progress is Json
 pub fn Progress.times(self, call: Call) -> Int { @tally.get(call) else 0 }
 
 pub fn Progress.cows_seen(self) -> Int { @tally.values().sum() }
+
+pub fn Progress.cows_drilled(self) -> Int { @cows_seen() - @cows_checked }
 
 pub fn Progress.total(self, verdict: Verdict) -> Int {
   claim result
@@ -90,9 +105,7 @@ pub fn Progress.record(edit self, cow: Cow, called: Answer, is_first_look: Bool)
   }
 
   call = Call { truth: cow.condition.answer(), called }
-  @tally.get_or_insert(call, 0) += 1
-  @recent = latest(@recent + [call], remembered_calls)
-  if is_first_look and call.verdict() == :correct { @correct_on_first_pass += 1 }
+  @count(call, is_first_look)
 
   // Any leg passes a test of the arch, so someone who calls every cow lame never fails one. The
   // sound cows are what show that he can't read it.
@@ -105,6 +118,45 @@ pub fn Progress.record(edit self, cow: Cow, called: Answer, is_first_look: Bool)
   if cow.condition.signs().strength(sign) == skill.level {
     skill = skill.after_test(sign, outcome_of(call.verdict()), is_first_look)
   }
+}
+
+fn Progress.count(edit self, call: Call, is_first_look: Bool) {
+  @tally.get_or_insert(call, 0) += 1
+  @recent = latest(@recent + [call], remembered_calls)
+  if is_first_look and call.verdict() == :correct { @correct_on_first_pass += 1 }
+}
+
+// The cow whose turn it is, if a check is under way.
+pub fn Progress.turn(self) -> Turn? { (try @check).turn() }
+
+// A check that's under way is kept, since another tab may have just begun it.
+pub fn Progress.start_check(edit self, id: Str, take herd: Herd) {
+  if @turn() is none { @check = Check(id, herd) }
+}
+
+pub fn Progress.send_in(edit self, turn: Turn) -> Bool {
+  if edit @check is some(check) { check.send_in(turn) } else { false }
+}
+
+pub fn Progress.call_in_check(edit self, turn: Turn, called: Answer, now: Moment) {
+  if edit @check is some(check) and check.call(turn, called) and check.results() is some(cows) {
+    @count_check(cows, now)
+  }
+}
+
+fn Progress.count_check(edit self, cows: [CalledCow], finished: Moment) {
+  for one in cows {
+    @count(Call { truth: score.truth(one), called: one.called }, true)
+  }
+
+  @cows_checked += cows.size
+  past = PastCheck { finished, score: score.score(cows) }
+  @past_checks = latest(@past_checks + [past], remembered_checks)
+}
+
+// While he was being asked, another tab may have finished that check or begun a new one.
+pub fn Progress.give_up(edit self, id: Str) {
+  if @turn()?.check == id { @check = none }
 }
 
 // The kind of mistake that's been made most often lately, if any has been made more than once.

@@ -1,4 +1,5 @@
 import random
+import ./check { example_calls, example_herd }
 import ./legs { Leg }
 import ./look { Look }
 import ./signs { Condition, Signs }
@@ -60,7 +61,7 @@ test "two false alarms bring the arched back up a strength, and aren't among its
 
 fn next_cow(progress: Progress, edit rng: random.Rng) -> Cow {
   dice = deal.roll(rng.below(1 << 48), rng.below(1 << 48))
-  deal.deal(progress.skills, progress.cows_seen(), dice)
+  deal.deal(progress.skills, progress.cows_drilled(), dice)
 }
 
 // Runs the drill for someone who can see only these signs, and passes any other cow as sound.
@@ -152,4 +153,130 @@ test "progress reads back as it was saved" (calls: List<(Cow, Answer)>) {
   for (cow, called) in calls { progress.record(cow, called, true) }
   expect json.try_decode<Progress>(json.encode(progress)) == progress
   expect Verdict.all.sum(verdict => progress.total(verdict)) == calls.size
+}
+
+const noon = Moment.checked_from_ms(1_800_014_400_000) else panic("it's in range")
+
+// Sends in and calls the next few cows of the check that's under way.
+pub fn call_cows(edit progress: Progress, calls: [Answer], now: Moment = noon) {
+  for called in calls {
+    turn = progress.turn() else panic("no check is under way")
+    expect progress.send_in(turn)
+    progress.call_in_check(turn, called, now)
+  }
+}
+
+test "a check's calls are counted together at the twentieth, in order, and touch no sign" {
+  skills = Skills {
+    arched_back: Skill { level: 3, misses: 1 },
+    head_nod: Skill { level: 1, hits: 2 },
+  }
+
+  var progress = Progress { skills }
+  progress.record(cow_with(:sound), :sound, false)
+  before = copy progress
+  progress.start_check("first", example_herd())
+  call_cows(edit progress, example_calls()[..19])
+  expect Progress { ..progress, check: none } == before
+
+  call_cows(edit progress, example_calls()[19..])
+  expect progress.skills == skills and progress.correct_on_first_pass == 15
+  expect Verdict.all.map(verdict => progress.total(verdict)) == [16, 1, 1, 0, 1, 2]
+  expect progress.recent.map(call => call.called) == example_calls()
+  expect progress.cows_seen() == 21 and progress.cows_drilled() == 1
+  expect progress.past_checks.map(past => past.finished) == [noon]
+}
+
+// What a tab can ask for. It may be up to date, or behind by some cows or a whole check.
+type Lag = current | by_a_cow | by_a_check
+type Several = Int where 0 <= it <= 20
+
+type Step =
+  | start
+  | send(Lag)
+  | call(Lag, Answer)
+  | call_several(count: Several, answer: Answer)
+  | give_up(Lag)
+
+// The ticket's words, with no Check in them. `counted` has each finished check's calls.
+data Model {
+  checks_begun: Int = 0,
+  calls: List<Answer>? = none,
+  is_sent_in: Bool = false,
+  counted: List<List<Answer>> = [],
+}
+
+fn Model.turn(self, lag: Lag) -> Turn {
+  Turn {
+    check: "{@checks_begun - if lag == :by_a_check { 1 } else { 0 }}",
+    number: (@calls?.size else 20) + if lag == :by_a_cow { 0 } else { 1 },
+  }
+}
+
+fn take_step(edit progress: Progress, edit model: Model, step: Step) {
+  match step {
+    :start => {
+      progress.start_check("{model.checks_begun + 1}", example_herd())
+      if model.calls is none {
+        model = Model {
+          ..model,
+          checks_begun: model.checks_begun + 1,
+          calls: [],
+          is_sent_in: false,
+        }
+      }
+    }
+    :send(lag) => {
+      sets_off = lag == :current and model.calls is not none and not model.is_sent_in
+      expect progress.send_in(model.turn(lag)) == sets_off
+      if sets_off { model.is_sent_in = true }
+    }
+    :call(lag, called) => {
+      progress.call_in_check(model.turn(lag), called, noon)
+      if lag != :current or not model.is_sent_in { return }
+      calls = (model.calls else panic("she's in a check")) + [called]
+      model = Model {
+        ..model,
+        calls: if calls.size < 20 { calls } else { none },
+        is_sent_in: false,
+      }
+
+      if calls.size == 20 { model.counted.push(calls) }
+    }
+    :call_several(count, called) => for _ in 0..count {
+      take_step(edit progress, edit model, :send(:current))
+      take_step(edit progress, edit model, :call(:current, called))
+    }
+    :give_up(lag) => {
+      progress.give_up(model.turn(lag).check)
+      if lag != :by_a_check { model = Model { ..model, calls: none, is_sent_in: false } }
+    }
+  }
+}
+
+test "whatever tabs ask for, and however late, each finished check counts once" (
+  steps: List<Step>,
+) {
+  var progress = Progress {}, model = Model {}
+  for step in [Step.start] + steps + [Step.call_several(20, :sound)] {
+    take_step(edit progress, edit model, step)
+    expect (if progress.turn() is none { none } else { progress.check?.calls }) == model.calls
+    expect progress.cows_seen() == 20 * model.counted.size and progress.cows_drilled() == 0
+    expect progress.past_checks.size == min(model.counted.size, 10)
+    expect progress.recent.map(call => call.called) == (model.counted.last() else [])
+    expect progress.skills == Skills {}
+  }
+
+  expect json.try_decode<Progress>(json.encode(progress)) == progress
+}
+
+test "a record from before there were checks opens as it was" {
+  text = `{"skills":{"head_nod":{"level":4,"hits":1,"misses":0,"tests":4,"recent":["named"]}},`
+    + `"tally":[[{"truth":{"sore":"left_hind"},"called":"sound"},7]],`
+    + `"recent":[{"truth":"sound","called":"sound"}],"correct_on_first_pass":3}`
+  progress = json.decode<Progress>(text)
+  expect progress.skills.head_nod == Skill { level: 4, hits: 1, tests: 4, recent: [:named] }
+  expect progress.total(:missed) == 7 and progress.cows_drilled() == 7
+  expect progress.correct_on_first_pass == 3 and progress.recent.size == 1
+  expect progress.check is none and progress.past_checks == []
 }

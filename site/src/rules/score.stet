@@ -3,6 +3,7 @@ import json { Json }
 import ./check { CalledCow }
 import ./legs { Answer, Verdict, judge }
 import ./signs { Strength, faint, obvious }
+import ./skill { Level }
 
 // So many cows, out of so many.
 pub data Share { count: Size = 0, among: Size = 0 }
@@ -50,6 +51,11 @@ pub fn score(cows: [CalledCow]) -> Score {
       share_called_lame(lame.filter(one => strength(one) == faint + index))
     }),
   }
+}
+
+pub fn caught_at(scores: [Score], level: Level) -> Share {
+  shares = scores.map(one => one.caught_by_strength[level - faint])
+  Share { count: shares.sum(share => share.count), among: shares.sum(share => share.among) }
 }
 
 pub fn trim_list(cows: [CalledCow]) -> List<CalledCow> {
