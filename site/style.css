@@ -35,7 +35,7 @@ h1, h2 { font-family: var(--font-heading); }
 h1 { font-size: 1.75rem; }
 h1 em { color: var(--sore-text); }
 
-/* The drill and the study pen both have a lane, a panel beside it, and a chart below it. */
+/* A screen with a cow has a lane, a panel beside it, and a chart below it. */
 .workbench {
   display: grid;
   grid-template: "stage aside" auto "chart aside" 1fr / minmax(0, 1fr) 22rem;
@@ -69,6 +69,40 @@ h1 em { color: var(--sore-text); }
 .controls { display: flex; flex-wrap: wrap; align-items: center; gap: 0.5rem; padding: 0.5rem 0.75rem; }
 .controls p { margin-inline-start: auto; }
 .controls .play { min-width: 5.75rem; }
+
+/* The drill and the herd check share these. */
+.welcome { font-size: 1rem; }
+.next { min-height: 2.75rem; font-size: 1rem; }
+
+hgroup h2 { display: flex; align-items: center; gap: 0.4rem; }
+hgroup p { font-size: 1rem; }
+hgroup strong { color: var(--sore-text); }
+hgroup.correct h2 { color: var(--primary-text); }
+
+.scene { position: relative; }
+.scene + .controls { min-height: 3rem; }
+.controls progress { flex: 1; width: auto; }
+
+.lane-card {
+  position: absolute;
+  top: 50%;
+  left: 50%;
+  translate: -50% -50%;
+  display: grid;
+  gap: 0.6rem;
+  justify-items: center;
+  width: min(21rem, 88%);
+  padding: 1.25rem 1rem;
+  border-radius: 14px;
+  background: var(--panel);
+  box-shadow: 0 8px 30px #0005;
+  text-align: center;
+  animation: fade-in 300ms;
+}
+
+.lane-card h2 { font-size: 1.5rem; }
+
+@keyframes fade-in { from { opacity: 0; } }
 
 @media (max-width: 60rem) {
   .workbench { grid-template: "stage" "aside" "chart" / minmax(0, 1fr); }

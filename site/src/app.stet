@@ -3,7 +3,9 @@ import widgets/dialog
 import widgets/tabs
 import widgets/tooltips
 import ./chance { Chance, RandomChance }
+import ./checking
 import ./drill { Drill }
+import ./herd_check { HerdCheck }
 import ./keys
 import ./learner
 import ./record { Record }
@@ -12,23 +14,38 @@ import ./study { Study }
 
 table Place | label: Str {
   drill     | "Drill"
+  check     | "Herd check"
   study     | "Study pen"
   record    | "Your record"
 }
 
 with Chance = RandomChance {}
 
-// No handler gets round the claims in round.stet.
+// No handler gets round the claims in round.stet and checking.stet.
 claim never uses Chance.roll except [round.send_next_cow]
 claim never uses learner.record except [round.call]
 
-// A record is erased only when its learner has said so.
+claim never uses Chance.roll_herd except [checking.start]
+claim never uses learner.send_in except [checking.send_in]
+claim never uses learner.call_in_check except [checking.call]
+
+// A record is erased, or a check given up, only when its learner has said so.
+claim before learner.give_up(_) { dialog.confirm returned true }
 claim before learner.forget() { dialog.confirm returned true }
 
 var place = Place.drill
 
+// Keys act only on the screen in view.
+fn press(event: KeyEvent) {
+  match @place {
+    :drill => keys.press_in_drill(event)
+    :check => keys.press_in_check(event)
+    :study | :record => {}
+  }
+}
+
 view Page() {
-  <div class="page" on.keydown={if @place == :drill { keys.press(event) }}>
+  <div class="page" on.keydown={press(event)}>
     <header>
       <h1>"Spotting the " <em>"Sore Foot"</em></h1>
       <tabs.Tabs
@@ -45,6 +62,7 @@ view Page() {
       <tabs.Panel id="places">
         match @place {
           :drill => <Drill/>
+          :check => <HerdCheck/>
           :study => <Study/>
           :record => <Record on.go_to_drill={@place = :drill}/>
         }

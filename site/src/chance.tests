@@ -1,3 +1,4 @@
+import ./rules/check { example_herd }
 import ./rules/legs { Answer, Heading }
 import ./rules/look { Look, model }
 
@@ -10,9 +11,10 @@ pub fn dice_for(
   Dice { look, heading, answer, is_test, follows_run: false }
 }
 
-// Gives whichever dice the test last chose.
-pub shared type LoadedDice { pub dice: Dice = dice_for(:sound) }
+// Gives whichever dice and herd the test last chose.
+pub shared type LoadedDice { pub dice: Dice = dice_for(:sound), pub herd: Herd = example_herd() }
 
 pub LoadedDice is Chance {
   fn roll(self) -> Dice { @dice }
+  fn roll_herd(self) -> Herd { @herd }
 }

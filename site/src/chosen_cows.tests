@@ -76,7 +76,7 @@ test "a cow keeps the coat, size and heading that she was dealt, whatever is in 
 const moving_parts = ".prints, .limb, .hoof, .body, .head, .muscle, .crease, #hide > *"
 
 // How this element and all that it holds are dressed and placed, apart from how she moves.
-fn describe(tab: BrowserTab, selector: Str) -> List<Text> {
+pub fn describe(tab: BrowserTab, selector: Str) -> List<Text> {
   moves = tab.count(css("{selector}:is({moving_parts})")) > 0
   attributes: List<Text> = if moves {
     ["class", "style"]

@@ -89,7 +89,7 @@ view Pass(cow: Cow) {
         has_barns={true}
       />
       if round.has_gone_in {
-        <div class="gone-in">
+        <div class="lane-card gone-in">
           <h2>"{cow.look.name} has gone in"</h2>
           <p>"Make your call, or see her from the other side."</p>
           <button aria-label="Walk her back" on.click={round.walk_her_back()}>

@@ -1,5 +1,7 @@
-// The drill's keyboard shortcuts, which let someone answer without looking away from the cow.
+// The keys of the drill and the herd check, which let someone answer without looking away from the
+// cow.
 import widgets/shortcuts { Command, Keys }
+import ./checking
 import ./round
 import ./rules/legs { Answer, answers }
 
@@ -31,13 +33,22 @@ const commands: List<Command<Action>> = answers.map(
 
 var listener = shortcuts.Listener()
 
-pub fn press(event: KeyEvent) {
+pub fn press_in_drill(event: KeyEvent) {
   pressed = @listener.press(event, commands) else return
   match pressed {
     :call(answer) => round.call(answer)
     :next_cow => round.send_next_cow()
     :walk_back => round.walk_her_back()
     :pause => round.toggle_pause()
+  }
+}
+
+pub fn press_in_check(event: KeyEvent) {
+  pressed = @listener.press(event, commands) else return
+  match pressed {
+    :call(answer) => checking.call(answer)
+    :next_cow => checking.go_on()
+    :walk_back | :pause => {}
   }
 }
 

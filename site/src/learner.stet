@@ -1,6 +1,8 @@
 // The learner's progress, which is kept in the browser and shared by its tabs.
 import storage
+import ./rules/check { Turn }
 import ./rules/deal { Cow }
+import ./rules/herd { Herd }
 import ./rules/legs { Answer }
 import ./rules/progress { Progress }
 import ./rules/skill { Skills }
@@ -22,5 +24,15 @@ pub fn record(cow: Cow, called: Answer, is_first_look: Bool) -> Change {
     Change { before, after: it.skills }
   })
 }
+
+pub fn start_check(id: Str, herd: Herd) { @saved.change(it => it.start_check(id, herd)) }
+
+pub fn send_in(turn: Turn) -> Bool { @saved.change(it => it.send_in(turn)) }
+
+pub fn call_in_check(turn: Turn, called: Answer, now: Moment) {
+  @saved.change(it => it.call_in_check(turn, called, now))
+}
+
+pub fn give_up(id: Str) { @saved.change(it => it.give_up(id)) }
 
 pub fn forget() { @saved.set(Progress {}) }

@@ -11,7 +11,7 @@ import ./rules/signs { Condition }
 
 // No call is taken until her front legs are out of the barn. That keeps the second half of a double
 // click from answering for a cow that nobody has seen.
-const strides_before_a_call = 0.75
+pub const strides_before_a_call = 0.75
 
 pub data Review { cow: Cow, called: Answer, is_first_look: Bool, change: Change }
 pub type Phase = welcome | watching(Cow) | reviewing(Review)

@@ -13,7 +13,7 @@ pub fn unasked() -> Playback {
 }
 
 // Runs the clock for as long as it's drawn, so that no cow goes by while she's off the screen.
-pub view PlayButton(edit playback: Playback, on.toggle) {
+pub view Ticker(edit playback: Playback) {
   task play {
     run while @playback.is_playing
 
@@ -27,7 +27,10 @@ pub view PlayButton(edit playback: Playback, on.toggle) {
       @playback.time += seconds / stride_seconds * if @playback.is_slow { slow_motion } else { 1.0 }
     }
   }
+}
 
+pub view PlayButton(edit playback: Playback, on.toggle) {
+  <Ticker playback={edit @playback}/>
   <button class="play" on.click={on.toggle()}>
     if @playback.is_playing {
       <Icon name={icons.pause}/>"Pause"

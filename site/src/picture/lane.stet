@@ -19,33 +19,55 @@ const tile_width = 560.0
 pub view Lane(gait: Gait, look: Look, heading: Heading, time: F64, marked: Leg?, has_barns: Bool) {
   live stride = F64(stride_length) * look.scale()
 
-  // How far to the right of the middle of the lane she is.
-  live camera = F64(heading.dx) * (time - pass_strides / 2.0) * @stride
+  <Scenery
+    label="{look.name} the {look.coat.breed}, walking {heading.name}"
+    stride={@stride}
+    camera={F64(heading.dx) * (time - pass_strides / 2.0) * @stride}
+    has_barns={has_barns}
+  >
+    <Cow gait={gait} look={look} heading={heading} time={time} marked={marked}/>
+  </Scenery>
+}
 
+// One of the barns, with no cow and no prints to go by.
+pub view EmptyLane(has_gone_in: Bool) {
+  stride = F64(stride_length)
+  end = pass_strides / 2.0 * stride
+
+  <Scenery
+    label="The empty lane"
+    stride={stride}
+    camera={if has_gone_in { end } else { -end }}
+    has_barns={true}
+  />
+}
+
+// `camera` is how far to the right of the middle of the lane she is.
+view Scenery(label: Str, stride: F64, camera: F64, has_barns: Bool, children: view() = view() {}) {
   <svg
     class="lane"
     viewBox="-280 -212 {tile_width} 256"
     preserveAspectRatio="xMidYMid slice"
     role="img"
-    aria-label="{look.name} the {look.coat.breed}, walking {heading.name}"
+    aria-label={label}
   >
     <linearGradient id="sky" x2="0" y2="1">
       <stop offset="0" stop-color="#a9d3ea"/>
       <stop offset="0.8" stop-color="#f1f3df"/>
     </linearGradient>
     <rect fill="url(#sky)" x="-300" y="-220" width="600" height="150"/>
-    <Layer shift={@camera * 0.03}><Clouds/></Layer>
-    <Layer shift={@camera * 0.08}><Hills/></Layer>
-    <Layer shift={@camera * 0.2}><Hedge/></Layer>
+    <Layer shift={camera * 0.03}><Clouds/></Layer>
+    <Layer shift={camera * 0.08}><Hills/></Layer>
+    <Layer shift={camera * 0.2}><Hedge/></Layer>
     <rect class="field" x="-300" y="-88" width="600" height="70"/>
-    <Layer shift={@camera}><Track/></Layer>
-    <Cow gait={gait} look={look} heading={heading} time={time} marked={marked}/>
+    <Layer shift={camera}><Track/></Layer>
+    children()
     if has_barns {
-      door = pass_strides / 2.0 * @stride - barn_reach
-      <g transform="translate({(-door - @camera).to_fixed(2)} 0) scale(-1 1)"><Barn/></g>
-      <g transform="translate({(door - @camera).to_fixed(2)} 0)"><Barn/></g>
+      door = pass_strides / 2.0 * stride - barn_reach
+      <g transform="translate({(-door - camera).to_fixed(2)} 0) scale(-1 1)"><Barn/></g>
+      <g transform="translate({(door - camera).to_fixed(2)} 0)"><Barn/></g>
     }
-    <Layer shift={@camera * 1.15}><Verge/></Layer>
+    <Layer shift={camera * 1.15}><Verge/></Layer>
   </svg>
 }
 

@@ -1,6 +1,3 @@
-import ./legs { Answer, Leg }
-import ./look { Coat }
-
 fn many_herds() -> List<Herd> {
   var rng = random.new(14)
   List.filled_by(5000, _ => deal_herd(rng.below(1 << 48), rng.below(1 << 48)))

@@ -1,0 +1,66 @@
+// This tab's part in a herd check. The check itself is in the learner's record, which tabs share.
+import page
+import ./chance { Chance }
+import ./learner
+import ./parts/playback { Playback }
+import ./picture/lane { pass_strides }
+import ./round { strides_before_a_call }
+import ./rules/check { Turn }
+import ./rules/legs { Answer }
+
+// Only the tab that sent a cow in shows her, and only until it's reloaded. So no cow passes twice.
+var sent_from_here: Turn? = none
+pub var clock = Playback {}
+
+pub live turn = learner.progress.turn()
+pub live is_sent_in = learner.progress.check?.is_sent_in else false
+
+// The cow who awaits her call, if this tab is the one that sent her in.
+pub live shown_cow = if @sent_from_here == @turn {
+  learner.progress.check?.awaiting()
+} else {
+  none
+}
+
+pub live is_passing = @shown_cow is not none and @clock.time < pass_strides
+pub live can_call = @is_sent_in and (@shown_cow is none or @clock.time >= strides_before_a_call)
+
+pub fn start() {
+  Window.scroll_to("herd-check")
+  Window.focus("send-in")
+  learner.start_check(page.uuid(), Chance.roll_herd())
+}
+
+pub fn send_in() {
+  next = @turn else return
+  if not learner.send_in(next) { return }
+  Window.scroll_to("herd-check")
+  @sent_from_here = next
+  @clock = Playback {}
+}
+
+// The key for the next cow doesn't start a check over a report, which habit would lose at once.
+pub fn go_on() {
+  if learner.progress.check is none { start() } else { send_in() }
+}
+
+pub fn call(called: Answer) {
+  shown = @turn else return
+  if not @can_call { return }
+  learner.call_in_check(shown, called, Clock.now())
+  Window.focus("send-in")
+}
+
+// This view is here because only this file can lend out its clock.
+pub view PassProgress() {
+  live walked = if @shown_cow is not none {
+    min(@clock.time, pass_strides)
+  } else if @is_sent_in {
+    pass_strides
+  } else {
+    0.0
+  }
+
+  if @is_passing { <playback.Ticker playback={edit @clock}/> }
+  <progress aria-label="How far she has walked" max={pass_strides} value={@walked}></progress>
+}
