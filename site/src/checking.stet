@@ -26,9 +26,8 @@ pub live is_passing = @shown_cow is not none and @clock.time < pass_strides
 pub live can_call = @is_sent_in and (@shown_cow is none or @clock.time >= strides_before_a_call)
 
 pub fn start() {
-  Window.scroll_to("herd-check")
-  Window.focus("send-in")
   learner.start_check(page.uuid(), Chance.roll_herd())
+  point_to_what_is_next()
 }
 
 pub fn send_in() {
@@ -48,7 +47,16 @@ pub fn call(called: Answer) {
   shown = @turn else return
   if not @can_call { return }
   learner.call_in_check(shown, called, Clock.now())
-  Window.focus("send-in")
+  point_to_what_is_next()
+}
+
+// A small window may have been scrolled away from the lane, or from the top of the report.
+fn point_to_what_is_next() {
+  if not @is_sent_in {
+    Window.focus(if @turn is none { "report" } else { "send-in" })
+  }
+
+  Window.scroll_to("herd-check")
 }
 
 // This view is here because only this file can lend out its clock.

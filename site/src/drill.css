@@ -19,6 +19,3 @@
 .reminders dd { margin: 0.5rem 0 0; }
 
 .correction { padding-inline-start: 0.75rem; border-inline-start: 3px solid var(--foreground); }
-.findings { display: grid; grid-template-columns: none; gap: 0.5rem; margin: 0; }
-.findings dt { color: var(--foreground); font-weight: 600; }
-.findings dd { margin: 0; color: var(--muted-foreground); }

@@ -4,6 +4,7 @@ import ./explanation
 import ./keys
 import ./learner
 import ./lessons
+import ./parts/findings { Findings }
 import ./parts/level_meter { LevelMeter }
 import ./parts/pad { Pad }
 import ./parts/recent_calls { RecentCalls }
@@ -178,11 +179,7 @@ view Reasons(review: Review) {
   if explanation.correction(review.cow.condition, review.called, round.heading) is some(words) {
     <p class="correction">{words}</p>
   }
-  <dl class="findings">
-    for finding in explanation.findings(review.cow.condition) {
-      <div><dt>{finding.title}</dt><dd>{finding.detail}</dd></div>
-    }
-  </dl>
+  <Findings condition={review.cow.condition}/>
   if @coaching is some(words) {
     <p class="tip coaching"><Icon name={icons.graduation_cap}/>{words}</p>
   }

@@ -6,21 +6,23 @@ import ./learner
 import ./parts/pad { Pad }
 import ./picture/lane { EmptyLane, Lane, pass_strides }
 import ./record { UnreadNotice }
+import ./report { Report }
 import ./rules/check { Turn }
 import ./rules/gait { gait_of }
 import ./rules/herd { HerdCow, herd_size }
 
 pub view HerdCheck() {
   <div id="herd-check" tabindex="-1">
-    <div class="workbench">
-      if checking.turn is some(turn) {
-        <Stage turn={turn}/>
-        <Question turn={turn}/>
-      } else {
+    if checking.turn is some(turn) {
+      <div class="workbench"><Stage turn={turn}/><Question turn={turn}/></div>
+    } else if learner.progress.check is some(check) and check.results() is some(cows) {
+      <Report key={check.id} cows={cows} on.start_another={checking.start()}/>
+    } else {
+      <div class="workbench">
         <section class="stage" aria-label="The lane"><EmptyLane has_gone_in={false}/></section>
         <Introduction/>
-      }
-    </div>
+      </div>
+    }
   </div>
 }
 

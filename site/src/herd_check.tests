@@ -52,10 +52,12 @@ test "each cow is drawn as she was dealt, so an onlooker finds every sore leg" {
       == "{cow.look.name} the {cow.look.coat.breed}, walking {cow.heading.name}"
     answer = diagnose(tab)
     expect answer == cow.condition.answer().label()
-    tab.click(answer)
+
+    // The report needs Chromium, where the onlooker is six times slower.
+    if index < 19 { tab.click(answer) }
   }
 
-  expect saved(tab).total(:correct) == 20
+  expect saved_calls(tab) == Chance.herd[..19].map(cow => cow.condition.answer())
 }
 
 test "no call is taken before she's in sight, and the keyboard goes on to the next cow" {
@@ -242,6 +244,6 @@ test "a yes to giving up doesn't end a check that another tab has begun since" {
   second = open_check()
   first.click("Give up")
   for button in ["Give up", "Give it up", "Start a check"] { second.click(button) }
-  if first.is_visible("Give it up") { first.click("Give it up") }
+  first.click("Give it up")
   expect first.is_visible("Cow 1 of 20") and second.is_visible("Cow 1 of 20")
 }

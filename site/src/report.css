@@ -1,0 +1,19 @@
+.report { display: grid; grid-template-columns: minmax(0, 1fr); gap: 0.75rem; }
+#report, #chosen-cow { outline: none; }
+#replay { scroll-margin-top: 0.25rem; }
+
+.figures { display: grid; grid-template-columns: repeat(auto-fit, minmax(9rem, 1fr)); gap: 1rem; margin: 0; }
+.figures dt { color: var(--foreground); font-size: 0.9375rem; font-weight: 600; }
+.figures dd { margin: 0; }
+.figures dt + dd { font-size: 1.5rem; font-weight: 600; line-height: 1.3; }
+
+.lists { display: grid; grid-template-columns: repeat(auto-fit, minmax(min(22rem, 100%), 1fr)); gap: 0.75rem; }
+.lists .panel { grid-template-columns: minmax(0, 1fr); }
+.lists :global(table) { width: 100%; }
+.lists :global(:is(th, td)) { padding-inline: 0.5rem; background: var(--panel); }
+
+.herd { display: grid; grid-template-columns: repeat(auto-fill, minmax(2.75rem, 1fr)); gap: 0.4rem; }
+.herd button { min-height: 2.75rem; padding: 0; font-size: 1rem; }
+.herd button[aria-pressed="true"] { background: var(--foreground); color: var(--panel); }
+
+footer { display: flex; flex-wrap: wrap; align-items: center; justify-content: space-between; gap: 0.5rem 1rem; }

@@ -1,0 +1,131 @@
+import test_tabs { BrowserTab, css, wait }
+import ./chance { Chance, LoadedDice, dice_for }
+import ./herd_check { begin_check, call_cows, open_check, saved }
+import ./onlooker { diagnose }
+import ./rules/check { example_calls, herd_of }
+import ./rules/legs { Answer }
+import ./rules/signs { Signs }
+
+with test_tabs, Chance = LoadedDice {}
+
+// A cow who's sent in from another tab has gone in, so this one needn't wait to call her.
+pub fn call_at_once(tab: BrowserTab, calls: [Answer]) {
+  sender = open_check()
+  for called in calls {
+    sender.press("n")
+    tab.click(called.label())
+  }
+
+  sender.close()
+}
+
+pub fn open_report(calls: [Answer]) -> BrowserTab {
+  tab = begin_check()
+  call_at_once(tab, calls)
+  tab
+}
+
+fn shown_figures(tab: BrowserTab) -> List<Text> { tab.texts(css(".figures dt + dd")) }
+
+test "the report has the figures, the trim list and the missed cows, even after a reload" {
+  set_time_limit(2m)
+  tab = begin_check()
+  call_cows(tab, example_calls()[..19])
+  expect tab.count(css(".report")) == 0
+  call_cows(tab, example_calls()[19..])
+  expect tab.is_focused(css("#report"))
+  for _ in 0..2 {
+    expect tab.texts(css(".figures dt")) == ["Lame cows caught", "Right legs", "False alarms"]
+    expect shown_figures(tab) == ["4 of 5", "2 of 4", "2 of 15"]
+    expect tab.texts(css(".trim-list tr")) == [
+      "Cow Your call She was",
+      "Cow 3 Left hind Left hind",
+      "Cow 5 Right hind Sound",
+      "Cow 7 Left hind Right hind",
+      "Cow 8 Left front Left front",
+      "Cow 11 Left front Sound",
+      "Cow 20 Right front Right hind",
+    ]
+    expect tab.texts(css(".missed tbody tr")) == ["Cow 14 Sound Left hind"]
+    tab.reload()
+    tab.click("Herd check")
+  }
+}
+
+test "choosing a cow replays her with her sore leg marked, above her chart, with her findings" {
+  set_time_limit(3m)
+  tab = open_report(example_calls())
+  tab.set_frame_rate(40)
+  expect tab.count(css(".chart")) == 0
+  tab.click("Cow 14")
+  expect diagnose(tab) == "Left hind"
+
+  // She walks rightward, so her left legs are the far ones.
+  expect tab.count(css(".leg.marked")) == 1 and tab.count(css(".far .leg.hind.marked")) == 1
+  expect tab.texts(css(".foot.marked .name")) == ["Left hind far"]
+  expect tab.texts(css(".findings dt")) == ["Head nod, faint"]
+  expect tab.texts(css("#chosen-cow > *"))
+    == ["Missed a lame cow", "Cow 14 is lame on her left hind. You called her sound."]
+  lane = tab.bounding_box(css(".lane"))
+  expect lane.y + lane.height <= tab.bounding_box(css(".chart")).y
+
+  for index, cow in Chance.herd {
+    tab.click("See cow {index + 1}")
+    expect tab.name_of(css(".lane"))
+      == "{cow.look.name} the {cow.look.coat.breed}, walking {cow.heading.name}"
+    expect tab.count(css(".foot.marked.{cow.condition.answer().name()}, .chart:not(:has(.marked))"))
+      == 1
+    expect tab.is_visible("No signs") == (cow.condition == :sound)
+  }
+}
+
+test "a figure or a list with nothing in it says so in words" {
+  set_time_limit(2m)
+  (condition, expected) = each(
+    (signs.Condition.sound, ["No cow was lame", "No lame cow was caught", "0 of 20"]),
+    (
+      signs.Condition.lame(:left_hind, Signs { head_nod: 1 }),
+      ["0 of 20", "No lame cow was caught", "No cow was sound"],
+    ),
+  )
+  Chance.herd = herd_of(_ => condition)
+  tab = open_report(List.filled(20, Answer.sound))
+  expect shown_figures(tab) == expected.map(text => Text(text))
+    and not tab.screen().contains("0 of 0")
+  expect tab.texts(css(".trim-list p"))
+    == ["Your trim list is empty, since you called no cow lame."]
+  expect tab.is_visible("You missed no lame cow.") == (condition == :sound)
+}
+
+test "the report stays through keys and the drill, until he starts another check" {
+  set_time_limit(2m)
+  tab = open_report(example_calls())
+  for key in ["n", "x", "enter", "space"] { tab.press(key) }
+  tab.click("Drill")
+  call_cows(tab, [:sound])
+  tab.click("Herd check")
+  expect shown_figures(tab) == ["4 of 5", "2 of 4", "2 of 15"] and saved(tab).cows_seen() == 21
+  tab.click("Start another check")
+  expect tab.is_visible("Cow 1 of 20") and tab.count(css(".report")) == 0
+}
+
+test "a yes to giving up doesn't lose a check that another tab has finished since" {
+  set_time_limit(2m)
+  first = begin_check()
+  first.click("Give up")
+  call_at_once(open_check(), example_calls())
+  first.click("Give it up")
+  expect shown_figures(first) == ["4 of 5", "2 of 4", "2 of 15"]
+}
+
+test "a check doesn't use up the drill's first three cows" {
+  set_time_limit(2m)
+  tab = open_report(example_calls())
+  Chance.dice = dice_for(:sore(:left_hind), is_test: true)
+  tab.click("Drill")
+  expect tab.is_visible("Send in the first cow")
+  for signs_shown in [4, 4, 4, 1] {
+    call_cows(tab, [:sore(:left_hind)])
+    expect tab.count(css(".findings dt")) == signs_shown
+  }
+}
