@@ -5,6 +5,7 @@ import ./confusions { Confusions }
 import ./learner
 import ./parts/level_meter { LevelMeter }
 import ./parts/recent_calls { RecentCalls }
+import ./past_checks { PastChecks }
 import ./round
 import ./rules/progress { Progress }
 import ./rules/signs { Sign }
@@ -19,6 +20,9 @@ pub view Record(on.go_to_drill) {
       <section class="panel nothing-yet">
         <h2>"No cows yet"</h2>
         <p>"Call a few, and this will show which signs you rely on and which legs you mix up."</p>
+        if @progress.turn() is not none {
+          <p class="muted">"The calls in your herd check will count when it's finished."</p>
+        }
         <button class="primary" on.click={on.go_to_drill()}>"Go to the drill"</button>
       </section>
     } else {
@@ -26,13 +30,16 @@ pub view Record(on.go_to_drill) {
       <section class="panel">
         <h2>"One sign at a time"</h2>
         <p class="muted">
-          "Some cows test a single sign. Read it three times in a row, without pausing her or walking her back, and it gets subtler. Miss it twice in a row and it comes back. Calling a sound cow lame is a miss on the arched back."
+          "Some cows test a single sign. Read it three times in a row, without pausing her or walking her back, and it gets subtler. Miss it twice in a row and it comes back. Calling a sound cow lame in the drill is a miss on the arched back."
         </p>
         <div class="signs">
           for sign in Sign.all { <SignCard skills={@progress.skills} sign={sign}/> }
         </div>
       </section>
       <Confusions progress={@progress}/>
+      if not @progress.past_checks.is_empty() { <PastChecks checks={@progress.past_checks}/> }
+    }
+    if @progress.cows_seen() > 0 or @progress.check is not none {
       <footer>
         <p class="muted">"Your record is kept in this browser only."</p>
         <button on.click={await start_over()}><Icon name={icons.rotate_ccw}/>"Start over"</button>
@@ -52,7 +59,7 @@ pub view UnreadNotice() {
 fn start_over() {
   is_sure = await dialog.confirm(
     "Erase your record?",
-    detail: "Every sign goes back to obvious, and your counts go back to zero.",
+    detail: "Every sign goes back to obvious, your counts go back to zero, and every herd check is erased.",
     accept: "Erase it",
     is_destructive: true,
   )

@@ -155,7 +155,7 @@ test "progress reads back as it was saved" (calls: List<(Cow, Answer)>) {
   expect Verdict.all.sum(verdict => progress.total(verdict)) == calls.size
 }
 
-const noon = Moment.checked_from_ms(1_800_014_400_000) else panic("it's in range")
+pub const noon = Moment.checked_from_ms(1_800_014_400_000) else panic("it's in range")
 
 // Sends in and calls the next few cows of the check that's under way.
 pub fn call_cows(edit progress: Progress, calls: [Answer], now: Moment = noon) {
