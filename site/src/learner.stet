@@ -11,8 +11,9 @@ live saved = storage.slot("progress", Progress {})
 
 pub live progress = @saved.value
 
-// What's saved can't be read, so `progress` has started afresh. The next save sets that text aside.
-pub live is_unreadable = @saved.is_unreadable
+// What was saved couldn't be read, so `progress` has started afresh. The next save sets that text
+// aside, but this stays true until a call is saved.
+pub live was_unreadable = @saved.is_unreadable or @progress.owes_notice
 
 // The learner's skills on either side of one call.
 pub data Change { before: Skills, after: Skills }
@@ -25,7 +26,13 @@ pub fn record(cow: Cow, called: Answer, is_first_look: Bool) -> Change {
   })
 }
 
-pub fn start_check(id: Str, herd: Herd) { @saved.change(it => it.start_check(id, herd)) }
+pub fn start_check(id: Str, herd: Herd) {
+  is_afresh = @saved.is_unreadable
+  @saved.change(it => {
+    it.start_check(id, herd)
+    if is_afresh { it.owes_notice = true }
+  })
+}
 
 pub fn send_in(turn: Turn) -> Bool { @saved.change(it => it.send_in(turn)) }
 

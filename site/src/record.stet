@@ -49,7 +49,7 @@ pub view Record(on.go_to_drill) {
 }
 
 pub view UnreadNotice() {
-  if learner.is_unreadable {
+  if learner.was_unreadable {
     <p class="alert warning unread" role="status">
       "Your saved record couldn't be read, so you're starting afresh. Its text is kept in this browser."
     </p>

@@ -138,9 +138,9 @@ const notice: List<Text> = [
   "Your saved record couldn't be read, so you're starting afresh. Its text is kept in this browser.",
 ]
 
-// Looks at the drill and at Your record, and goes back to the drill.
+// Looks at the three screens that show the notice, and ends at the drill.
 fn expect_notices(tab: BrowserTab, expected: [Text]) {
-  for place in ["Your record", "Drill"] {
+  for place in ["Your record", "Herd check", "Drill"] {
     tab.click(place)
     expect tab.texts(css(".unread")) == expected
   }
@@ -176,7 +176,7 @@ fn damaged_records() -> List<Text> {
   ]
 }
 
-test "however a record is damaged, both screens say so until a call is saved, and its text is kept" {
+test "however a record is damaged, each screen says so until a call is saved, and its text is kept" {
   set_time_limit(2m)
   damaged = each(damaged_records())
   tab = open_saved(damaged)
@@ -224,4 +224,21 @@ test "the notice comes and goes in every tab" {
   for tab in [first, second] { expect_notices(tab, notice) }
   call_a_cow(first)
   for tab in [first, second] { expect_notices(tab, []) }
+}
+
+test "starting a check doesn't end the notice, and its first call does" {
+  set_time_limit(1m)
+  tab = open_saved("<html>")
+  for button in ["Herd check", "Start a check", "Send her in"] { tab.click(button) }
+  expect_notices(tab, notice)
+  tab.reload()
+  expect_notices(tab, notice)
+  if each(false, true) {
+    call_a_cow(tab)
+  } else {
+    for button in ["Herd check", "Sound"] { tab.click(button) }
+  }
+
+  expect_notices(tab, [])
+  expect tab.stored(:local, "progress.unread") == "<html>"
 }

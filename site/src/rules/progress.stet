@@ -31,6 +31,9 @@ pub data Progress {
   check: Check? = none,
   past_checks: List<PastCheck> = [],
   cows_checked: Size = 0,
+
+  // This record took the place of one that couldn't be read, and no call has been saved since.
+  owes_notice: Bool = false,
 }
 
 pub Progress is Json
@@ -106,6 +109,7 @@ pub fn Progress.record(edit self, cow: Cow, called: Answer, is_first_look: Bool)
 
   call = Call { truth: cow.condition.answer(), called }
   @count(call, is_first_look)
+  @owes_notice = false
 
   // Any leg passes a test of the arch, so someone who calls every cow lame never fails one. The
   // sound cows are what show that he can't read it.
@@ -139,8 +143,10 @@ pub fn Progress.send_in(edit self, turn: Turn) -> Bool {
 }
 
 pub fn Progress.call_in_check(edit self, turn: Turn, called: Answer, now: Moment) {
-  if edit @check is some(check) and check.call(turn, called) and check.results() is some(cows) {
-    @count_check(cows, now)
+  if edit @check is some(check) and check.call(turn, called) {
+    results = check.results()
+    @owes_notice = false
+    if results is some(cows) { @count_check(cows, now) }
   }
 }
 
