@@ -1,5 +1,6 @@
 #!/usr/bin/env python3
-"""Checks in screenshots that the cow and her chart can be seen, and mark only her sore foot.
+"""Checks in screenshots that the cow and her chart can be seen, and mark only her sore foot,
+and that an answer's button is green only after a correct call.
 
 The page tests read where shapes are, and can't tell if a style sheet has made one invisible.
 site/src/portraits.tests takes the pictures, and says where the parts are in them.
@@ -64,6 +65,11 @@ def has_orange_hue(color):
     return 5 < 360 * hue < 40 and saturation > 0.5
 
 
+def has_green_hue(color):
+    hue, saturation, _ = colorsys.rgb_to_hsv(*color)
+    return 70 < 360 * hue < 170 and saturation > 0.1
+
+
 def faults(coat, parts):
     for moment in ["uncalled", "called"]:
         rows = read_rows(f"tmp/screenshots/{coat}-{moment}.png", max(y for _, _, y in parts) + 1)
@@ -98,6 +104,18 @@ def chart_faults(name, spots):
                 yield f"a bar of the {leg} is the wrong color: {bar}"
 
 
+def pad_faults(name, spots):
+    _, truth, called, _ = name.split("-")
+    rows = read_rows(f"tmp/screenshots/{name}.png", max(y for _, _, y in spots) + 1)
+    colors = {answer: rows[y][x] for answer, x, y in spots}
+    plain = next(color for answer, color in colors.items() if answer not in (truth, called))
+    if math.dist(colors[truth], plain) < 60:
+        yield f"the answer, {colors[truth]}, doesn't stand out from {plain}"
+    for answer, color in colors.items():
+        if has_green_hue(color) != (answer == truth == called):
+            yield f"the button for {answer} is the wrong color: {color}"
+
+
 def take(call):
     """Runs a call that takes pictures, and returns the spots that it lists for each."""
     command = ["stet", "eval", "--json", "--for", "5m", "site/src/portraits.tests", call]
@@ -118,6 +136,12 @@ def main():
     charts = take("take_chart(each(legs.answers), each(false, true))")
     assert len(charts) == 10, charts
     found += [f"{name}: {fault}" for name, spots in charts.items() for fault in chart_faults(name, spots)]
+
+    # A sound cow and a lame one each get a right call and two wrong ones, in light and in dark.
+    hind, front = "Answer.sore(:left_hind)", "Answer.sore(:right_front)"
+    pads = take(f"take_pad(each(Answer.sound, {hind}), each(Answer.sound, {hind}, {front}), each(false, true))")
+    assert len(pads) == 12 and all(len(spots) == 5 for spots in pads.values()), pads
+    found += [f"{name}: {fault}" for name, spots in pads.items() for fault in pad_faults(name, spots)]
     sys.exit("\n".join(found) or None)
 
 

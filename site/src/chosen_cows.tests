@@ -214,3 +214,29 @@ test "a test that another tab has overtaken says that it doesn't count" {
     "She tested the short step alone. It changed strength in another tab, so she doesn't count toward it.",
   ]
 }
+
+// The lines of the icon on this answer's button.
+fn mark_on(tab: BrowserTab, answer: Answer) -> Text {
+  path = ".for-{answer.name()} svg path"
+  if tab.count(css(path)) == 0 { "" } else { read(tab, path, "d") }
+}
+
+const tick = "M20 6 9 17l-5-5"
+const cross = "M18 6 6 18M6 6l12 12"
+
+test "a correct call's button has a tick, and a wrong one's has a cross, with the answer labelled" {
+  set_time_limit(2m)
+  tab = open_slow_page()
+  for truth in answers {
+    for called in answers {
+      send_in(tab, dice_for(truth))
+      wait(1300ms)
+      tab.click(called.label())
+      for answer in answers {
+        expect mark_on(tab, answer)
+          == if answer != called { "" } else if called == truth { tick } else { cross }
+        expect tab.has_text(answer.label(), "the answer") == (answer == truth and called != truth)
+      }
+    }
+  }
+}

@@ -158,13 +158,7 @@ view Result(review: Review) {
         "."
       </p>
     </hgroup>
-    <Pad
-      label="The answer"
-      truth={@truth}
-      mistake={if @verdict != :correct { review.called } else { none }}
-      is_locked={true}
-      on.pick={}
-    />
+    <Pad label="The answer" truth={@truth} called={review.called} is_locked={true} on.pick={}/>
     <NextButton label="Next cow" has_focus={true}/>
     <UnreadNotice/>
     <Reasons review={review}/>

@@ -96,3 +96,27 @@ pub fn take_chart(answer: Answer, is_dark: Bool) -> Text {
   panel = tab.bounding_box(css(".chart"))
   found + "@ {name} panel {(panel.x + 8.0).round()} {middle(panel).y.round()};"
 }
+
+// Saves a picture of a review. It returns a spot on the bare face of each answer's button, as in
+// "@ pad-sound-left_hind-dark left_hind 120 240;", where the call follows the truth.
+pub fn take_pad(truth: Answer, called: Answer, is_dark: Bool) -> Text {
+  Chance.dice = dice_for(truth)
+  tab = open_tab("/")
+  tab.set_frame_rate(10)
+  tab.set_dark_mode(is_dark)
+  tab.resize(1000, 520)
+  tab.press("n")
+  wait(2s)
+
+  // The pointer stays on his call, as it would.
+  tab.click(called.label())
+  name = "pad-{truth.name()}-{called.name()}-{if is_dark { "dark" } else { "light" }}"
+  tab.screenshot(name)
+  var found = ""
+  for answer in legs.answers {
+    button = tab.bounding_box(answer.label())
+    found.add("@ {name} {answer.name()} {(button.x + 7.0).round()} {middle(button).y.round()};")
+  }
+
+  found
+}

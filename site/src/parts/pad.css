@@ -24,9 +24,13 @@ button {
 .for-sound { grid-area: sound; flex-direction: row; gap: 0.5rem; }
 
 button[aria-pressed="true"] { background: #c73f0e; border-color: #c73f0e; color: white; opacity: 1; }
-.for-sound[aria-pressed="true"] { background: #3f6b35; border-color: #3f6b35; }
+button.for-sound[aria-pressed="true"], button.correct[aria-pressed="true"] { background: #3f6b35; border-color: #3f6b35; }
+
+/* In a review, green means only that the call was right. */
+button.for-sound.missed-answer[aria-pressed="true"] { background: var(--foreground); border-color: var(--foreground); color: var(--panel); }
 button.mistake { border: 2px dashed var(--foreground); opacity: 1; }
-small { font-weight: 400; }
+small { display: inline-flex; align-items: center; gap: 0.2rem; font-weight: 400; }
+small :global(svg) { stroke-width: 3; }
 
 svg { grid-area: cow; width: 100%; stroke-linecap: round; }
 .legs { stroke: light-dark(#2e2620, #b8b0a2); stroke-width: 6; }

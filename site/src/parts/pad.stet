@@ -1,12 +1,13 @@
 // The five answers as buttons, laid out round a cow who's seen from above. She always faces up the
 // screen here, so her left is on the left whichever way she's walking in the lane.
+import icons { Icon }
 import ../rules/legs { Answer, answers }
 
-// `truth` is marked as the real state of her feet, and `mistake` as a wrong call.
+// `truth` is marked as the real state of her feet, and `called` as a right or a wrong call.
 pub view Pad(
   label: Str,
   truth: Answer?,
-  mistake: Answer? = none,
+  called: Answer? = none,
   is_locked: Bool = false,
   on.pick: Answer,
   hint: view(Answer) = view(_) {},
@@ -14,9 +15,14 @@ pub view Pad(
   <div class="pad" role="group" aria-label={label}>
     <CowFromAbove/>
     for i, answer in answers key i {
+      is_correct = called == answer and truth == answer
+      is_mistake = called == answer and truth != answer
+      is_missed_answer = called is not none and called != answer and truth == answer
       <button
         class="for-{answer.name()}"
-        class.mistake={mistake == answer}
+        class.correct={is_correct}
+        class.mistake={is_mistake}
+        class.missed-answer={is_missed_answer}
         aria-label={answer.label()}
         aria-pressed={if truth is some(marked) { marked == answer }}
         disabled={is_locked}
@@ -24,7 +30,9 @@ pub view Pad(
       >
         {answer.label()}
         hint(answer)
-        if mistake == answer { <small>"your call"</small> }
+        if is_correct { <small><Icon name={icons.check}/>"your call"</small> }
+        if is_mistake { <small><Icon name={icons.x}/>"your call"</small> }
+        if is_missed_answer { <small>"the answer"</small> }
       </button>
     }
   </div>
