@@ -116,7 +116,7 @@ hgroup.correct h2 { color: var(--primary-text); }
   .workbench .panel * { scroll-margin-top: calc(100vw / (var(--lane-shape)) + 3rem); }
 }
 
-@media (max-width: 40rem), (640px <= width <= 932px) and (360px <= height <= 430px) {
+@media (max-width: 40rem), (640px <= width <= 960px) and (300px <= height <= 500px) {
   /* A phone sees less of the lane, so that the cow stays large. */
   :root { --lane-shape: 3 / 2; }
 
@@ -129,13 +129,21 @@ hgroup.correct h2 { color: var(--primary-text); }
 }
 
 /* A phone that's held sideways is laid out as a wide window is, but at a phone's sizes. */
-@media (640px <= width <= 932px) and (360px <= height <= 430px) {
+@media (640px <= width <= 960px) and (300px <= height <= 500px) {
   .page { padding-top: 0.25rem; }
   .page > header { margin-bottom: 0.25rem; }
-  .workbench { grid-template: "stage aside" auto "chart aside" 1fr / minmax(0, 1fr) max(16rem, 34%); gap: 0.5rem; }
 
-  /* This leaves room for the page's header above the lane, and for its buttons below. */
-  .stage .lane { max-height: calc(100dvh - 7.5rem); }
+  .workbench {
+    /* This leaves room for the page's header above the lane, and for its buttons below. */
+    --lane-height: calc(100dvh - 7.5rem);
+
+    /* The panel takes any width that would crop the top and bottom of the picture. */
+    --panel-width: max(16rem, 34%, 100% - var(--lane-height) * 560 / 256);
+    grid-template: "stage aside" auto "chart aside" 1fr / minmax(0, 1fr) var(--panel-width);
+    gap: 0.5rem;
+  }
+
+  .stage .lane { max-height: var(--lane-height); }
   .controls .wide-only { display: none; }
 
   .workbench > aside.panel { gap: 0.5rem; padding: 0.625rem; font-size: 0.875rem; }
@@ -146,4 +154,17 @@ hgroup.correct h2 { color: var(--primary-text); }
 
   /* Scrolling up to the verdict brings back the top of the lane too. */
   #verdict { scroll-margin-top: 1rem; }
+}
+
+/* A browser's bars leave it shorter still. Everything round the lane gives way, so that she needn't. */
+@media (640px <= width <= 960px) and (300px <= height < 360px) {
+  .page { padding-top: 0; }
+  .page > header { margin-bottom: 0.125rem; }
+  .page > header [role="tab"] { height: 1.875rem; min-height: 0; padding-block: 0; }
+  h1 { font-size: 1.25rem; line-height: 1.875rem; }
+
+  .workbench { --lane-height: calc(100dvh - 4.5rem); }
+  .stage .controls { min-height: 2.25rem; padding-block: 0.125rem; }
+  .controls button { height: 2rem; min-height: 0; }
+  .workbench .unread { padding: 0.25rem 0.5rem; font-size: 0.8125rem; line-height: 1.2; }
 }

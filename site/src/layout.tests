@@ -37,8 +37,14 @@ fn expect_buttons_by_their_legs(tab: BrowserTab) {
 
 test "each button of the pad is by its own leg of the cow who's seen from above" {
   set_time_limit(2m)
-  (width, height, language) =
-    each((1280, 800, "en"), (360, 800, "en"), (1280, 800, "ar"), (640, 360, "en"), (932, 430, "ar"))
+  (width, height, language) = each(
+    (1280, 800, "en"),
+    (360, 800, "en"),
+    (1280, 800, "ar"),
+    (640, 360, "en"),
+    (932, 430, "ar"),
+    (960, 300, "en"),
+  )
   tab = open_blank_tab()
   tab.set_language(language)
   tab.resize(width, height)
@@ -139,7 +145,8 @@ pub fn expect_three_strides_in_full_view(tab: BrowserTab) {
 
 // Short, narrow and upright windows. In the last three, the lane stays put as the rest scrolls.
 const windows: List<(Int, Int)> = [
-  (1280, 600), (740, 360), (320, 500), (375, 553), (360, 660), (640, 700), (700, 760),
+  (1280, 600), (740, 360), (640, 300), (960, 300), (960, 360), (320, 500), (375, 553), (360, 660),
+  (640, 700), (700, 760),
 ]
 
 pub fn open_window(width: Int, height: Int) -> BrowserTab {

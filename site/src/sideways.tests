@@ -7,9 +7,11 @@ import ./rules/look { Look }
 
 with test_tabs, Chance = LoadedDice {}
 
-// Common phones, the other two corners of the range, and the first width past a narrow phone's.
+// Common phones, with and without a browser's bars, the corners of the range, the first width past
+// a narrow phone's, and each side of the height at which the page's header shrinks.
 const phones: List<(Int, Int)> = [
   (640, 360), (667, 375), (740, 360), (844, 390), (932, 430), (640, 430), (932, 360), (641, 360),
+  (844, 330), (956, 440), (640, 300), (960, 300), (640, 500), (960, 500), (960, 359), (960, 360),
 ]
 
 // She's of the largest size, and has the longest name and breed.
@@ -93,7 +95,11 @@ test "on any sideways phone, he can watch her, call her and see the verdict with
 
 fn zoom_in_the_drill(tab: BrowserTab) -> F64 {
   tab.press("n")
-  zoom(tab.bounding_box(css(".lane")))
+  lane = tab.bounding_box(css(".lane"))
+
+  // A tab that's left open goes on drawing, which slows all the others.
+  tab.close()
+  zoom(lane)
 }
 
 test "on any sideways phone, she's at least as large as on a small upright one" {
