@@ -11,7 +11,7 @@ test "on a small phone, the cow and every answer are in view together, and nothi
   (lane, pad) = (tab.bounding_box(css(".lane")), tab.bounding_box(css(".pad")))
   expect lane.y >= 0.0 and pad.y + pad.height <= 660.0 and not lane.overlaps(pad)
   tab.click("Sound")
-  for place in ["Drill", "Study pen", "Your record"] {
+  for place in ["Drill", "Herd check", "Study pen", "Your record"] {
     tab.click(place)
     expect not tab.overflows_horizontally(css("html"))
   }
@@ -78,7 +78,7 @@ test "no screen has a tooltip that only a mouse can see" {
     tab.press("x")
   }
 
-  for place in ["Study pen", "Your record"] {
+  for place in ["Herd check", "Study pen", "Your record"] {
     tab.click(place)
     expect tips_out_of_reach(tab) == 0
   }
@@ -94,4 +94,17 @@ test "on a phone that's held sideways, the cow and every answer are in view toge
   wait(2s)
   (lane, pad) = (tab.bounding_box(css(".lane")), tab.bounding_box(css(".pad")))
   expect lane.y >= 0.0 and pad.y + pad.height <= 390.0 and not lane.overlaps(pad)
+}
+
+test "with the browser's own dice, each check has a herd of its own" {
+  tab = open_tab("/")
+  tab.click("Herd check")
+  var first_cows = Set<Text>()
+  for _ in 0..3 {
+    for key in ["n", "n"] { tab.press(key) }
+    first_cows.add(tab.name_of(css(".lane")))
+    for button in ["Give up", "Give it up"] { tab.click(button) }
+  }
+
+  expect first_cows.size == 3
 }

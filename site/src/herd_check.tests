@@ -4,10 +4,11 @@ import ./chance { Chance, LoadedDice, dice_for }
 import ./chosen_cows { describe, open_slow_page }
 import ./keys { keys_for }
 import ./onlooker { diagnose, open_page }
-import ./rules/check { example_calls, herd_of }
+import ./rules/check { Check, example_calls, herd_of }
 import ./rules/legs { Answer, answers }
 import ./rules/progress { Progress }
 import ./rules/signs { Condition, Signs }
+import ./rules/skill { Skill, Skills }
 
 with test_tabs, Chance = LoadedDice {}
 
@@ -246,4 +247,22 @@ test "a yes to giving up doesn't end a check that another tab has begun since" {
   for button in ["Give up", "Give it up", "Start a check"] { second.click(button) }
   first.click("Give it up")
   expect first.is_visible("Cow 1 of 20") and second.is_visible("Cow 1 of 20")
+}
+
+test "a learner whose signs have faded is dealt the same herd as a newcomer" {
+  tab = open_check()
+  skills = Skills { head_nod: Skill { level: 1, hits: 2 }, arched_back: Skill { level: 3 } }
+  tab.store(:local, "progress", json.encode(Progress { skills: each(Skills {}, skills) }))
+  tab.click("Start a check")
+  expect saved(tab).check is some(check) and check == Check(check.id, Chance.herd)
+}
+
+test "a check goes on while storage is full, and is saved with the next call that can be" {
+  tab = begin_check()
+  tab.set_storage_full(true)
+  call_cows(tab, example_calls()[..3])
+  expect tab.is_visible("Cow 4 of 20") and saved_calls(tab) == []
+  tab.set_storage_full(false)
+  call_cows(tab, example_calls()[3..5])
+  expect saved_calls(tab) == example_calls()[..5]
 }

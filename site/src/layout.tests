@@ -28,7 +28,7 @@ fn leg_at(spot: Spot, muzzle: Spot, tail: Spot) -> Text {
   "{side} {if spot.distance(muzzle) < spot.distance(tail) { "front" } else { "hind" }}"
 }
 
-fn expect_buttons_by_their_legs(tab: BrowserTab) {
+pub fn expect_buttons_by_their_legs(tab: BrowserTab) {
   (muzzle, tail) = (middle_of(tab, css(".pad .muzzle")), middle_of(tab, css(".pad .tail")))
   for leg in labels {
     expect leg_at(middle_of(tab, leg), muzzle, tail) == leg and tab.has_text(leg, leg)
@@ -144,7 +144,7 @@ pub fn expect_three_strides_in_full_view(tab: BrowserTab) {
 }
 
 // Short, narrow and upright windows. In the last three, the lane stays put as the rest scrolls.
-const windows: List<(Int, Int)> = [
+pub const windows: List<(Int, Int)> = [
   (1280, 600), (740, 360), (640, 300), (960, 300), (960, 360), (320, 500), (375, 553), (360, 660),
   (640, 700), (700, 760),
 ]
@@ -157,7 +157,7 @@ pub fn open_window(width: Int, height: Int) -> BrowserTab {
 }
 
 // A browser scrolls by whole pixels, so this allows for the part of one that's left over.
-fn expect_in_view(tab: BrowserTab, target: Str, height: Int) {
+pub fn expect_in_view(tab: BrowserTab, target: Str, height: Int) {
   whole = tab.bounding_box(target)
   box = BoundingBox { ..whole, y: whole.y + 1.0, height: whole.height - 2.0 }
   expect 0.0 <= box.y and box.y + box.height <= F64(height)

@@ -1,9 +1,14 @@
-// Tests in Chromium of the drill on a phone that's held sideways.
+// Tests in Chromium of the drill and the herd check on a phone that's held sideways.
 import test_tabs { BoundingBox, BrowserTab, css, open_blank_tab, wait }
 import ./chance { Chance, LoadedDice, dice_for }
-import ./layout { expect_three_strides_in_full_view, open_window, zoom }
+import ./layout {
+  expect_buttons_by_their_legs, expect_three_strides_in_full_view, open_window, zoom,
+}
+import ./rules/deal
+import ./rules/herd { HerdCow }
 import ./rules/legs { Heading, answers }
 import ./rules/look { Look }
+import ./rules/skill { Skills }
 
 with test_tabs, Chance = LoadedDice {}
 
@@ -91,6 +96,34 @@ test "on any sideways phone, he can watch her, call her and see the verdict with
   tab.hover(css(".reminders > :last-child"))
   tab.press("x")
   phone.expect_verdict_beside_replay()
+}
+
+test "on any sideways phone, he can send in a herd's cows, watch and call them without scrolling" {
+  set_time_limit(3m)
+  (width, height) = each(phones)
+  phone = open_phone(width, height)
+  tab = phone.tab
+  dealt = deal.deal(Skills {}, 0, Chance.dice)
+  Chance.herd =
+    List.filled(20, HerdCow { look: largest, heading: dealt.heading, condition: dealt.condition })
+  tab.press("n")
+  in_the_drill = tab.bounding_box(css(".lane"))
+  for button in ["Herd check", "Start a check"] { tab.tap(button) }
+  phone.expect_ready_to_call("Send her in")
+  tab.tap("Send her in")
+  expect_three_strides_in_full_view(tab)
+  phone.expect_ready_to_call(css("hgroup"))
+  expect zoom(tab.bounding_box(css(".lane"))) == zoom(in_the_drill)
+  expect_buttons_by_their_legs(tab)
+
+  // Coming back from another screen leaves the page's header in view too.
+  for button in ["Your record", "Herd check"] { tab.tap(button) }
+  tab.scroll_by(css("h1"), 0.0, -500.0)
+  _ = phone.seen(css(".page > header"))
+  phone.expect_ready_to_call(css("hgroup"))
+  tab.hover("Give up")
+  tab.press("x")
+  phone.expect_ready_to_call("Send her in")
 }
 
 fn zoom_in_the_drill(tab: BrowserTab) -> F64 {

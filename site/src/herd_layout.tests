@@ -1,0 +1,82 @@
+// Tests in Chromium that a check and its report suit each window that the drill does.
+import json
+import test_tabs { BoundingBox, BrowserTab, css, wait }
+import ./chance { Chance, LoadedDice }
+import ./layout { expect_in_view, expect_three_strides_in_full_view, open_window, windows }
+import ./rules/check { example_calls, example_herd }
+import ./rules/progress { Progress, call_cows }
+
+with test_tabs, Chance = LoadedDice {}
+
+// Opens the ticket's check, with this many cows called.
+fn open_check_at(called: Int, width: Int, height: Int) -> BrowserTab {
+  var progress = Progress {}
+  progress.start_check("first", example_herd())
+  call_cows(edit progress, example_calls()[..called])
+  tab = open_window(width, height)
+  tab.store(:local, "progress", json.encode(progress))
+  tab.click("Herd check")
+  tab
+}
+
+fn is_in_window(tab: BrowserTab, target: Str, width: Int, height: Int) -> Bool {
+  tab.bounding_boxes(target).all(box => {
+    0.0 <= box.x
+      and box.x + box.width <= F64(width)
+      and 0.0 <= box.y
+      and box.y + box.height <= F64(height)
+  })
+}
+
+test "on a small phone, every screen can be reached, and the largest cow is seen with her answers" {
+  set_time_limit(1m)
+  tab = open_check_at(0, 360, 660)
+  expect tab.count(css("[role=tab]")) == 4 and is_in_window(tab, css("[role=tab]"), 360, 660)
+  tab.click("Send her in")
+  expect_three_strides_in_full_view(tab)
+  expect is_in_window(tab, css(".lane, .pad button"), 360, 660)
+}
+
+test "in any window, a double click on an answer sends in no cow and loses no report" {
+  set_time_limit(2m)
+  (width, height) = each(windows)
+  tab = open_check_at(18, width, height)
+  expect is_in_window(tab, css("[role=tab]"), width, height)
+  tab.click("Send her in")
+  wait(2s)
+  tab.double_click("Left front")
+  expect tab.is_visible("Cow 20 is waiting") and is_in_window(tab, "Send her in", width, height)
+  tab.click("Send her in")
+  wait(2s)
+  tab.double_click("Sound")
+  expect tab.count(css(".report")) == 1
+}
+
+test "in any window, the report opens at its top, fits its width, and brings a chosen cow into view" {
+  set_time_limit(2m)
+  (width, height) = each(windows)
+  tab = open_check_at(19, width, height)
+  tab.press("n")
+  wait(2s)
+  tab.hover("Give up")
+  tab.press("w")
+  expect is_in_window(tab, css("#report, .figures"), width, height)
+  for cow in ["Cow 20", "See cow 3"] {
+    tab.click(cow)
+    expect is_in_window(tab, css(".lane"), width, height)
+    expect_in_view(tab, css("#chosen-cow"), height)
+    expect not tab.overflows_horizontally(css("html, .report .panel, .report :has(> table)"))
+  }
+}
+
+test "the report outlasts a double click on an answer that lies where its own button will" {
+  set_time_limit(1m)
+  tab = open_check_at(19, 960, 1300)
+  tab.press("n")
+  wait(2s)
+  answer = tab.bounding_box("Right hind")
+  tab.point_at("Right hind", 340.0, 42.0)
+  tab.double_click("Right hind")
+  pointer = BoundingBox { x: answer.x + 340.0, y: answer.y + 42.0, width: 1.0, height: 1.0 }
+  expect tab.bounding_box("Start another check").overlaps(pointer)
+}
