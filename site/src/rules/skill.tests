@@ -54,6 +54,15 @@ test "a sign is leaned on once it's read far better than another" {
   expect leaned_on(skills) == []
 }
 
+test "passes after a second look count toward leaning" {
+  var skills = Skills { short_step: after(:short_step, [:overlooked, :overlooked]) }
+  for _ in 0..2 {
+    skills.head_nod = skills.head_nod.after_test(:head_nod, :named, false)
+  }
+
+  expect leaned_on(skills) == [:head_nod] and skills.head_nod.level == 5
+}
+
 test "the arch is leaned on only by someone who passes cows as sound without it" {
   var skills = Skills { arched_back: after(:arched_back, [:noticed, :noticed]) }
   skills.head_nod = after(:head_nod, [:noticed, :noticed])
