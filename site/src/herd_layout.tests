@@ -71,12 +71,12 @@ test "in any window, the report opens at its top, fits its width, and brings a c
 
 test "the report outlasts a double click on an answer that lies where its own button will" {
   set_time_limit(1m)
-  tab = open_check_at(19, 960, 1300)
+  tab = open_check_at(19, 860, 1300)
   tab.press("n")
   wait(2s)
-  answer = tab.bounding_box("Right hind")
-  tab.point_at("Right hind", 340.0, 42.0)
-  tab.double_click("Right hind")
-  pointer = BoundingBox { x: answer.x + 340.0, y: answer.y + 42.0, width: 1.0, height: 1.0 }
+  answer = tab.bounding_box("Sound")
+  tab.point_at("Sound", 720.0, 14.0)
+  tab.double_click("Sound")
+  pointer = BoundingBox { x: answer.x + 720.0, y: answer.y + 14.0, width: 1.0, height: 1.0 }
   expect tab.bounding_box("Start another check").overlaps(pointer)
 }

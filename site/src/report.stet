@@ -67,10 +67,7 @@ pub view Report(cows: List<CalledCow>, on.start_another) {
     if @chosen is some(number) { <ChosenCow key={number} one={cows[number - 1]}/> }
     <footer>
       <p class="muted">"This report stays until you start another check."</p>
-      // The second half of a double click on the last answer may land here.
-      <button class="primary" on.click={if event.click_count < 2 { on.start_another() }}>
-        "Start another check"
-      </button>
+      <button class="primary" on.click={on.start_another()}>"Start another check"</button>
     </footer>
   </div>
 }
