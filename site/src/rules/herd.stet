@@ -36,13 +36,11 @@ pub proof fn each_seed_keeps_to_its_half_of_the_herd(looks: Int, feet: Int, othe
 }
 
 fn roll_condition(edit feet: random.Rng) -> Condition {
-  // All of her signs have one strength, and one of them locates her sore leg.
+  // All of her signs have one strength. Her type says that one of them locates her sore leg.
   spec shown = result.signs()
   claim every sign: Sign {
     shown.strength(sign) == 0 or shown.strength(sign) == shown.strongest()
   }
-
-  claim result == :sound or any sign: Sign { sign.locates and shown.strength(sign) > 0 }
 
   if feet.below(4) > 0 { return :sound }
   end = if feet.below(5) == 0 { legs.End.front } else { :hind }

@@ -69,6 +69,8 @@ pub fn Progress.record(edit self, cow: Cow, called: Answer, is_first_look: Bool)
   }
 
   claim @cows_seen() == old @cows_seen() + 1
+  claim @check == old @check and @past_checks == old @past_checks
+  claim @cows_drilled() == old @cows_drilled() + 1
   claim @correct_on_first_pass
     == old @correct_on_first_pass + if is_first_look and made.truth == called { 1 } else { 0 }
 
@@ -135,14 +137,46 @@ pub fn Progress.turn(self) -> Turn? { (try @check).turn() }
 
 // A check that's under way is kept, since another tab may have just begun it.
 pub fn Progress.start_check(edit self, id: Str, take herd: Herd) {
+  // The herd is the one that was dealt, whatever is in the record, and nothing else changes.
+  claim @check == if old @turn() is none { some(Check(id, herd)) } else { old @check }
+  claim identical(self, Progress { ..old self, check: @check })
+
   if @turn() is none { @check = Check(id, herd) }
 }
 
 pub fn Progress.send_in(edit self, turn: Turn) -> Bool {
+  claim result == (old @turn() == turn and old @check?.is_sent_in == false)
+  claim if result { @turn() == turn and @check?.is_sent_in == true } else { @check == old @check }
+  claim identical(self, Progress { ..old self, check: @check })
+
   if edit @check is some(check) { check.send_in(turn) } else { false }
 }
 
 pub fn Progress.call_in_check(edit self, turn: Turn, called: Answer, now: Moment) {
+  // A check never changes a sign, or uses up the drill's first cows.
+  claim @skills == old @skills and @cows_drilled() == old @cows_drilled()
+
+  // A call that isn't for the cow who awaits one changes nothing. So nor does any call once the
+  // check is finished, which is why it can't be counted twice.
+  spec is_taken = old @turn() == turn and old @check?.is_sent_in == true
+  claim if not is_taken { identical(self, old self) }
+  claim if is_taken {
+    @check?.calls == some((old @check?.calls else []) + [called])
+  }
+
+  // Nothing is counted before the twentieth call, and then all twenty are, as first looks.
+  spec finishes = is_taken and turn.number == 20
+  claim if not finishes {
+    identical(self, Progress { ..old self, check: @check, owes_notice: @owes_notice })
+  }
+
+  claim if finishes {
+    @turn() is none
+      and @check is some(check)
+      and check.results() is some(cows)
+      and has_counted(old self, self, cows, now)
+  }
+
   if edit @check is some(check) and check.call(turn, called) {
     results = check.results()
     @owes_notice = false
@@ -150,8 +184,45 @@ pub fn Progress.call_in_check(edit self, turn: Turn, called: Answer, now: Moment
   }
 }
 
+spec fn tallied(progress: Progress) -> Int { progress.tally.values().sum() }
+
+spec fn call_on(one: CalledCow) -> Call {
+  Call { truth: one.cow.condition.answer(), called: one.called }
+}
+
+spec fn has_counted(was: Progress, now: Progress, cows: [CalledCow], finished: Moment) -> Bool {
+  kept = was.past_checks[max(was.past_checks.size - 9, 0)..]
+  tallied(now) == tallied(was) + 20
+    and (every call: Call {
+      now.times(call) == was.times(call) + cows.count(one => call_on(one) == call)
+    })
+    and now.correct_on_first_pass
+      == was.correct_on_first_pass + cows.count(one => call_on(one).truth == one.called)
+    and now.recent.size == 20
+    and (every index, one in cows { now.recent[index] == call_on(one) })
+    and now.past_checks == kept + [PastCheck { finished, score: score.score(cows) }]
+}
+
 fn Progress.count_check(edit self, cows: [CalledCow], finished: Moment) {
-  for one in cows {
+  proved require cows.size == 20
+  claim has_counted(old self, self, cows, finished)
+  claim @skills == old @skills and @check == old @check and @cows_checked == old @cows_checked + 20
+
+  for done, one in cows {
+    invariant @skills == old @skills and @check == old @check
+    invariant @past_checks == old @past_checks and @cows_checked == old @cows_checked
+    invariant tallied(self) == tallied(old self) + done
+    invariant every call: Call {
+      @times(call) == old @times(call) + cows[..done].count(it => call_on(it) == call)
+    }
+
+    invariant @correct_on_first_pass
+      == old @correct_on_first_pass + cows[..done].count(it => call_on(it).truth == it.called)
+    invariant done <= @recent.size and (done == 0 or @recent.size <= 20)
+    invariant every index in 0..done {
+      @recent[@recent.size - done + index] == call_on(cows[index])
+    }
+
     @count(Call { truth: score.truth(one), called: one.called }, true)
   }
 
@@ -162,6 +233,12 @@ fn Progress.count_check(edit self, cows: [CalledCow], finished: Moment) {
 
 // While he was being asked, another tab may have finished that check or begun a new one.
 pub fn Progress.give_up(edit self, id: Str) {
+  claim @check == if old @turn()?.check == id { none } else { old @check }
+  claim identical(self, Progress { ..old self, check: @check })
+
+  // No report is ever lost this way.
+  claim if old @check?.is_finished() == true { @check == old @check }
+
   if @turn()?.check == id { @check = none }
 }
 

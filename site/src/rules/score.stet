@@ -30,6 +30,18 @@ fn share_called_lame(cows: [CalledCow]) -> Share {
   Share { count: cows.count(is_called_lame), among: cows.size }
 }
 
+// A sound cow has no strength, so these are all lame.
+fn caught_among(cows: [CalledCow], level: Level) -> Share {
+  claim result.among == cows.count(one => is_lame_at(one, level))
+  claim result.count == cows.count(one => is_lame_at(one, level) and one.called != :sound)
+
+  share_called_lame(cows.filter(one => strength(one) == level))
+}
+
+spec fn is_lame_at(one: CalledCow, level: Level) -> Bool {
+  one.cow.condition is :lame(_, shown) and shown.strongest() == level
+}
+
 pub fn score(cows: [CalledCow]) -> Score {
   // A lame cow is caught by calling any leg.
   claim result.caught.among == cows.count(one => one.cow.condition != :sound)
@@ -40,6 +52,9 @@ pub fn score(cows: [CalledCow]) -> Score {
     == cows.count(one => one.cow.condition is :lame(leg, _) and one.called == :sore(leg))
   claim result.false_alarms.among == cows.size - result.caught.among
   claim result.false_alarms.count == cows.count(one => verdict(one) == :false_alarm)
+  claim every level: Level {
+    result.caught_by_strength[level - 1] == caught_among(cows, level)
+  }
 
   lame = cows.filter(is_lame)
   caught = lame.filter(is_called_lame)
@@ -47,9 +62,7 @@ pub fn score(cows: [CalledCow]) -> Score {
     caught: share_called_lame(lame),
     right_legs: Share { count: caught.count(one => one.called == truth(one)), among: caught.size },
     false_alarms: share_called_lame(cows.filter(one => not is_lame(one))),
-    caught_by_strength: List.filled_by(obvious, index => {
-      share_called_lame(lame.filter(one => strength(one) == faint + index))
-    }),
+    caught_by_strength: List.filled_by(obvious, index => caught_among(cows, faint + index)),
   }
 }
 
