@@ -4,6 +4,7 @@ import test_tabs { BoundingBox, BrowserTab, css, wait }
 import ./chance { Chance, LoadedDice }
 import ./layout { expect_in_view, expect_three_strides_in_full_view, open_window, windows }
 import ./rules/check { example_calls, example_herd }
+import ./rules/legs { Answer }
 import ./rules/progress { Progress, call_cows }
 
 with test_tabs, Chance = LoadedDice {}
@@ -79,4 +80,26 @@ test "the report outlasts a double click on an answer that lies where its own bu
   tab.double_click("Sound")
   pointer = BoundingBox { x: answer.x + 720.0, y: answer.y + 14.0, width: 1.0, height: 1.0 }
   expect tab.bounding_box("Start another check").overlaps(pointer)
+}
+
+test "the longest trim list and the longest list of checks are whole, even in a small window" {
+  set_time_limit(1m)
+  (width, height) = each((640, 300), (320, 500))
+  var progress = Progress {}
+  for check in 0..11 {
+    progress.start_check("{check}", example_herd())
+    call_cows(
+      edit progress,
+      List.filled(20, if check % 2 == 0 { Answer.sore(:right_front) } else { :sound }),
+    )
+  }
+
+  tab = open_window(width, height)
+  tab.store(:local, "progress", json.encode(progress))
+  tab.click("Herd check")
+  expect tab.texts(css(".trim-list td button")) == List.filled_by(20, index => "Cow {index + 1}")
+  expect not tab.overflows_horizontally(css("html, .trim-list td"))
+  tab.click("Your record")
+  expect tab.count(css(".past-checks tbody tr")) == 10
+  expect not tab.overflows_horizontally(css("html, .past-checks :is(th, td)"))
 }

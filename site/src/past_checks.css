@@ -1,5 +1,6 @@
 .past-checks { grid-template-columns: minmax(0, 1fr); }
-.past-checks :global(table) { width: 100%; }
+.past-checks :global(table) { width: 100%; table-layout: fixed; }
+.past-checks :global(:is(col, th)) { width: auto !important; }
 .past-checks :global(:is(th, td)) { padding-inline: 0.4rem; background: var(--panel); }
 .past-checks :global(:is(th, th *, td, td *)) { white-space: normal; }
 h3 { font-size: 1rem; }

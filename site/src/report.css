@@ -9,7 +9,8 @@
 
 .lists { display: grid; grid-template-columns: repeat(auto-fit, minmax(min(22rem, 100%), 1fr)); gap: 0.75rem; }
 .lists .panel { grid-template-columns: minmax(0, 1fr); }
-.lists :global(table) { width: 100%; }
+.lists :global(table) { width: 100%; table-layout: fixed; }
+.lists :global(:is(col, th)) { width: auto !important; }
 .lists :global(:is(th, td)) { padding-inline: 0.5rem; background: var(--panel); }
 
 .herd { display: grid; grid-template-columns: repeat(auto-fill, minmax(2.75rem, 1fr)); gap: 0.4rem; }
