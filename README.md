@@ -7,13 +7,13 @@ A drill that teaches hoof trimmers to find a cow's lame leg, and weakens whichev
 - **Study pen.** Choose the sore leg yourself, and turn each sign up and down.
 - **Your record.** See how far each sign has faded, which you lean on, which legs you mix up, and your last ten herd checks. It's kept in your browser. If it can't be read, you start afresh, and the drill, Herd check and Your record all say so until your next call is saved. The first save sets its text aside under the key "progress.unread".
 
-On a phone that's held sideways, in a window from 640x300 to 960x500, the lane is beside the answers, and she's at least as large as on a 360-pixel upright phone. The lane, the five answers and Pause or Walk her back are in view together, and so are her replay and the verdict. A window outside that range keeps the usual layout.
+On a phone that's held sideways, in a window from 640x300 to 960x500, the lane is beside the answers, and she's at least as large as on a 360-pixel upright phone. The lane, the five answers and Pause or Walk her back are in view together, and so are her replay and the verdict. Herd check has the same layout. A window outside that range keeps the usual layout.
 
 To run it, with Node 22.15 or later:
 
     stet run --watch    # serves it at http://127.0.0.1:8080
     stet test           # runs the tests, some of them in Chromium
-    test/colors.py      # checks the cow's and the chart's colors, as `stet test --scripts` also does
+    test/colors.py      # checks the colors of the cow, the chart and the answers, as `stet test --scripts` also does
     stet prove          # proves the claims
     stet release        # writes the site to site/dist
 
@@ -66,13 +66,18 @@ The claims are in site/src/rules/, with a few in chance.stet, round.stet and app
 | A sign that you depend on is weakened. | Each sign's last six tests are kept, and a sign is leaned on just when the rule above says so. On a cow with every sign it's then dealt two strengths fainter, down to faint, and the others are dealt at their levels. You never lean on all three locating signs, or on any if you named every leg in those tests. | That she's drawn so, for each of the four signs. |
 | Side and front-to-back confusions are tracked. | Each call gets the verdict that fits it, and is tallied once. Each verdict's total is the sum of its calls in the tally. The page erases the record only after you've said yes. | That the page records the call that you made, and saves it. The map, the table and the totals that it shows. |
 | The chart explains the answer. | A foot's bars cover just the moments when the gait has it on the ground. The cow who's reviewed is the one who was called. | The figures and words that are shown, the colors of the bars, that those figures are the ones that were drawn, and that the advice points at a part of her that gives her away. |
+| In a herd too, a lame cow shows which leg is sore, and coat and size never hint. | Her type needs a locating sign, so her gait points to that leg as above. All of her signs have one strength. A herd's looks and headings come from one random draw, and its feet from a second, and from nothing else. This also assumes that the draws are independent. | The odds, over 5,000 herds. That the herd that's dealt is the one that's saved, whatever your record, and that each cow is drawn as she was dealt. |
+| Until the twentieth call, nothing tells whether a call was right. | Until then a check gives out no results, and no cow but the one who has been sent in, and no total, mix-up, recent call or listed check changes. Giving up removes only that check, never a finished one, and only after you've said yes. | That every screen is the same for a lame cow as for a sound one, apart from her walk, before and after a right or a wrong call. |
+| No cow passes twice, and the first call on her stands. | A check lets each cow be sent in once. It takes a call just when that names the cow who awaits one, in that check, and no call changes an earlier one. | That a tab names the cow that it's showing, and that only the tab that sent her in draws her, with no pause. Reloads, two tabs and a tab that has missed a save. |
+| A check changes no sign, and a finished one is counted exactly once. | Starting, sending in, calling and giving up leave every sign's strength, run and tests alone, and calls don't use up the drill's first cows. The twentieth call adds all twenty to the tally, to "On the first pass" if correct, and to the recent calls in order, and lists the check after the nine before it. No later call on that check changes anything. | That it's saved, with two tabs open, and that Start over erases it. A browser has no lock on its storage, so of two tabs that save within a few milliseconds, one may lose its change. |
+| The report's figures and lists are true. | Each figure counts the cows that it should, as does each strength's. The trim list is the cows that were called lame, in order, and every lame cow is on it or among the missed. | The words and tables that are shown, the sums over ten checks, and each cow's replay. |
 
-The sideways layout is only tested, in eight windows that include the corners of its range. So is the notice of an unreadable record, for nine kinds of damage, a full storage and two tabs.
+The sideways layout is only tested, for the drill and for a check, in sixteen windows that include the corners of its range. So is the notice of an unreadable record, for nine kinds of damage, a full storage and two tabs. If storage is full, a check goes on in that tab and is saved with the next call that can be, so a reload before then takes it back to its last save.
 
-The *onlooker* is a test helper that's never told the answer. It goes by where her head, hooves and limbs are drawn, and by what's painted over what. It reads the drawing's figures and not its pixels, and tests in Chromium check that the style sheets leave those shapes in their places. test/colors.py reads screenshots of each coat at one moment of her walk. It checks that her limbs, hooves, prints, body and head stand out from the scenery, that her far legs are darker, and that only her sore hoof turns orange, once she's called. It also reads the chart for each of the five answers, in light and dark mode, and checks that every foot's bars stand out from the panel and that only the sore foot's are orange. No test sees the colors of the chart's head trace, dashes and words, or of the rest of the page.
+The *onlooker* is a test helper that's never told the answer. It goes by where her head, hooves and limbs are drawn, and by what's painted over what. It reads the drawing's figures and not its pixels, and tests in Chromium check that the style sheets leave those shapes in their places. test/colors.py reads screenshots of each coat at one moment of her walk. It checks that her limbs, hooves, prints, body and head stand out from the scenery, that her far legs are darker, and that only her sore hoof turns orange, once she's called. It also reads the chart for each of the five answers, in light and dark mode, and checks that every foot's bars stand out from the panel and that only the sore foot's are orange. It reads the answers' buttons after right and wrong calls too, and checks that only a correct call's is green. No test sees the colors of the chart's head trace, dashes and words, or of the rest of the page.
 
 ## The code
 
-In site/src/, rules/ has plain types and functions, picture/ draws the cow and the lane, and parts/ has the views that screens share. chance.stet rolls the dice, behind a port so that a test can choose the cows. round.stet and learner.stet hold the drill's state, and drill.stet, study.stet and record.stet are the three screens.
+In site/src/, rules/ has plain types and functions, picture/ draws the cow and the lane, and parts/ has the views that screens share. chance.stet rolls the dice, behind a port so that a test can choose the cows and the herd. learner.stet holds what's saved, and round.stet and checking.stet hold a tab's own part in the drill and in a check. drill.stet, herd_check.stet, study.stet and record.stet are the four screens.
 
 It uses Stet's look, icons, tabs, dialog, tooltips, shortcuts and data_table. It leaves out toasts, since a verdict has to stay beside the chart that explains it. The footfall chart is drawn by hand, since it's a timeline with one playhead and Stet has no part for charts here.
