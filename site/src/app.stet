@@ -21,10 +21,11 @@ table Place | label: Str {
 
 with Chance = RandomChance {}
 
-// No handler gets round the claims in round.stet and checking.stet.
+// No handler gets round the claims in round.stet.
 claim never uses Chance.roll except [round.send_next_cow]
 claim never uses learner.record except [round.call]
 
+// Nor does any deal, send in or call a herd's cows, except through checking.stet.
 claim never uses Chance.roll_herd except [checking.start]
 claim never uses learner.send_in except [checking.send_in]
 claim never uses learner.call_in_check except [checking.call]
