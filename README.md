@@ -19,25 +19,33 @@ To run it, with Node 22.15 or later:
 
 The cow is a simplification. Her figures were chosen to be teachable, aren't clinical measurements, and are given for a cow of middling size whatever size she's drawn.
 
+## A question for the owner
+
+**What should a mixed cow show once all three locating signs are mastered?** Leaving out every mastered sign would leave nothing to say which leg is sore, and with the arch mastered too she'd walk as a sound cow does. The brief says that a lame cow always shows a sign that identifies her leg, so that rule wins, and she keeps one, faint. It's the one that a test of the arch would bring along, which is the short step unless you lean on that. The three could take turns instead.
+
 ## The owner's decisions, and their limits
 
 - **The arch keeps its own test,** with its faint companion, and a false alarm is a miss on it. So someone who reads every faint locating sign can master the arch without seeing it, and a false alarm counts against the arch whatever misled him.
 - **Three hits fade a sign, and two misses bring it back.** Luck can fade a sign for a while, and nobody has tested whether the drill helps with real cows.
 - **The faintest figures stay as they are** in rules/gait.stet. Nobody has tested whether a person can see them. On a 360-pixel phone, the smallest cow's faint nod and faint arch are each about 3 pixels. A sound back sags by 4 cm, so a faint arch is a back that's about straight.
 - **A second look earns no mastery,** since a real cow can't be paused. A record that was saved before this rule keeps its strengths and its counts, so those may include cows that were paused.
-- **A pass after a second look still counts toward leaning.** So it can turn a sign down on cows that show every sign, though that sign's strength doesn't move.
+- **A pass after a second look still counts toward leaning.** So it can turn a sign down on mixed cows, though that sign's strength doesn't move.
+- **Herd check stays as it's described below.**
 
 ## How the drill adapts
 
 There are four signs, each with five strengths from obvious to faint. A short step, a brief stance and a head nod each locate the sore leg. An arched back says only that she's lame.
 
-- Each of the five answers is equally likely for every cow. Among the drill's first three cows, a lame one shows every sign. After that, two lame cows in three test a single sign, and the rest show them all.
+- Each of the five answers is equally likely for every cow. None of the drill's first three cows is a test. After that, two lame cows in three test a single sign. A lame cow who isn't a test is a *mixed cow*, and shows every sign that you haven't mastered.
 - Three tests in a row that are passed on a first look fade a sign by one strength, and two failed ones in a row bring it back by one. Three in a row at its faintest master it, until the next miss.
+- A mixed cow leaves out each sign that you've mastered when she's sent in, whether or not you lean on it, and in that respect walks as a sound cow does. Her explanation and the sign's card on Your record say so. The sign is still tested in its turn, and is back on mixed cows, faint, as soon as a miss ends its mastery. Tests, herds and the study pen leave nothing out.
+- If you've mastered all three locating signs, a mixed cow keeps one of them, faint, so that she still shows which leg is sore. It's the first of the short step, the brief stance and the head nod that you don't lean on. Her explanation and that sign's card say that it's kept.
+- A mixed cow's explanation goes by your record as it was when she was sent in. If another tab has since ended the mastery or the leaning that it names, it says "You had mastered" or "You were leaning on".
 - You've taken a *second look* at a cow once you've paused her before she's gone in, by button or key, or have walked her back. Visiting another screen isn't one, and nor is thinking, or pressing P, after she's gone in. From then until you call her, the lane says that she's practice, in the same words for every cow.
 - A test that's passed after a second look leaves its sign's strength, and its run of hits or misses, as they were, and the explanation says why. It's still tallied, takes that sign's turn, and joins its last six tests, so it counts toward leaning. A failed test or a false alarm counts however long you looked. "On the first pass" counts only correct calls with no second look.
 - A test doesn't count toward its sign if another tab has changed that sign's strength since she was sent in, though the call is still tallied.
 - You *lean on* a sign if, over the last six tests of each, your pass rate with it is at least 50 points above that with some locating sign that has faded no further. Each needs two tests to count. Both signs' tests are marked as the first sign's would be. So when the arch is in question, calling any leg passes the other sign's tests too: if you pass both tests of the arch and name the wrong leg in both tests of the nod, you saw all four cows to be lame, and don't lean on the arch. You would if you'd called the nodding cows sound.
-- A sign that you lean on is drawn two strengths fainter, down to faint, on cows that show every sign. So one that's already faint stays as it is.
+- A sign that you lean on is drawn two strengths fainter, down to faint, on mixed cows. So one that's already faint stays as it is, until you master it.
 - The brief asks both that signs be tested one at a time and that a lame cow always show which leg is sore. An arched back alone would break the second rule, so its test also has a faint trace of your least mastered locating sign. That's the plainest of them, and among equals one that you don't lean on, with the shortest run. Calling any leg passes it, though a wrong leg still counts as a confusion. So that calling every cow lame doesn't fade the arch, calling a sound cow lame counts as a miss in its run, though not as one of its last six tests.
 
 ## How a herd check works
@@ -46,7 +54,7 @@ There are four signs, each with five strengths from obvious to faint. A short st
 - **You send in each cow and call her** with the drill's keys. She passes once, so P and B do nothing. You get no verdict, and the first call on a cow stands. Visiting another screen holds her, unseen, and keys act only on the screen in view.
 - **An unfinished check is saved, and tabs share it.** After a reload, or in another tab, a cow who was sent in has gone in and awaits your call. A call is for the cow that its tab was showing, and is dropped if she has been called already.
 - **Giving up** asks first, and records and reveals nothing. A cow in the lane walks on while it asks, since she can't be paused. If another tab has finished that check or begun a new one meanwhile, nothing is given up.
-- **The report** follows the twentieth call, and stays until you start another check, even one that you then give up. N doesn't start one from there, so that it can't be lost to a habit. It gives the lame cows caught (called lame on any leg), the right legs among those, and the false alarms among the sound cows. A figure with nothing to count says so in words. Then come the cows that you called lame, the lame ones that you missed, and any cow's replay, chart and findings.
+- **The report** follows the twentieth call, and stays until you start another check, even one that you then give up. N doesn't start one from there, so that it can't be lost to a habit. It gives the lame cows caught (called lame on any leg), how many of those were called on the correct leg, and the false alarms among the sound cows. A figure with nothing to count says so in words. Then come the cows that you called lame, the lame ones that you missed, and any cow's replay, chart and findings. Each row of the trim list has a tick for a correct call, and otherwise a cross, which a screen reader gives as her verdict.
 - **A finished check's calls join your totals, mix-ups and recent calls** once, in order, as first looks. They test no sign, a false alarm here isn't a miss on the arch, and they don't use up the drill's first three cows.
 - **Your record lists your last ten finished checks,** newest first, each dated by its last call, and the lame cows caught at each strength over those ten. Start over erases every check, finished or not.
 
