@@ -240,3 +240,36 @@ test "a correct call's button has a tick, and a wrong one's has a cross, with th
     }
   }
 }
+
+// Another tab saves these skills, while this one has a cow in the lane.
+pub fn change_skills(tab: BrowserTab, skills: Skills) {
+  saved = json.decode<Progress>(tab.stored(:local, "progress") else panic("nothing was saved"))
+  tab.store(:local, "progress", json.encode(Progress { ..saved, skills }))
+}
+
+fn leaning_on_the_nod(level: Int) -> Skills {
+  Skills {
+    head_nod: Skill { level, recent: [:named, :named] },
+    short_step: Skill { recent: [:overlooked, :overlooked] },
+  }
+}
+
+test "a cow isn't said to have shown less of a sign that another tab has since brought back" {
+  tab = open_slow_page()
+  send_in(tab, dice_for(:sore(:left_hind)), skills: Skills { head_nod: Skill { level: 3 } })
+  wait(2s)
+  change_skills(tab, leaning_on_the_nod(4))
+  tab.click("Left hind")
+  expect tab.is_visible("Head nod, moderate") and tab.count(css(".coaching")) == 0
+}
+
+test "a cow who showed less of a sign says so, even if another tab has since ended his leaning" {
+  tab = open_slow_page()
+  send_in(tab, dice_for(:sore(:left_hind)), skills: leaning_on_the_nod(5))
+  wait(2s)
+  change_skills(tab, Skills {})
+  tab.click("Left hind")
+  expect tab.is_visible("Head nod, moderate")
+  expect tab.texts(css(".coaching"))
+    == ["You were leaning on the head nod, so she showed you less of that."]
+}

@@ -109,10 +109,10 @@ pub fn coaching(
   }
 
   shown = cow.condition.signs()
-  weakened =
-    Sign.all.filter(sign => before.lean_on(sign) and shown.strength(sign) < before.at(sign).level)
+  weakened = Sign.all.filter(sign => shown.strength(sign) < cow.dealt_for.at(sign).level)
   if weakened.is_empty() { return none }
-  "You lean on {listed(weakened.map(sign => "the {sign.words()}"))}, so she showed you less of that."
+  you_lean = if weakened.all(sign => after.lean_on(sign)) { "You lean" } else { "You were leaning" }
+  "{you_lean} on {listed(weakened.map(sign => "the {sign.words()}"))}, so she showed you less of that."
 }
 
 fn purpose(sign: Sign) -> Text {

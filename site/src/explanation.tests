@@ -75,7 +75,7 @@ test "the coaching speaks of a run just when the call has moved one" (
   before.at(sign) = Skill { level, hits }
   condition = signs.condition_of(truth, Signs { short_step: 1 }.changed(sign, dealt_at))
   tested = if is_test and truth != :sound { some(sign) } else { none }
-  cow = Cow { look: model, heading: :leftward, condition, tested }
+  cow = Cow { look: model, heading: :leftward, condition, tested, dealt_for: before }
   var progress = Progress { skills: before }
   progress.record(cow, called, is_first_look)
   words = coaching(cow, called, is_first_look, before, progress.skills) else ""
@@ -106,8 +106,15 @@ test "a cow whose sign was turned down says so" {
 
 test "a false alarm says what it has cost the arched back" {
   is_first_look = each(true, false)
-  cow = Cow { look: model, heading: :leftward, condition: :sound, tested: none }
   on_a_run = Skills { arched_back: Skill { level: 4, hits: 2 } }
+  cow = Cow {
+    look: model,
+    heading: :leftward,
+    condition: :sound,
+    tested: none,
+    dealt_for: on_a_run,
+  }
+
   missed_once = Skills { arched_back: Skill { level: 4, misses: 1 } }
   expect coaching(cow, :sore(:left_hind), is_first_look, on_a_run, missed_once)
     == "A false alarm counts as a miss on the arched back. Get 3 in a row to make it subtler."

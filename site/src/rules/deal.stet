@@ -9,8 +9,15 @@ import ./skill { Skills }
 // The first few lame cows show every sign, so that a newcomer sees what there is to look for.
 pub const warm_up_cows = 3
 
-// `tested` is the sign that she's a test of, if she is one.
-pub data Cow { look: Look, heading: Heading, condition: Condition, tested: Sign? }
+// `tested` is the sign that she's a test of, if she is one. `dealt_for` is the record that her
+// signs were chosen for, which another tab can change before she's called.
+pub data Cow {
+  look: Look,
+  heading: Heading,
+  condition: Condition,
+  tested: Sign?,
+  dealt_for: Skills,
+}
 
 // All the chance that goes into a cow.
 pub data Dice { look: Look, heading: Heading, answer: Answer, is_test: Bool, follows_run: Bool }
@@ -42,6 +49,7 @@ pub fn roll_looks(edit looks: random.Rng) -> (Look, Heading) {
 pub fn deal(skills: Skills, cows_seen: Int, dice: Dice) -> Cow {
   claim result.condition.answer() == dice.answer
   claim result.look == dice.look and result.heading == dice.heading
+  claim result.dealt_for == skills
   claim (result.tested is not none)
     == (dice.is_test and cows_seen >= warm_up_cows and dice.answer != :sound)
 
@@ -74,7 +82,8 @@ pub fn deal(skills: Skills, cows_seen: Int, dice: Dice) -> Cow {
   is_test = dice.is_test and cows_seen >= warm_up_cows and dice.answer != :sound
   tested = if is_test { some(sign_to_test(skills, dice.follows_run)) } else { none }
   limp = if tested is some(sign) { test_of(skills, sign) } else { mix(skills) }
-  Cow { look: dice.look, heading: dice.heading, condition: condition_of(dice.answer, limp), tested }
+  condition = condition_of(dice.answer, limp)
+  Cow { look: dice.look, heading: dice.heading, condition, tested, dealt_for: skills }
 }
 
 spec fn total(shown: Signs) -> Int {

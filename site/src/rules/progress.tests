@@ -5,7 +5,13 @@ import ./look { Look }
 import ./signs { Condition, Signs }
 
 fn cow_with(condition: Condition, tested: Sign? = none) -> Cow {
-  Cow { look: Look { name: "Meg", coat: :jersey }, heading: :leftward, condition, tested }
+  Cow {
+    look: Look { name: "Meg", coat: :jersey },
+    heading: :leftward,
+    condition,
+    tested,
+    dealt_for: Skills {},
+  }
 }
 
 fn nod_test(leg: Leg) -> Cow {
