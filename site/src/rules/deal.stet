@@ -4,7 +4,7 @@ import random
 import ./legs { Answer, Heading, answers }
 import ./look { Coat, Look, names }
 import ./signs { Condition, Limp, Sign, Signs, condition_of, faint }
-import ./skill { Skills }
+import ./skill { Skills, is_least_help, least_mastered_locator }
 
 // The first few lame cows show every sign, so that a newcomer sees what there is to look for.
 pub const warm_up_cows = 3
@@ -90,17 +90,6 @@ spec fn total(shown: Signs) -> Int {
   shown.short_step + shown.brief_stance + shown.head_nod + shown.arched_back
 }
 
-spec fn is_least_help(skills: Skills, trace: Sign) -> Bool {
-  not skills.lean_on(trace) and every other: Sign {
-    (chosen, passed_over) = (skills.at(trace), skills.at(other))
-    if other.locates {
-      passed_over.level < chosen.level
-        or (passed_over.level == chosen.level
-          and (skills.lean_on(other) or passed_over.hits >= chosen.hits))
-    }
-  }
-}
-
 pub proof fn looks_never_hint(skills: Skills, cows_seen: Int, dice: Dice, other: Dice) {
   spec cow = deal(skills, cows_seen, dice)
   spec restyled = deal(skills, cows_seen, Dice { ..dice, look: other.look, heading: other.heading })
@@ -133,24 +122,6 @@ fn sign_to_test(skills: Skills, follows_run: Bool) -> Sign {
 fn test_of(skills: Skills, sign: Sign) -> Limp {
   alone = Signs {}.changed(sign, skills.at(sign).level)
   if sign.locates { alone } else { alone.changed(least_mastered_locator(skills), faint) }
-}
-
-// This is the sign that's least likely to give her away before her arched back does.
-fn least_mastered_locator(skills: Skills) -> Sign {
-  claim result.locates and is_least_help(skills, result)
-
-  proof skill.some_locating_sign_is_left(skills)
-  var weakest = Sign.short_step
-  if is_less_mastered(skills, :brief_stance, weakest) { weakest = :brief_stance }
-  if is_less_mastered(skills, :head_nod, weakest) { weakest = :head_nod }
-  weakest
-}
-
-fn is_less_mastered(skills: Skills, sign: Sign, other: Sign) -> Bool {
-  (own, rival) = (skills.at(sign), skills.at(other))
-  if own.level != rival.level { return own.level > rival.level }
-  if skills.lean_on(sign) != skills.lean_on(other) { return skills.lean_on(other) }
-  own.hits < rival.hits
 }
 
 fn mix(skills: Skills) -> Limp {

@@ -156,6 +156,35 @@ fn is_far_better(skill: Skill, other: Skill, marked_as: Sign) -> Bool {
   2 * lead >= tests * other_tests
 }
 
+// Of the signs that locate a leg, this is the one that's least likely to give her away.
+pub fn least_mastered_locator(skills: Skills) -> Sign {
+  claim result.locates and is_least_help(skills, result)
+
+  proof some_locating_sign_is_left(skills)
+  var weakest = Sign.short_step
+  if is_less_mastered(skills, :brief_stance, weakest) { weakest = :brief_stance }
+  if is_less_mastered(skills, :head_nod, weakest) { weakest = :head_nod }
+  weakest
+}
+
+fn is_less_mastered(skills: Skills, sign: Sign, other: Sign) -> Bool {
+  (own, rival) = (skills.at(sign), skills.at(other))
+  if own.level != rival.level { return own.level > rival.level }
+  if skills.lean_on(sign) != skills.lean_on(other) { return skills.lean_on(other) }
+  own.hits < rival.hits
+}
+
+pub spec fn is_least_help(skills: Skills, trace: Sign) -> Bool {
+  not skills.lean_on(trace) and every other: Sign {
+    (chosen, passed_over) = (skills.at(trace), skills.at(other))
+    if other.locates {
+      passed_over.level < chosen.level
+        or (passed_over.level == chosen.level
+          and (skills.lean_on(other) or passed_over.hits >= chosen.hits))
+    }
+  }
+}
+
 pub const leaning_penalty = 2
 
 // How strongly a sign shows on a cow who has them all.
