@@ -3,7 +3,7 @@ import ./rules/deal { Cow }
 import ./rules/gait { Gait, gait_of }
 import ./rules/legs { Answer, Heading, Leg, judge }
 import ./rules/signs { Condition, Sign, Signs, strength_word }
-import ./rules/skill { Skill, Skills, hits_to_fade, outcome_of }
+import ./rules/skill { Skill, Skills, Treatment, hits_to_fade, outcome_of }
 
 pub data Finding { key title: Text, detail: Text }
 
@@ -108,11 +108,33 @@ pub fn coaching(
     return "A false alarm counts as a miss on the arched back. {standing}"
   }
 
-  shown = cow.condition.signs()
-  weakened = Sign.all.filter(sign => shown.strength(sign) < cow.dealt_for.at(sign).level)
-  if weakened.is_empty() { return none }
-  you_lean = if weakened.all(sign => after.lean_on(sign)) { "You lean" } else { "You were leaning" }
-  "{you_lean} on {listed(weakened.map(sign => "the {sign.words()}"))}, so she showed you less of that."
+  sentences = Treatment.all.filter_map(treatment => treatment_words(cow, treatment, after))
+  if sentences.is_empty() { none } else { sentences.join(" ") }
+}
+
+// Names the signs that this mixed cow had treated in this way, and says why. The reason is put in
+// the past if it no longer holds `now`, which takes another tab.
+fn treatment_words(cow: Cow, treatment: Treatment, now: Skills) -> Text? {
+  treated = Sign.all.filter(sign => cow.dealt_for.treatment(sign) == treatment)
+  if treated.is_empty() { return none }
+  names = listed(treated.map(sign => "the {sign.words()}"))
+  match treatment {
+    :at_its_level => none
+    :left_out => {
+      you_have = if treated.all(sign => now.at(sign).is_mastered()) { "You've" } else { "You had" }
+      "{you_have} mastered {names}, so she left {if treated.size == 1 { "it" } else { "them" }} out."
+    }
+    :kept => "She kept {names}, faint, since a lame cow always shows which leg is sore."
+    :turned_down => {
+      you_lean = if treated.all(sign => now.lean_on(sign)) {
+        "You lean"
+      } else {
+        "You were leaning"
+      }
+
+      "{you_lean} on {names}, so she showed you less of that."
+    }
+  }
 }
 
 fn purpose(sign: Sign) -> Text {

@@ -1,3 +1,4 @@
+import ./chance { dice_for }
 import ./rules/look { model }
 import ./rules/progress { Progress }
 import ./rules/skill { Level }
@@ -121,4 +122,48 @@ test "a false alarm says what it has cost the arched back" {
   expect coaching(cow, :sore(:left_hind), is_first_look, missed_once, Skills {})
     == "A false alarm counts as a miss on the arched back. That's two misses in a row, so it goes back from clear to obvious."
   expect coaching(cow, :sound, is_first_look, on_a_run, on_a_run) is none
+}
+
+// Generated skills are seldom mastered or leaned on, so these are built from a few plain choices.
+type Standing { level: Level, is_on_a_full_run: Bool, passes_of_two: Int where 0 <= it <= 2 }
+
+fn skills_with(standings: [Standing; 4]) -> Skills {
+  var skills = Skills {}
+  for i, standing in standings {
+    skills.at(Sign.all[i]) = Skill {
+      level: if standing.is_on_a_full_run { 1 } else { standing.level },
+      hits: if standing.is_on_a_full_run { 3 } else { 2 },
+      recent: List.filled_by(2, test => {
+        if test < standing.passes_of_two { skill.Outcome.named } else { :overlooked }
+      }),
+    }
+  }
+
+  skills
+}
+
+// The signs that are named in the sentences that have this phrase.
+fn named_with(words: Str, phrase: Str) -> List<Sign> {
+  sentences = words.split('.').list().filter(sentence => sentence.contains(phrase))
+  Sign.all.filter(sign => sentences.any(sentence => sentence.contains(sign.words())))
+}
+
+test "what's said of a mixed cow is true of her, whatever another tab has done since" (
+  at_first: [Standing; 4],
+  at_last: [Standing; 4],
+  called: Answer,
+) {
+  (then, now) = (skills_with(at_first), skills_with(at_last))
+  cow = deal.deal(then, 99, dice_for(:sore(:left_hind)))
+  (shown, words) = (cow.condition.signs(), coaching(cow, called, true, now, now) else "")
+  expect named_with(words, "so she left") == Sign.all.filter(sign => shown.strength(sign) == 0)
+  expect named_with(words, "less of")
+    == Sign.all.filter(sign => 0 < shown.strength(sign) < then.at(sign).level)
+  expect named_with(words, "She kept")
+    == Sign.all.filter(sign => shown.strength(sign) == 1 and then.at(sign).is_mastered())
+
+  // It's true of him too.
+  expect named_with(words, "mastered").all(sign => then.at(sign).is_mastered())
+  expect named_with(words, "You've mastered").all(sign => now.at(sign).is_mastered())
+  expect named_with(words, "You lean").all(sign => now.lean_on(sign))
 }

@@ -92,11 +92,21 @@ view SignCard(skills: Skills, sign: Sign) {
         "Passed {@skill.passes(sign)} of the last {@skill.recent.size.with_noun("test", "tests")}."
       }
     </p>
-    if skills.lean_on(sign) {
-      <p class="leaning">
-        <strong>"You lean on this. "</strong>
-        "It's only {signs.strength_word(skills.level_in_a_mix(sign))} on cows that show every sign."
+    if skills.lean_on(sign) or @skill.is_mastered() {
+      <p class="treatment">
+        if skills.lean_on(sign) { <strong>"You lean on this. "</strong> }
+        {treatment_words(skills, sign)}
       </p>
     }
   </article>
+}
+
+fn treatment_words(skills: Skills, sign: Sign) -> Text {
+  mixed_cows = "the drill's lame cows that aren't tests"
+  match skills.treatment(sign) {
+    :left_out => "You've mastered it, so it's left out of {mixed_cows}."
+    :kept => "You've mastered all three signs that show which leg is sore. A lame cow always has one, so this is kept on {mixed_cows}."
+    :at_its_level | :turned_down =>
+      "It's only {signs.strength_word(skills.level_in_a_mix(sign))} on {mixed_cows}."
+  }
 }

@@ -61,8 +61,10 @@ test "the totals and each sign's standing are shown" {
     "Passed 2 of the last 2 tests.",
   ]
   expect tab.texts(css(".leaned-on h3")) == ["Head nod"]
-  expect tab.texts(css(".leaning"))
-    == ["You lean on this. It's only slight on cows that show every sign."]
+  expect tab.texts(css(".treatment")) == [
+    "You lean on this. It's only slight on the drill's lame cows that aren't tests.",
+    "You've mastered it, so it's left out of the drill's lame cows that aren't tests.",
+  ]
 }
 
 test "side and front-to-back confusions are counted, mapped and tabled" {

@@ -6,7 +6,7 @@ import ./look { Coat, Look, names }
 import ./signs { Condition, Limp, Sign, Signs, condition_of, faint }
 import ./skill { Skills, is_least_help, least_mastered_locator }
 
-// The first few lame cows show every sign, so that a newcomer sees what there is to look for.
+// The first few cows aren't tests, so that a newcomer sees all that there is to look for.
 pub const warm_up_cows = 3
 
 // `tested` is the sign that she's a test of, if she is one. `dealt_for` is the record that her

@@ -101,3 +101,41 @@ test "whatever her looks and heading, a sore leg is as likely to come with each 
     }
   }
 }
+
+const mixed_dice = Dice { ..test_dice, is_test: false }
+const mastered_skill = Skill { tests: 15, level: 1, hits: 3 }
+
+fn mastering(mastered: [Sign]) -> Skills {
+  var skills = Skills {}
+  for sign in mastered { skills.at(sign) = mastered_skill }
+  skills
+}
+
+// The strengths of a mixed cow's step, stance, nod and arch.
+fn mixed_strengths(skills: Skills) -> List<Int> {
+  shown = deal(skills, 99, mixed_dice).condition.signs()
+  Sign.all.map(sign => Int(shown.strength(sign)))
+}
+
+test "a mixed cow leaves out each mastered sign" {
+  expect mixed_strengths(mastering([:head_nod])) == [5, 5, 0, 5]
+  expect mixed_strengths(mastering([:short_step, :arched_back])) == [0, 5, 5, 0]
+  expect mixed_strengths(mastering([:short_step, :brief_stance, :arched_back])) == [0, 0, 5, 0]
+  expect mixed_strengths(Skills { head_nod: Skill { level: 1, hits: 2 } }) == [5, 5, 1, 5]
+}
+
+test "once every locating sign is mastered, she keeps a faint one that he doesn't lean on" {
+  var skills = mastering([:short_step, :brief_stance, :head_nod])
+  expect mixed_strengths(skills) == [1, 0, 0, 5]
+  skills.arched_back = mastered_skill
+  expect mixed_strengths(skills) == [1, 0, 0, 0]
+  skills.short_step.recent = List.filled(6, skill.Outcome.named)
+  skills.head_nod.recent = [:overlooked, :overlooked, :overlooked, :named, :named, :named]
+  expect mixed_strengths(skills) == [0, 1, 0, 0]
+  skills.brief_stance.recent = skills.short_step.recent
+  expect mixed_strengths(skills) == [0, 0, 1, 0]
+
+  // A miss brings one back, and then she has no need of another.
+  skills.short_step.count_a_miss()
+  expect mixed_strengths(skills) == [1, 0, 0, 0]
+}

@@ -89,6 +89,11 @@ test "someone who watches only the head has the nod taken away, and nothing else
   expect Sign.all.map(sign => skills.level_in_a_mix(sign)) == [5, 5, 1, 5]
 }
 
+test "once he has mastered the nod, someone who watches only the head sees no mixed cow's leg" {
+  skills = drilled([:head_nod], 200).skills
+  expect Sign.all.map(sign => skills.level_in_a_mix(sign)) == [5, 5, 0, 5]
+}
+
 test "someone who is always right masters every sign" {
   var progress = Progress {}, rng = random.new(5)
   for _ in 0..160 {

@@ -1,13 +1,13 @@
 // How well someone reads one sign, going by the cows that tested it alone.
 import json { Json }
 import ./legs { Answer, Leg, Verdict, judge }
-import ./signs { Sign, faint, obvious }
+import ./signs { Sign, Strength, faint, obvious }
 
 pub const hits_to_fade = 3
 pub const misses_to_restore = 2
 pub const remembered_tests = 6
 
-// A sign that's being drilled never fades out altogether.
+// A sign never fades out of its own tests.
 pub type Level = Int where faint <= it <= obvious
 
 // What came of a lame cow: her leg was named, she was only seen to be lame, or she was passed as
@@ -185,16 +185,36 @@ pub spec fn is_least_help(skills: Skills, trace: Sign) -> Bool {
   }
 }
 
+// What becomes of a sign on a mixed cow, which is a lame cow in the drill who isn't a test. A
+// mastered sign is `kept` if she'd otherwise have nothing to show which leg is sore.
+pub type Treatment = at_its_level | left_out | kept | turned_down
+
+pub fn Skills.treatment(self, sign: Sign) -> Treatment {
+  if @at(sign).is_mastered() {
+    needs_one = Sign.all.all(other => not other.locates or @at(other).is_mastered())
+    return if needs_one and sign == least_mastered_locator(self) { :kept } else { :left_out }
+  }
+
+  if @lean_on(sign) and @at(sign).level > faint { :turned_down } else { :at_its_level }
+}
+
 pub const leaning_penalty = 2
 
-// How strongly a sign shows on a cow who has them all.
-pub fn Skills.level_in_a_mix(self, sign: Sign) -> Level {
+// How strongly a sign shows on a mixed cow.
+pub fn Skills.level_in_a_mix(self, sign: Sign) -> Strength {
   claim result <= @at(sign).level
-  claim (result < @at(sign).level) == (@lean_on(sign) and @at(sign).level > faint)
-  claim if @lean_on(sign) { result == max(@at(sign).level - 2, 1) }
+  claim if not @at(sign).is_mastered() {
+    (result < @at(sign).level) == (@lean_on(sign) and @at(sign).level > faint)
+  }
+
+  claim if @lean_on(sign) and not @at(sign).is_mastered() { result == max(@at(sign).level - 2, 1) }
 
   level = @at(sign).level
-  if @lean_on(sign) { max(level - leaning_penalty, faint) } else { level }
+  match @treatment(sign) {
+    :at_its_level | :kept => level
+    :turned_down => max(level - leaning_penalty, faint)
+    :left_out => 0
+  }
 }
 
 // Nobody can coast on one sign. Someone who finds every leg by it, and sees nothing wrong when
