@@ -128,7 +128,7 @@ test "a limp is drawn the same, whatever her coat and size" {
 
 // Each list has what's to be seen at strengths 0 to 5. A stance is timed to the nearest frame, and
 // every head bobs by 0.6 cm.
-fn expect_to_show(seen: Sighting, shown: Signs) {
+pub fn expect_to_show(seen: Sighting, shown: Signs) {
   expect seen.step.is_near([72.0, 65.0, 62.0, 58.0, 53.0, 47.0][shown.short_step], 0.1)
   expect seen.stance.is_near([68.0, 62.0, 59.0, 53.0, 47.0, 41.0][shown.brief_stance], 1.67)
   expect seen.nod.is_near([0.0, 4.0, 7.0, 11.0, 16.0, 22.0][shown.head_nod], 1.2)
@@ -242,7 +242,7 @@ test "a correct call's button has a tick, and a wrong one's has a cross, with th
 }
 
 // Another tab saves these skills, while this one has a cow in the lane.
-pub fn change_skills(tab: BrowserTab, skills: Skills) {
+fn change_skills(tab: BrowserTab, skills: Skills) {
   saved = json.decode<Progress>(tab.stored(:local, "progress") else panic("nothing was saved"))
   tab.store(:local, "progress", json.encode(Progress { ..saved, skills }))
 }
