@@ -3,7 +3,7 @@ import ./rules/score { Score, Share }
 
 pub table Figure | label: Str         | detail: Str              | if_none: Str {
   caught         | "Lame cows caught" | "Called lame on any leg" | "No cow was lame"
-  right_legs     | "Right legs"       | "Among those caught"     | "No lame cow was caught"
+  right_legs     | "Correct leg"      | "Among those caught"     | "No lame cow was caught"
   false_alarms   | "False alarms"     | "Among the sound cows"   | "No cow was sound"
 }
 

@@ -30,7 +30,7 @@ test "a finished check joins his totals, mix-ups and recent calls, and is listed
     expect mistakes
       == ["False alarm", "Wrong side", "False alarm", "Missed a lame cow", "Wrong end"]
     expect tab.texts(css(".past-checks th"))
-      == ["Finished", "Lame cows caught", "Right legs", "False alarms"]
+      == ["Finished", "Lame cows caught", "Correct leg", "False alarms"]
     expect listed(tab) == [["Mar 1, 2027, 9:00 AM", "4 of 5", "2 of 4", "2 of 15"]]
     expect tab.texts(css(".strengths dt")).map(word => word.lower_ascii())
       == ["obvious", "clear", "moderate", "slight", "faint"]

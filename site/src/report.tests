@@ -35,7 +35,7 @@ test "the report has the figures, the trim list and the missed cows, even after 
   call_cows(tab, example_calls()[19..])
   expect tab.is_focused(css("#report"))
   for _ in 0..2 {
-    expect tab.texts(css(".figures dt")) == ["Lame cows caught", "Right legs", "False alarms"]
+    expect tab.texts(css(".figures dt")) == ["Lame cows caught", "Correct leg", "False alarms"]
     expect shown_figures(tab) == ["4 of 5", "2 of 4", "2 of 15"]
     expect tab.texts(css(".trim-list tr")) == [
       "Cow Your call She was",
