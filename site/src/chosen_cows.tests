@@ -221,8 +221,8 @@ fn mark_on(tab: BrowserTab, answer: Answer) -> Text {
   if tab.count(css(path)) == 0 { "" } else { read(tab, path, "d") }
 }
 
-const tick = "M20 6 9 17l-5-5"
-const cross = "M18 6 6 18M6 6l12 12"
+pub const tick = "M20 6 9 17l-5-5"
+pub const cross = "M18 6 6 18M6 6l12 12"
 
 test "a correct call's button has a tick, and a wrong one's has a cross, with the answer labelled" {
   set_time_limit(2m)

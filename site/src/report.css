@@ -13,6 +13,13 @@
 .lists :global(:is(col, th)) { width: auto !important; }
 .lists :global(:is(th, td)) { padding-inline: 0.5rem; background: var(--panel); }
 
+/* A small phone has room for the marks only if their column and the cows' are narrow. */
+.trim-list :global(:is(col, th):first-child) { width: 22% !important; }
+.trim-list :global(:is(col, th):nth-child(4)) { width: 2rem !important; }
+.trim-list :global(td:nth-child(4)) { padding: 0; }
+.mark { display: grid; place-items: center; width: 1.6rem; height: 1.6rem; border-radius: 50%; background: var(--rule); }
+.mark.correct { background: var(--primary); color: var(--primary-foreground); }
+
 .herd { display: grid; grid-template-columns: repeat(auto-fill, minmax(2.75rem, 1fr)); gap: 0.4rem; }
 .herd button { min-height: 2.75rem; padding: 0; font-size: 1rem; }
 .herd button[aria-pressed="true"] { background: var(--foreground); color: var(--panel); }

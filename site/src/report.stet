@@ -7,6 +7,7 @@ import ./parts/findings { Findings }
 import ./parts/playback { Playback }
 import ./parts/replay { Replay }
 import ./rules/check { CalledCow }
+import ./rules/legs { Verdict }
 import ./rules/score { truth, verdict }
 
 pub view Report(cows: List<CalledCow>, on.start_another) {
@@ -38,6 +39,7 @@ pub view Report(cows: List<CalledCow>, on.start_another) {
           title="Your trim list"
           if_empty="Your trim list is empty, since you called no cow lame."
           cows={score.trim_list(cows)}
+          has_marks={true}
           on.choose={choose(value)}
         />
       </section>
@@ -72,14 +74,21 @@ pub view Report(cows: List<CalledCow>, on.start_another) {
   </div>
 }
 
-data Row { number: Int, cow: Text, called: Text, truth: Text }
+data Row { number: Int, cow: Text, called: Text, truth: Text, verdict: Verdict }
 Row is fields.Fields
 
-view CowList(title: Str, if_empty: Str, cows: List<CalledCow>, on.choose: Int) {
+view CowList(
+  title: Str,
+  if_empty: Str,
+  cows: List<CalledCow>,
+  has_marks: Bool = false,
+  on.choose: Int,
+) {
   live columns = [
-    data_table.column("cow", "Cow", sortable: false, width: 70),
-    data_table.column("called", "Your call", sortable: false, width: 90),
-    data_table.column("truth", "She was", sortable: false, width: 90),
+    data_table.column("cow", "Cow", sortable: false, width: 56),
+    data_table.column("called", "Your call", sortable: false, width: 80),
+    data_table.column("truth", "She was", sortable: false, width: 80),
+    data_table.column("verdict", "Verdict", sortable: false, hidden: not has_marks, width: 48),
   ]
   live table = data_table.table(
     cows.map(one => Row {
@@ -87,6 +96,7 @@ view CowList(title: Str, if_empty: Str, cows: List<CalledCow>, on.choose: Int) {
       cow: "Cow {one.number}",
       called: one.called.label(),
       truth: truth(one).label(),
+      verdict: verdict(one),
     }),
     it => it.cow,
     @columns,
@@ -98,15 +108,30 @@ view CowList(title: Str, if_empty: Str, cows: List<CalledCow>, on.choose: Int) {
     <p class="muted">{if_empty}</p>
   } else {
     <data_table.Table table={@table} label={title} cards={false}>
+      view header(index, column) {
+        if column.field == "verdict" {
+          <th scope="col"><span class="sr-only">{column.label}</span></th>
+        } else {
+          <data_table.Header table={@table} index={index} column={column}/>
+        }
+      }
       view cell(row, field) {
         if field == "cow" {
           <button class="link" on.click={on.choose(row.number)}>{row.cow}</button>
+        } else if field == "verdict" {
+          <Mark of={row.verdict}/>
         } else {
           {@table.cell_text(row, field)}
         }
       }
     </data_table.Table>
   }
+}
+
+view Mark(of: Verdict) {
+  <span class="mark" class.correct={of == :correct} role="img" aria-label={of.label}>
+    <Icon name={if of == :correct { icons.check } else { icons.x }}/>
+  </span>
 }
 
 view ChosenCow(one: CalledCow) {

@@ -1,10 +1,12 @@
 import test_tabs { BrowserTab, css, wait }
 import ./chance { Chance, LoadedDice, dice_for }
+import ./chosen_cows { cross, tick }
 import ./herd_check { begin_check, call_cows, open_check, saved }
 import ./onlooker { diagnose }
-import ./rules/check { example_calls, herd_of }
+import ./rules/check { example_calls, example_herd, herd_of }
 import ./rules/legs { Answer }
 import ./rules/signs { Signs }
+import ./sight { read }
 
 with test_tabs, Chance = LoadedDice {}
 
@@ -38,7 +40,7 @@ test "the report has the figures, the trim list and the missed cows, even after 
     expect tab.texts(css(".figures dt")) == ["Lame cows caught", "Correct leg", "False alarms"]
     expect shown_figures(tab) == ["4 of 5", "2 of 4", "2 of 15"]
     expect tab.texts(css(".trim-list tr")) == [
-      "Cow Your call She was",
+      "Cow Your call She was Verdict",
       "Cow 3 Left hind Left hind",
       "Cow 5 Right hind Sound",
       "Cow 7 Left hind Right hind",
@@ -50,6 +52,32 @@ test "the report has the figures, the trim list and the missed cows, even after 
     tab.reload()
     tab.click("Herd check")
   }
+}
+
+// The icon in each row of the trim list, and what a screen reader says for it.
+fn marks(tab: BrowserTab) -> List<(Text, Text)> {
+  List.filled_by(tab.count(css(".trim-list tbody tr")), index => {
+    mark = ".trim-list tbody tr:nth-child({index + 1} of :has(button)) [role=img]"
+    (read(tab, "{mark} path", "d"), tab.name_of(css(mark)))
+  })
+}
+
+test "the trim list has a tick for each correct call, and a cross and a verdict for each mistake" {
+  set_time_limit(2m)
+  Chance.herd = herd_of(number => {
+    if number is 3 | 7 | 8 { example_herd()[number - 1].condition } else { :sound }
+  })
+
+  tab = open_report(example_calls()[..8] + List.filled(12, Answer.sound))
+  tab.resize(360, 660)
+  expect tab.texts(css(".figures > :nth-child(2) > *"))[..2] == ["Correct leg", "2 of 3"]
+  expect tab.texts(css(".trim-list td button")) == ["Cow 3", "Cow 5", "Cow 7", "Cow 8"]
+  expect marks(tab)
+    == [(tick, "Correct"), (cross, "False alarm"), (cross, "Wrong side"), (tick, "Correct")]
+  expect not tab.overflows_horizontally(css("html, .trim-list :is(:has(> table), th, td)"))
+  tab.click("Your record")
+  expect tab.texts(css(".past-checks :is(th, td):nth-child(3)")) == ["Correct leg", "2 of 3"]
+  expect not tab.overflows_horizontally(css("html"))
 }
 
 test "choosing a cow replays her with her sore leg marked, above her chart, with her findings" {
