@@ -90,6 +90,44 @@ spec fn total(shown: Signs) -> Int {
   shown.short_step + shown.brief_stance + shown.head_nod + shown.arched_back
 }
 
+// A sign that he has mastered never hands him a mixed cow's leg while he has another to learn. When
+// he hasn't, she shows just one, which is faint and isn't one that he leans on.
+pub proof fn a_mastered_sign_is_taken_away(skills: Skills, cows_seen: Int, dice: Dice, sign: Sign) {
+  spec cow = deal(skills, cows_seen, dice)
+  spec shown = cow.condition.signs()
+
+  require cow.condition != :sound, cow.tested is none
+
+  claim shown.locate_a_leg()
+  claim if not skills.at(sign).is_mastered() { shown.strength(sign) > 0 }
+  claim if skills.at(sign).is_mastered() and shown.strength(sign) > 0 {
+    skills.has_mastered_every_locator()
+      and sign.locates
+      and not skills.lean_on(sign)
+      and shown.short_step + shown.brief_stance + shown.head_nod == faint
+  }
+}
+
+// The explanation and the cards go by a sign's treatment, so that has to be true of her.
+pub proof fn her_treatment_is_what_she_shows(
+  skills: Skills,
+  cows_seen: Int,
+  dice: Dice,
+  sign: Sign,
+) {
+  spec cow = deal(skills, cows_seen, dice)
+  spec (strength, skill) = (cow.condition.signs().strength(sign), skills.at(sign))
+
+  require cow.condition != :sound, cow.tested is none
+
+  claim match cow.dealt_for.treatment(sign) {
+    :at_its_level => strength == skill.level and not skill.is_mastered()
+    :left_out => strength == 0 and skill.is_mastered()
+    :kept => strength == faint and skill.is_mastered() and skills.has_mastered_every_locator()
+    :turned_down => 0 < strength < skill.level and skills.lean_on(sign)
+  }
+}
+
 pub proof fn looks_never_hint(skills: Skills, cows_seen: Int, dice: Dice, other: Dice) {
   spec cow = deal(skills, cows_seen, dice)
   spec restyled = deal(skills, cows_seen, Dice { ..dice, look: other.look, heading: other.heading })

@@ -93,6 +93,19 @@ pub fn Progress.record(edit self, cow: Cow, called: Answer, is_first_look: Bool)
       == (old @skills.at(sign)).after_test(sign, outcome_of(made.verdict()), is_first_look)
   }
 
+  // A miss ends a sign's mastery, and it's back on mixed cows at once. It's faint there, since the
+  // hit that mastered it ended any run of misses.
+  claim every sign: Sign {
+    skill = old @skills.at(sign)
+    fails_its_test = cow.tested == sign
+      and cow.condition.signs().strength(sign) == 1
+      and not outcome_of(made.verdict()).reads(sign)
+    is_a_miss = fails_its_test or (sign == :arched_back and made.verdict() == :false_alarm)
+    if skill.is_mastered() and skill.misses == 0 and is_a_miss {
+      not @skills.at(sign).is_mastered() and @skills.level_in_a_mix(sign) == 1
+    }
+  }
+
   // Nothing else touches a skill, except that a false alarm is a miss in the arch's run.
   claim every sign: Sign {
     skill = old @skills.at(sign)

@@ -46,7 +46,11 @@ pub data Skill {
 pub Skill is Json
 
 // The run of hits is only ever complete at the faintest level, since elsewhere it starts again.
-pub fn Skill.is_mastered(self) -> Bool { @level == faint and @hits == hits_to_fade }
+pub fn Skill.is_mastered(self) -> Bool {
+  claim result == (@level == 1 and @hits == 3)
+
+  @level == faint and @hits == hits_to_fade
+}
 
 pub fn Skill.after_test(self, sign: Sign, outcome: Outcome, is_first_look: Bool) -> Skill {
   spec is_hit = outcome.reads(sign) and is_first_look
@@ -203,6 +207,15 @@ pub const leaning_penalty = 2
 // How strongly a sign shows on a mixed cow.
 pub fn Skills.level_in_a_mix(self, sign: Sign) -> Strength {
   claim result <= @at(sign).level
+
+  // A mastered sign is left out, unless it's the one that she needs, and no other sign ever is.
+  spec needs_it = @has_mastered_every_locator() and sign == least_mastered_locator(self)
+  claim if @at(sign).is_mastered() {
+    result == if needs_it { faint } else { 0 }
+  } else {
+    result > 0
+  }
+
   claim if not @at(sign).is_mastered() {
     (result < @at(sign).level) == (@lean_on(sign) and @at(sign).level > faint)
   }
@@ -215,6 +228,10 @@ pub fn Skills.level_in_a_mix(self, sign: Sign) -> Strength {
     :turned_down => max(level - leaning_penalty, faint)
     :left_out => 0
   }
+}
+
+pub spec fn Skills.has_mastered_every_locator(self) -> Bool {
+  @short_step.is_mastered() and @brief_stance.is_mastered() and @head_nod.is_mastered()
 }
 
 // Nobody can coast on one sign. Someone who finds every leg by it, and sees nothing wrong when
