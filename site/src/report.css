@@ -16,6 +16,7 @@
 /* A small phone has room for the marks only if their column and the cows' are narrow. */
 .trim-list :global(:is(col, th):first-child) { width: 22% !important; }
 .trim-list :global(:is(col, th):nth-child(4)) { width: 2rem !important; }
+.trim-list :global(td:first-child) { padding-inline-end: 0; }
 .trim-list :global(td:nth-child(4)) { padding: 0; }
 .mark { display: grid; place-items: center; width: 1.6rem; height: 1.6rem; border-radius: 50%; background: var(--rule); }
 .mark.correct { background: var(--primary); color: var(--primary-foreground); }
