@@ -71,14 +71,16 @@ The claims are in site/src/rules/, with a few in chance.stet, round.stet and app
 | Signs are tested one at a time. | A test has its sign at your level and no other, apart from the arch's one faint companion, which is your least mastered and never one that you lean on. The sign is one that has had the fewest tests, unless the dice say to follow a run. | That she's dealt from your saved record, and drawn with just those signs, at each strength. Which run is followed. |
 | Mastered signs get subtler. | A level moves by the runs above, and only on a test of that sign or, to bring the arch back, on a false alarm. A lower strength is a smaller departure from a sound walk. | That the drawing departs by that much. That someone who only guesses masters nothing in 500 cows, for 31 habits of guessing, though luck can fade a sign for a while. |
 | No sign is faded or mastered after a second look. | A call that's recorded as following a second look makes no sign fainter or mastered, lengthens no run of hits, and adds nothing to "On the first pass". Such a pass leaves the run as it was, and a miss counts as any other does. A new cow starts on a first look. The rules for pausing her and walking her back end it just as described above, and neither playing her on nor asking for the next cow undoes that. | That the buttons and keys go through those rules, and that the record is told of the second look. Every page test checks, after each event, that a cow on her first look hasn't been stopped in the lane or walked back. The notice of practice, and the explanation. |
-| A sign that you depend on is weakened. | Each sign's last six tests are kept, and a sign is leaned on just when the rule above says so. On a cow with every sign it's then dealt two strengths fainter, down to faint, and the others are dealt at their levels. You never lean on all three locating signs, or on any if you named every leg in those tests. | That she's drawn so, for each of the four signs. |
+| A sign that you depend on is weakened. | Each sign's last six tests are kept, and a sign is leaned on just when the rule above says so. On a mixed cow, a sign that you haven't mastered is dealt two strengths fainter, down to faint, if you lean on it, and otherwise at its level. You never lean on all three locating signs, or on any if you named every leg in those tests. | That she's drawn so, for each of the four signs. |
+| A mastered sign is left out of mixed cows. | She's dealt every sign that you haven't mastered and none that you have, except that once all three locating signs are mastered she has just one of them, faint, which you don't lean on. A mastered sign takes its turn at tests by the same rule as the others. A failed test of it, or for the arch a false alarm in the drill, ends its mastery and puts it back on mixed cows, faint. | That she's dealt from your saved record, including one from before this rule, and is drawn so. Which of the signs that you don't lean on is kept. That herds and the study pen still show a mastered sign. |
+| What's said of a mixed cow is true of her. | She carries the record that she was dealt for. Going by that, a sign counts as left out, kept or turned down just when it is so on her, and for the reason that's given. | The words of the explanation and the cards. That the explanation goes by her record, whatever another tab has done since. |
 | Side and front-to-back confusions are tracked. | Each call gets the verdict that fits it, and is tallied once. Each verdict's total is the sum of its calls in the tally. The page erases the record only after you've said yes. | That the page records the call that you made, and saves it. The map, the table and the totals that it shows. |
 | The chart explains the answer. | A foot's bars cover just the moments when the gait has it on the ground. The cow who's reviewed is the one who was called. | The figures and words that are shown, the colors of the bars, that those figures are the ones that were drawn, and that the advice points at a part of her that gives her away. |
 | In a herd too, a lame cow shows which leg is sore, and coat and size never hint. | Her type needs a locating sign, so her gait points to that leg as above. All of her signs have one strength. A herd's looks and headings come from one random draw, and its feet from a second, and from nothing else. This also assumes that the draws are independent. | The odds, over 5,000 herds. That the herd that's dealt is the one that's saved, whatever your record, and that each cow is drawn as she was dealt. |
 | Until the twentieth call, nothing tells whether a call was right. | Until then a check gives out no results, and no cow but the one who has been sent in, and no total, mix-up, recent call or listed check changes. Giving up removes only that check, never a finished one, and only after you've said yes. | That every screen is the same for a lame cow as for a sound one, apart from her walk, before and after a right or a wrong call. |
 | No cow passes twice, and the first call on her stands. | A check lets each cow be sent in once. It takes a call just when that names the cow who awaits one, in that check, and no call changes an earlier one. | That a tab names the cow that it's showing, and that only the tab that sent her in draws her, with no pause. Reloads, two tabs and a tab that has missed a save. |
 | A check changes no sign, and a finished one is counted exactly once. | Starting, sending in, calling and giving up leave every sign's strength, run and tests alone, and calls don't use up the drill's first cows. The twentieth call adds all twenty to the tally, to "On the first pass" if correct, and to the recent calls in order, and lists the check after the nine before it. No later call on that check changes anything. | That it's saved, with two tabs open, and that Start over erases it. A browser has no lock on its storage, so of two tabs that save within a few milliseconds, one may lose its change. |
-| The report's figures and lists are true. | Each figure counts the cows that it should, as does each strength's. The trim list is the cows that were called lame, in order, and every lame cow is on it or among the missed. | The words and tables that are shown, the sums over ten checks, and each cow's replay. |
+| The report's figures and lists are true. | Each figure counts the cows that it should, as does each strength's. The trim list is the cows that were called lame, in order, and every lame cow is on it or among the missed. | The words and tables that are shown, the trim list's ticks and crosses, the sums over ten checks, and each cow's replay. |
 
 The sideways layout is only tested, for the drill and for a check, in sixteen windows that include the corners of its range. So is the notice of an unreadable record, for nine kinds of damage, a full storage and two tabs. If storage is full, a check goes on in that tab and is saved with the next call that can be, so a reload before then takes it back to its last save.
 
