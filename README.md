@@ -60,29 +60,35 @@ There are four signs, each with five strengths from obvious to faint. A short st
 
 ## The rules, and how they're checked
 
-The claims are in site/src/rules/, with a few in chance.stet, round.stet and app.stet that follow a cow from the dice to the lane. They hold for calls that return, and those about the page's state rest on Stet's experimental model of a page. No claim says what a view draws, so every proof stops short of the screen.
+The proofs cover the rules that choose a cow, work out her walk and mark your calls. Three things are **only tested, for every rule below:**
+
+- **What's on the screen:** the drawing, the words and the figures that are shown, and that each button and key does its job.
+- **Your saved record:** that cows are chosen from it, that each call reaches it once, and that it's saved and erased only when it should be.
+- **Reloads and tabs.** If two tabs save within a few milliseconds, one may lose its change. If storage is full, a check goes on in that tab and is saved with the next call that can be. A reload before then takes it back to its last save, so cows can be seen and called again.
+
+The claims are in site/src/rules/, with a few in chance.stet, round.stet and app.stet. They say nothing of code that crashes or never finishes, and those about the page's state rest on Stet's experimental model of a page. The two about coat and size assume that the browser's random draws are independent.
 
 | Rule | Proved | Only tested |
 |-|-|-|
-| Each cow is sound or has exactly one sore leg. | Her type can't hold two. | |
-| A lame cow always shows a sign that identifies her sore leg. | Her gait points to that leg, by at least 14 cm between the pair's steps, 6% of a stride on the ground or a 4 cm nod, and never points to a good leg. A sign that she wasn't given isn't in her gait. The study pen's rule keeps her last locating sign. | That the drawing follows the gait. The onlooker finds each leg, in each heading, by each locating sign at its faintest, and checks that each limb runs from her body to its own hoof. She's in full view for three strides on a phone. |
-| Left and right are the cow's own. | The side that faces you follows from her heading. Her heading has no effect on her condition, and walking her back changes her heading and not the cow. | That her near legs are the ones painted in front and lower on the ground. That each button of the pad is by its own leg of the cow seen from above, in wide, upright and sideways windows, and that the map of mix-ups and the chart are labelled to match. |
-| Coat and size never hint at the answer. | Her looks and heading come from one random draw and nothing else. Her answer and signs come from a second draw and your record. The dice are rolled once, and the cow that's dealt from them is the one who's sent in, with her own heading. This assumes that the browser's two draws are independent. | That the dice are fair, over 100,000 cows. That she's drawn with the looks that she was dealt, for every coat, 12 sizes, both headings and all five answers. That until she's called, only her walk tells her from a sound cow, even if she's a test or is paused. |
-| Signs are tested one at a time. | A test has its sign at your level and no other, apart from the arch's one faint companion, which is your least mastered and never one that you lean on. The sign is one that has had the fewest tests, unless the dice say to follow a run. | That she's dealt from your saved record, and drawn with just those signs, at each strength. Which run is followed. |
-| Mastered signs get subtler. | A level moves by the runs above, and only on a test of that sign or, to bring the arch back, on a false alarm. A lower strength is a smaller departure from a sound walk. | That the drawing departs by that much. That someone who only guesses masters nothing in 500 cows, for 31 habits of guessing, though luck can fade a sign for a while. |
-| No sign is faded or mastered after a second look. | A call that's recorded as following a second look makes no sign fainter or mastered, lengthens no run of hits, and adds nothing to "On the first pass". Such a pass leaves the run as it was, and a miss counts as any other does. A new cow starts on a first look. The rules for pausing her and walking her back end it just as described above, and neither playing her on nor asking for the next cow undoes that. | That the buttons and keys go through those rules, and that the record is told of the second look. Every page test checks, after each event, that a cow on her first look hasn't been stopped in the lane or walked back. The notice of practice, and the explanation. |
-| A sign that you depend on is weakened. | Each sign's last six tests are kept, and a sign is leaned on just when the rule above says so. On a mixed cow, a sign that you haven't mastered is dealt two strengths fainter, down to faint, if you lean on it, and otherwise at its level. You never lean on all three locating signs, or on any if you named every leg in those tests. | That she's drawn so, for each of the four signs. |
-| A mastered sign is left out of mixed cows. | She's dealt every sign that you haven't mastered and none that you have, except that once all three locating signs are mastered she has just one of them, faint, which you don't lean on. A mastered sign takes its turn at tests by the same rule as the others. A failed test of it, or for the arch a false alarm in the drill, ends its mastery and puts it back on mixed cows, faint. | That she's dealt from your saved record, including one from before this rule, and is drawn so. Which of the signs that you don't lean on is kept. That herds and the study pen still show a mastered sign. |
-| What's said of a mixed cow is true of her. | She carries the record that she was dealt for. Going by that, a sign counts as left out, kept or turned down just when it is so on her, and for the reason that's given. | The words of the explanation and the cards. That the explanation goes by her record, whatever another tab has done since. |
-| Side and front-to-back confusions are tracked. | Each call gets the verdict that fits it, and is tallied once. Each verdict's total is the sum of its calls in the tally. The page erases the record only after you've said yes. | That the page records the call that you made, and saves it. The map, the table and the totals that it shows. |
-| The chart explains the answer. | A foot's bars cover just the moments when the gait has it on the ground. The cow who's reviewed is the one who was called. | The figures and words that are shown, the colors of the bars, that those figures are the ones that were drawn, and that the advice points at a part of her that gives her away. |
-| In a herd too, a lame cow shows which leg is sore, and coat and size never hint. | Her type needs a locating sign, so her gait points to that leg as above. All of her signs have one strength. A herd's looks and headings come from one random draw, and its feet from a second, and from nothing else. This also assumes that the draws are independent. | The odds, over 5,000 herds. That the herd that's dealt is the one that's saved, whatever your record, and that each cow is drawn as she was dealt. |
-| Until the twentieth call, nothing tells whether a call was right. | Until then a check gives out no results, and no cow but the one who has been sent in, and no total, mix-up, recent call or listed check changes. Giving up removes only that check, never a finished one, and only after you've said yes. | That every screen is the same for a lame cow as for a sound one, apart from her walk, before and after a right or a wrong call. |
-| No cow passes twice, and the first call on her stands. | A check lets each cow be sent in once. It takes a call just when that names the cow who awaits one, in that check, and no call changes an earlier one. | That a tab names the cow that it's showing, and that only the tab that sent her in draws her, with no pause. Reloads, two tabs and a tab that has missed a save. |
-| A check changes no sign, and a finished one is counted exactly once. | Starting, sending in, calling and giving up leave every sign's strength, run and tests alone, and calls don't use up the drill's first cows. The twentieth call adds all twenty to the tally, to "On the first pass" if correct, and to the recent calls in order, and lists the check after the nine before it. No later call on that check changes anything. | That it's saved, with two tabs open, and that Start over erases it. A browser has no lock on its storage, so of two tabs that save within a few milliseconds, one may lose its change. |
-| The report's figures and lists are true. | Each figure counts the cows that it should, as does each strength's. The trim list is the cows that were called lame, in order, and every lame cow is on it or among the missed. | The words and tables that are shown, the trim list's ticks and crosses, the sums over ten checks, and each cow's replay. |
+| Each cow is sound or has exactly one sore leg. | The code has no way to give her two. | |
+| A lame cow always shows a sign that identifies her sore leg. | Her walk points to that leg, by at least 14 cm between the pair's steps, 6% of a stride on the ground or a 4 cm nod, and never points to a good leg. A sign that she wasn't given isn't in her walk. The study pen keeps her last locating sign. | That the *onlooker*, described below, finds each leg in the drawing, in each direction, by each locating sign at its faintest. That each limb runs from her body to its own hoof. That she's in full view for three strides on a phone. |
+| Left and right are the cow's own. | The side that faces you follows from her direction, which has no bearing on her feet. Walking her back turns the same cow round. | That her near legs are painted in front and lower on the ground. That each answer's button is by its own leg of the cow seen from above, in wide, upright and sideways windows, and that the map of mix-ups and the chart are labelled to match. |
+| Coat and size never hint at the answer. | Her looks and direction come from one random draw and nothing else. Her answer and signs come from a second draw and your record. The cow that those draws give is the one who's sent in. | That the odds are fair, over 100,000 cows. That she's drawn with her own looks, for every coat, 12 sizes, both directions and all five answers. That until she's called, only her walk tells her from a sound cow, even if she's a test or is paused. |
+| Signs are tested one at a time. | A test shows its sign at your strength, and no other. The arch's test also has one faint locating sign, which is your least mastered and never one that you lean on. The sign with the fewest tests goes next, except that an unmastered one on a run of hits may go instead. | Which sign on a run goes. |
+| Mastered signs get subtler. | A sign's strength moves by the runs above, and only on a test of that sign or, to bring the arch back, on a false alarm. A lower strength is nearer to a sound walk. | That someone who only guesses masters nothing in 500 cows, for 31 habits of guessing, though luck can fade a sign for a while. |
+| No sign is faded or mastered after a second look. | A call that's recorded as following a second look makes no sign fainter or mastered, lengthens no run of hits, and adds nothing to "On the first pass". Such a pass leaves the run as it was, and a miss counts as any other does. A new cow starts on a first look. Pausing her or walking her back ends it as described above, and neither playing her on nor asking for the next cow undoes that. | That your record is told of the second look. That nothing else stops her or shows her again on a first look, which every page test checks after each event. |
+| A sign that you depend on is weakened. | Each sign's last six tests are kept, and you lean on a sign just when the rule above says so. On a mixed cow, a sign that you haven't mastered is two strengths fainter, down to faint, if you lean on it, and otherwise at your strength. You never lean on all three locating signs, or on any if you named every leg in those tests. | |
+| A mastered sign is left out of mixed cows. | She has every sign that you haven't mastered and none that you have. The exception is that once all three locating signs are mastered, she keeps just one of them, faint, which you don't lean on. A mastered sign takes its turn at tests. Failing that test, or for the arch a false alarm in the drill, ends its mastery and puts it back on mixed cows, faint. | Which of the signs that you don't lean on is kept. That herds and the study pen still show a mastered sign. That a record from before this rule gives the same cows. |
+| What's said of a mixed cow is true of her. | The rule that says whether each sign was left out, kept or turned down, and why, matches the signs that she has. It goes by your record as it was when she was sent in. | That her explanation follows that rule, whatever another tab has done since. |
+| Side and front-to-back confusions are tracked. | Each call gets the verdict that fits it, and recording it adds one to that call's count and to no other. Each verdict's total is the sum of its counts. Start over erases your record only after you've said yes. | The counts on the map of mix-ups. |
+| The chart explains the answer. | A foot's bars cover just the moments when it's on the ground. The cow who's explained is the one who was called. | That the chart's figures match the drawing, and that the advice points at a part of her that gives her away. |
+| In a herd too, a lame cow shows which leg is sore, and coat and size never hint. | A lame cow has a locating sign, so her walk points to that leg as above. All of her signs have one strength. A herd's looks and directions come from one random draw, and its feet from a second, and from nothing else. | The odds, over 5,000 herds. That you're given that herd, whatever your record. |
+| Until the twentieth call, nothing on the page tells whether a call was right. | Until then a check gives no results, and changes no total, mix-up, recent call or listed check. Giving up removes only that check, never a finished one, and only after you've said yes. | That every screen is the same for a lame cow as for a sound one, apart from her walk, before and after a right or a wrong call. The answers are in the browser's storage, where a developer's tools can read them. |
+| No cow passes twice, and the first call on her stands. | A check lets each cow be sent in once. It takes a call just when that's for the cow who awaits one, and no call changes an earlier one. | That a tab's call is for the cow that it's showing, and that only the tab that sent her in draws her, once and with no pause. |
+| A check changes no sign, and a finished one is counted exactly once. | A check leaves every sign's strength, run and tests alone, and doesn't use up the drill's first cows. The twentieth call adds all twenty to your totals, to "On the first pass" if correct, and to the recent calls in order, and lists the check after the nine before it. No later call on that check changes anything. | That the report stays until you start another check. |
+| The report's figures and lists are true. | Each figure counts the cows that it should, as does each strength's. The trim list is the cows that were called lame, in order, and every lame cow is on it or among the missed. | The trim list's ticks and crosses, the sums over ten checks, and each cow's replay. |
 
-The sideways layout is only tested, for the drill and for a check, in sixteen windows that include the corners of its range. So is the notice of an unreadable record, for nine kinds of damage, a full storage and two tabs. If storage is full, a check goes on in that tab and is saved with the next call that can be, so a reload before then takes it back to its last save.
+The sideways layout is only tested, for the drill and for a check, in sixteen windows that include the corners of its range. So is the notice of an unreadable record, for nine kinds of damage, a full storage and two tabs.
 
 The *onlooker* is a test helper that's never told the answer. It goes by where her head, hooves and limbs are drawn, and by what's painted over what. It reads the drawing's figures and not its pixels, and tests in Chromium check that the style sheets leave those shapes in their places. test/colors.py reads screenshots of each coat at one moment of her walk. It checks that her limbs, hooves, prints, body and head stand out from the scenery, that her far legs are darker, and that only her sore hoof turns orange, once she's called. It also reads the chart for each of the five answers, in light and dark mode, and checks that every foot's bars stand out from the panel and that only the sore foot's are orange. It reads the answers' buttons after right and wrong calls too, and checks that only a correct call's is green. No test sees the colors of the chart's head trace, dashes and words, or of the rest of the page.
 
