@@ -31,3 +31,37 @@ I found no wrong cow, verdict or count. There are two small bugs.
 - **Is the notice enough when storage is full?** README.md names this gap. With storage full from cow 18, I finished a check, saw its report and reloaded. The check was back at cow 18, so those cows could be called again with their answers known. The page had said "Your changes couldn't be saved on this device."
 
 README.md's gap about two tabs is real, but one person is unlikely to meet it. Calls made in two tabs at the same instant lost 9 of 20, and calls 50 ms apart lost none.
+
+## 2027-01-09, a second review, of 66b9759
+
+I drove the release build in Chromium, and looked where the first review hadn't. The code hasn't changed since then, so I didn't try its two bugs again. Touch was emulated.
+
+- Long spells of second looks, by a player who read each cow from her drawing and made no wrong call.
+- 13 whole checks in a row, with some reloads, against a separate count. Each cow's drawing, each report and replay, the last ten checks, the sums by strength, the table of calls and the map all agreed.
+- The chart's bars against the drawn hooves, at all 200 slider positions, for each leg and strength. They agreed.
+- A record and an open tab from the build before Herd check, a record damaged twice, storage cleared during a pass, and a browser closed during one. Nothing was lost that shouldn't have been, and the old tab said that it couldn't save.
+- A killed browser, keys under the Give up dialog and on a slider, other keyboard layouts, four time zones, printing, high contrast, large fonts, short windows, and turning a phone during a pass.
+
+I found no wrong cow, verdict or count. There are two bugs, and the second is slight.
+
+### Bugs
+
+**1. After a spell of second looks, a sign can go untested for a hundred cows or more. If it's mastered, the drill doesn't show it at all.**
+
+- *Input.* Start with no record, and call every cow correctly. Pass the first test, which is of the short step, on a first look. For the next 100 cows, press P twice during each pass. Then stop pausing.
+- *Right answer.* The short step goes on being tested with the others, so that it can fade. README.md treats a paused cow as practice, which shouldn't shut a sign out later. With no pausing, the short step's tests were at most 20 cows apart over 900 cows.
+- *What it did.* It gave the short step 24 tests to the others' 8 each. Two tests later it faded to clear, and then **99 cows went by without a test of it**. After 200 paused cows, **280** went by. In both runs he mastered the other three signs and was still being tested on them, while the short step stayed at clear, with "Passed 6 of the last 6 tests". Nothing said why.
+- *With a mastered sign.* Use a record with 14 tests of each sign, the nod faint with two hits, and the others moderate with none. Pause and call 40 cows correctly, and then master the nod on a first look. **None of the next 82 cows nodded**, as a test or as a mixed cow. It was 123 cows after 100 paused ones, and 18 after none. The ticket says that a mastered sign is still tested in its turn, and until it is, no miss can bring it back.
+- The dice are random, so these figures are from one run each. README.md's proved rule, that the sign with the fewest tests goes next, permits all of this. I count it as a bug since I can't see an owner wanting the wait.
+
+**2. A printed trim list has no ticks.**
+
+- *Input.* Finish a check with some correct and some wrong calls of lame, and print the report to PDF with Chromium's defaults, in light or dark mode.
+- *Right answer.* Each row has a tick or a cross, as README.md says, though it doesn't mention printing.
+- *What it did.* The three wrong rows had their crosses, and the two correct rows had no mark that could be seen.
+
+### For the owner to decide
+
+- **Is it acceptable that a crash can undo a finished check without a word?** I called cows 13 to 20 over 40 seconds, saw the report, killed the browser 3 seconds later and reopened it. The page said "Cow 13 is waiting", so eight cows could pass again with their answers known. Stet's guide to storage says that a killed browser can undo a minute of saves, and README.md doesn't name this gap. Closing the browser normally lost nothing.
+- **Should the keys go by their place on the keyboard?** They go by letter. With Russian, Greek and Hebrew key events, the keys in the places of Q, W and A did nothing. With French ones, the square's top left key called *left hind*, and the key below it called *left front*. The hints on the buttons do give the right letters.
+- **Should the side-by-side layout cover more windows?** README.md names its range. Just outside it, at 960x528 and 853x533 (small tablets held sideways), 910x512, 800x280 and 667x280, the answers are below the window while she walks. After a call, her replay is wholly out of view. The same happens at 1366x650 with the browser's font at 24 pixels. On an upright 375x553 phone the answers can be reached, but a call scrolls her replay away.
