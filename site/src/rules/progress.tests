@@ -119,6 +119,36 @@ test "someone who is always right after a second look fades nothing, and the sig
   }
 }
 
+fn expect_every_sign_in_any_twelve(tests: [Sign]) {
+  for end in 12..=tests.size { expect Set.of(tests[end - 12..end]).size == 4 }
+}
+
+test "any twelve tests in a row include every sign, during a spell of pausing and after it" {
+  var progress = Progress {}, rng = random.new(each(0..5)), tests = List<Sign>(), cows_since = 0
+  while cows_since < 500 {
+    cow = next_cow(progress, edit rng)
+    progress.record(cow, cow.condition.answer(), tests.is_empty() or cows_since >= 200)
+    if not tests.is_empty() { cows_since += 1 }
+    if cow.tested is some(sign) { tests.push(sign) }
+  }
+
+  expect_every_sign_in_any_twelve(tests)
+  expect Sign.all.all(sign => progress.skills.at(sign).is_mastered())
+}
+
+test "any twelve tests in a row include every sign, for someone who pauses and errs at random" {
+  var progress = Progress {}, rng = random.new(each(0..20)), tests = List<Sign>()
+  for _ in 0..500 {
+    cow = next_cow(progress, edit rng)
+    called = if rng.below(2) == 0 { cow.condition.answer() } else { legs.answers[rng.below(5)] }
+    progress.record(cow, called, rng.below(2) == 0)
+    if cow.tested is some(sign) { tests.push(sign) }
+  }
+
+  expect tests.size > 200
+  expect_every_sign_in_any_twelve(tests)
+}
+
 test "calling the left front on every cow doesn't master the arched back" {
   var progress = Progress {}, rng = random.new(1)
   for _ in 0..300 {
