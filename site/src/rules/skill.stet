@@ -69,7 +69,7 @@ pub fn Skill.after_test(self, sign: Sign, outcome: Outcome, is_first_look: Bool)
   claim if outcome == :overlooked { result.level >= @level }
   claim if outcome == :named { result.level <= @level }
 
-  var skill = self
+  var skill = copy self
   if not outcome.reads(sign) { skill.count_a_miss() } else if is_first_look { skill.count_a_hit() }
 
   skill.tests += 1
