@@ -37,13 +37,14 @@ The cow is a simplification. Her figures were chosen to be teachable, aren't cli
 There are four signs, each with five strengths from obvious to faint. A short step, a brief stance and a head nod each locate the sore leg. An arched back says only that she's lame.
 
 - Each of the five answers is equally likely for every cow. None of the drill's first three cows is a test. After that, two lame cows in three test a single sign. A lame cow who isn't a test is a *mixed cow*, and shows every sign that you haven't mastered.
+- Any 12 tests in a row that you call in one tab include every sign, mastered or not, however you looked and whatever you called. The sign with the fewest tests goes next, and one on a run of hits may go early. But a sign that has waited through nine tests of others is *overdue*, and the one that has waited longest then goes first. The waits are in your record, so they outlast a reload, and begin at zero after Start over or in a record that was saved without them. Tabs share them, so if you drill in two tabs by turns, a sign's test may come in either.
 - Three tests in a row that are passed on a first look fade a sign by one strength, and two failed ones in a row bring it back by one. Three in a row at its faintest master it, until the next miss.
 - A mixed cow leaves out each sign that you've mastered when she's sent in, whether or not you lean on it, and in that respect walks as a sound cow does. Her explanation and the sign's card on Your record say so. The sign is still tested in its turn, and is back on mixed cows, faint, as soon as a miss ends its mastery. Tests, herds and the study pen leave nothing out.
 - If you've mastered all three locating signs, a mixed cow keeps one of them, faint, so that she still shows which leg is sore. It's the first of the short step, the brief stance and the head nod that you don't lean on. Her explanation and that sign's card say that it's kept.
 - A mixed cow's explanation goes by your record as it was when she was sent in. If another tab has since ended the mastery or the leaning that it names, it says "You had mastered" or "You were leaning on".
 - You've taken a *second look* at a cow once you've paused her before she's gone in, by button or key, or have walked her back. Visiting another screen isn't one, and nor is thinking, or pressing P, after she's gone in. From then until you call her, the lane says that she's practice, in the same words for every cow.
 - A test that's passed after a second look leaves its sign's strength, and its run of hits or misses, as they were, and the explanation says why. It's still tallied, takes that sign's turn, and joins its last six tests, so it counts toward leaning. A failed test or a false alarm counts however long you looked. "On the first pass" counts only correct calls with no second look.
-- A test doesn't count toward its sign if another tab has changed that sign's strength since she was sent in, though the call is still tallied.
+- A test doesn't count toward its sign if another tab has changed that sign's strength since she was sent in, though the call is still tallied and ends that sign's wait.
 - You *lean on* a sign if, over the last six tests of each, your pass rate with it is at least 50 points above that with some locating sign that has faded no further. Each needs two tests to count. Both signs' tests are marked as the first sign's would be. So when the arch is in question, calling any leg passes the other sign's tests too: if you pass both tests of the arch and name the wrong leg in both tests of the nod, you saw all four cows to be lame, and don't lean on the arch. You would if you'd called the nodding cows sound.
 - A sign that you lean on is drawn two strengths fainter, down to faint, on mixed cows. So one that's already faint stays as it is, until you master it.
 - The brief asks both that signs be tested one at a time and that a lame cow always show which leg is sore. An arched back alone would break the second rule, so its test also has a faint trace of your least mastered locating sign. That's the plainest of them, and among equals one that you don't lean on, with the shortest run. Calling any leg passes it, though a wrong leg still counts as a confusion. So that calling every cow lame doesn't fade the arch, calling a sound cow lame counts as a miss in its run, though not as one of its last six tests.
@@ -74,7 +75,8 @@ The claims are in site/src/rules/, with a few in chance.stet, round.stet and app
 | A lame cow always shows a sign that identifies her sore leg. | Her walk points to that leg, by at least 14 cm between the pair's steps, 6% of a stride on the ground or a 4 cm nod, and never points to a good leg. A sign that she wasn't given isn't in her walk. The study pen keeps her last locating sign. | That the *onlooker*, described below, finds each leg in the drawing, in each direction, by each locating sign at its faintest. That each limb runs from her body to its own hoof. That she's in full view for three strides on a phone. |
 | Left and right are the cow's own. | The side that faces you follows from her direction, which has no bearing on her feet. Walking her back turns the same cow round. | That her near legs are painted in front and lower on the ground. That each answer's button is by its own leg of the cow seen from above, in wide, upright and sideways windows, and that the map of mix-ups and the chart are labelled to match. |
 | Coat and size never hint at the answer. | Her looks and direction come from one random draw and nothing else. Her answer and signs come from a second draw and your record. The cow that those draws give is the one who's sent in. | That the odds are fair, over 100,000 cows. That she's drawn with her own looks, for every coat, 12 sizes, both directions and all five answers. That until she's called, only her walk tells her from a sound cow, even if she's a test or is paused. |
-| Signs are tested one at a time. | A test shows its sign at your strength, and no other. The arch's test also has one faint locating sign, which is your least mastered and never one that you lean on. The sign with the fewest tests goes next, except that an unmastered one on a run of hits may go instead. | Which sign on a run goes. |
+| Signs are tested one at a time. | A test shows its sign at your strength, and no other. The arch's test also has one faint locating sign, which is your least mastered and never one that you lean on. If no sign is overdue, the one with the fewest tests goes next, except that an unmastered one on a run of hits may go instead. | Which sign on a run goes. |
+| Any 12 tests in a row include every sign. | It's so from any record, for any dice, calls and looks, as long as each cow after the first is dealt from the record that the last call left. A check changes no sign's wait. | |
 | Mastered signs get subtler. | A sign's strength moves by the runs above, and only on a test of that sign or, to bring the arch back, on a false alarm. A lower strength is nearer to a sound walk. | That someone who only guesses masters nothing in 500 cows, for 31 habits of guessing, though luck can fade a sign for a while. |
 | No sign is faded or mastered after a second look. | A call that's recorded as following a second look makes no sign fainter or mastered, lengthens no run of hits, and adds nothing to "On the first pass". Such a pass leaves the run as it was, and a miss counts as any other does. A new cow starts on a first look. Pausing her or walking her back ends it as described above, and neither playing her on nor asking for the next cow undoes that. | That your record is told of the second look. That nothing else stops her or shows her again on a first look, which every page test checks after each event. |
 | A sign that you depend on is weakened. | Each sign's last six tests are kept, and you lean on a sign just when the rule above says so. On a mixed cow, a sign that you haven't mastered is two strengths fainter, down to faint, if you lean on it, and otherwise at your strength. You never lean on all three locating signs, or on any if you named every leg in those tests. | |

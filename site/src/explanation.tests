@@ -82,7 +82,8 @@ test "the coaching speaks of a run just when the call has moved one" (
   words = coaching(cow, called, is_first_look, before, progress.skills) else ""
   has_moved = runs(progress.skills) != runs(before)
   expect (words.contains("in a row") or words.contains("mastered")) == has_moved
-  expect words.contains("second look") == (progress.skills != before and not has_moved)
+  has_counted = Sign.all.any(it => progress.skills.at(it) != before.at(it))
+  expect words.contains("second look") == (has_counted and not has_moved)
   expect words.contains("another tab") == (tested is not none and dealt_at != level)
 }
 

@@ -73,10 +73,15 @@ pub fn deal(skills: Skills, cows_seen: Int, dice: Dice) -> Cow {
     every sign: Sign { shown.strength(sign) == skills.level_in_a_mix(sign) }
   }
 
-  // No sign is passed over, unless the dice say to follow a run and there's one to follow.
+  // An overdue sign goes first. Otherwise no sign is passed over, unless the dice say to follow a
+  // run and there's one to follow.
   claim if result.tested is some(sign) {
-    (dice.follows_run and skills.at(sign).hits > 0 and not skills.at(sign).is_mastered())
-      or every other: Sign { skills.at(sign).tests <= skills.at(other).tests }
+    if skills.waits.most_overdue() is some(overdue) {
+      sign == overdue
+    } else {
+      (dice.follows_run and skills.at(sign).hits > 0 and not skills.at(sign).is_mastered())
+        or every other: Sign { skills.at(sign).tests <= skills.at(other).tests }
+    }
   }
 
   is_test = dice.is_test and cows_seen >= warm_up_cows and dice.answer != :sound
@@ -150,8 +155,10 @@ pub proof fn each_seed_keeps_to_its_half(
   claim reshod.look == cow.look and reshod.heading == cow.heading
 }
 
-// The signs take turns, except that one which is close to fading sometimes goes again.
+// The signs take turns, except that one which is close to fading sometimes goes again. That
+// can give it any lead in tests, so a sign that's overdue doesn't wait for the rest to catch up.
 fn sign_to_test(skills: Skills, follows_run: Bool) -> Sign {
+  if skills.waits.most_overdue() is some(sign) { return sign }
   on_a_run = Sign.all.filter(sign => skills.at(sign).hits > 0 and not skills.at(sign).is_mastered())
   if follows_run and on_a_run.max_by(sign => skills.at(sign).hits) is some(sign) { return sign }
   Sign.all.min_by(sign => skills.at(sign).tests) else panic("there are four signs")

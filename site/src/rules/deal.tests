@@ -1,5 +1,6 @@
 import random
 import ./skill { Skill }
+import ./waits { Waits }
 
 const test_dice = Dice {
   look: Look { name: "Meg", coat: :jersey },
@@ -25,6 +26,22 @@ test "the sign with the fewest tests goes next, unless a run is being followed u
 
   expect deal(skills, 30, test_dice).tested == :head_nod
   expect deal(skills, 30, Dice { ..test_dice, follows_run: true }).tested == :brief_stance
+}
+
+test "the sign that has waited longest goes before any other, once it has waited nine tests" {
+  skills = Skills {
+    short_step: Skill { tests: 60 },
+    brief_stance: Skill { tests: 2, hits: 2 },
+    arched_back: Skill { tests: 40, level: 1, hits: 3 },
+  }
+
+  dice = Dice { ..test_dice, follows_run: each(false, true) }
+  tested = [(8, 8), (9, 8), (9, 10)].map(((short_step, arched_back)) => {
+    deal(Skills { ..skills, waits: Waits { short_step, arched_back } }, 200, dice).tested
+  })
+
+  expect tested[0] == if dice.follows_run { Sign.brief_stance } else { :head_nod }
+  expect tested[1] == :short_step and tested[2] == :arched_back
 }
 
 test "a test of the arch has a faint trace of the sign that's least mastered" {

@@ -122,6 +122,14 @@ pub fn Progress.record(edit self, cow: Cow, called: Answer, is_first_look: Bool)
         == if is_a_miss { Skill { ..skill, level, hits: 0, misses } } else { skill }
   }
 
+  // Every test that's called ends its sign's wait, whatever else it counts for.
+  claim @skills.waits
+    == if cow.tested is some(sign) {
+      (old @skills.waits).after_test(sign)
+    } else {
+      old @skills.waits
+    }
+
   call = Call { truth: cow.condition.answer(), called }
   @count(call, is_first_look)
   @owes_notice = false
@@ -131,6 +139,7 @@ pub fn Progress.record(edit self, cow: Cow, called: Answer, is_first_look: Bool)
   if call.verdict() == :false_alarm { @skills.arched_back.count_a_miss() }
 
   sign = cow.tested else return
+  @skills.waits = @skills.waits.after_test(sign)
   edit skill = @skills.at(sign)
 
   // Another tab may have changed the level since she was dealt, and then she's no test of it.

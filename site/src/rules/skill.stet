@@ -2,6 +2,7 @@
 import json { Json }
 import ./legs { Answer, Leg, Verdict, judge }
 import ./signs { Sign, Strength, faint, obvious }
+import ./waits { Waits }
 
 pub const hits_to_fade = 3
 pub const misses_to_restore = 2
@@ -73,7 +74,7 @@ pub fn Skill.after_test(self, sign: Sign, outcome: Outcome, is_first_look: Bool)
   if not outcome.reads(sign) { skill.count_a_miss() } else if is_first_look { skill.count_a_hit() }
 
   skill.tests += 1
-  skill.recent = latest(@recent + [outcome], remembered_tests)
+  skill.recent = latest(skill.recent + [outcome], remembered_tests)
   skill
 }
 
@@ -108,6 +109,7 @@ pub data Skills {
   brief_stance: Skill = Skill {},
   head_nod: Skill = Skill {},
   arched_back: Skill = Skill {},
+  waits: Waits = Waits {},
 }
 
 pub Skills is Json
