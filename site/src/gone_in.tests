@@ -1,11 +1,16 @@
 // What's left in the lane once a cow has gone in.
-import test_tabs { BrowserTab, css, wait }
+import random
+import test_tabs { BrowserTab, becomes_true, css, open_tab, wait }
 import ./chance { Chance, LoadedDice, dice_for }
 import ./chosen_cows { open_slow_page, send_in }
 import ./herd_check { begin_check }
 import ./rules/check { herd_of }
-import ./rules/signs { Condition, Signs }
-import ./rules/legs { Answer }
+import ./rules/deal { Dice }
+import ./rules/herd
+import ./rules/legs { Answer, Leg }
+import ./rules/signs { Condition, Sign, Signs }
+import ./rules/skill { Skill, Skills }
+import ./sight { read }
 
 with test_tabs, Chance = LoadedDice {}
 
@@ -44,4 +49,61 @@ test "in a check, she leaves prints until she has gone in" {
   tab = begin_check()
   tab.click("Send her in")
   expect_prints_until_she_goes_in(tab)
+}
+
+// How this element and all that it holds are dressed and placed, even if it's behind a barn.
+fn everything_in(tab: BrowserTab, selector: Str) -> List<Text> {
+  attributes = ["class", "style", "transform", "d"].map(name => read(tab, selector, name))
+  var lines: List<Text> = ["{selector}: {attributes}"]
+  for child in 1..=tab.count(css("{selector} > *")) {
+    lines.append(everything_in(tab, "{selector} > :nth-child({child})"))
+  }
+
+  lines
+}
+
+// All that's on the page once the cow that `send` sends in has gone in, for a learner of its own.
+fn page_after(browser: Str, send: fn(BrowserTab)) -> List<Text> {
+  tab = open_tab("/", browser: browser)
+  tab.set_frame_rate(10)
+  send(tab)
+  expect becomes_true(12s, () => tab.count(css(".gone-in")) == 1)
+  page = [tab.screen()] + everything_in(tab, "main")
+  tab.close()
+  page
+}
+
+fn expect_alike(lame: [Text], sound: [Text]) {
+  expect sound.size > 200 and lame.size == sound.size
+  for i, line in sound { expect lame[i] == line }
+}
+
+// Her signs follow from his record, so that's drawn at random, as her looks and heading are.
+test "once any cow of the drill has gone in, the page is as it would be if she were sound" {
+  set_time_limit(2m)
+  (leg, draw) = (each(Leg.all), each(0..3))
+  var rng = random.new(3 * Int(leg) + draw), skills = Skills {}
+  for sign in Sign.all {
+    skills.at(sign) = Skill { level: rng.between(1, 5), tests: rng.below(9) }
+  }
+
+  dice = Dice { ..deal.roll(rng.below(1000), 0), answer: :sore(leg), is_test: draw > 0 }
+  expect_alike(
+    page_after("lame", tab => send_in(tab, dice, skills: skills)),
+    page_after("sound", tab => send_in(tab, Dice { ..dice, answer: :sound }, skills: skills)),
+  )
+}
+
+fn send_in_a_herd_of(tab: BrowserTab, condition: Condition) {
+  Chance.herd = herd_of(_ => condition)
+  for button in ["Herd check", "Start a check", "Send her in"] { tab.click(button) }
+}
+
+test "once any cow of a herd has gone in, the page is as it would be if she were sound" {
+  set_time_limit(2m)
+  sound = page_after("sound", tab => send_in_a_herd_of(tab, :sound))
+  for index, cow in herd.deal_herd(0, each(0..3)) {
+    if cow.condition == :sound { continue }
+    expect_alike(page_after("{index}", tab => send_in_a_herd_of(tab, cow.condition)), sound)
+  }
 }
