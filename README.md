@@ -42,6 +42,7 @@ There are four signs, each with five strengths from obvious to faint. A short st
 - A mixed cow leaves out each sign that you've mastered when she's sent in, whether or not you lean on it, and in that respect walks as a sound cow does. Her explanation and the sign's card on Your record say so. The sign is still tested in its turn, and is back on mixed cows, faint, as soon as a miss ends its mastery. Tests, herds and the study pen leave nothing out.
 - If you've mastered all three locating signs, a mixed cow keeps one of them, faint, so that she still shows which leg is sore. It's the first of the short step, the brief stance and the head nod that you don't lean on. Her explanation and that sign's card say that it's kept.
 - A mixed cow's explanation goes by your record as it was when she was sent in. If another tab has since ended the mastery or the leaning that it names, it says "You had mastered" or "You were leaning on".
+- She leaves prints while she walks, as she does on replays and in the study pen. Once she's gone in, here or in a check, the lane has none, and nothing on the page tells what's in her feet until you call her or walk her back.
 - You've taken a *second look* at a cow once you've paused her before she's gone in, by button or key, or have walked her back. Visiting another screen isn't one, and nor is thinking, or pressing P, after she's gone in. From then until you call her, the lane says that she's practice, in the same words for every cow.
 - A test that's passed after a second look leaves its sign's strength, and its run of hits or misses, as they were, and the explanation says why. It's still tallied, takes that sign's turn, and joins its last six tests, so it counts toward leaning. A failed test or a false alarm counts however long you looked. "On the first pass" counts only correct calls with no second look.
 - A test doesn't count toward its sign if another tab has changed that sign's strength since she was sent in, though the call is still tallied and ends that sign's wait.
@@ -79,6 +80,7 @@ The claims are in site/src/rules/, with a few in chance.stet, round.stet and app
 | Any 12 tests in a row include every sign. | It's so from any record, for any dice, calls and looks, as long as each cow after the first is dealt from the record that the last call left. A check changes no sign's wait. | |
 | Mastered signs get subtler. | A sign's strength moves by the runs above, and only on a test of that sign or, to bring the arch back, on a false alarm. A lower strength is nearer to a sound walk. | That someone who only guesses masters nothing in 500 cows, for 31 habits of guessing, though luck can fade a sign for a while. |
 | No sign is faded or mastered after a second look. | A call that's recorded as following a second look makes no sign fainter or mastered, lengthens no run of hits, and adds nothing to "On the first pass". Such a pass leaves the run as it was, and a miss counts as any other does. A new cow starts on a first look. Pausing her or walking her back ends it as described above, and neither playing her on nor asking for the next cow undoes that. | That your record is told of the second look. That nothing else stops her or shows her again on a first look, which every page test checks after each event. |
+| Once she's gone in, nothing tells what's in her feet. | | That the page is then as it would be if she were sound, for cows and records that are drawn at random, in the drill and in a check. |
 | A sign that you depend on is weakened. | Each sign's last six tests are kept, and you lean on a sign just when the rule above says so. On a mixed cow, a sign that you haven't mastered is two strengths fainter, down to faint, if you lean on it, and otherwise at your strength. You never lean on all three locating signs, or on any if you named every leg in those tests. | |
 | A mastered sign is left out of mixed cows. | She has every sign that you haven't mastered and none that you have. The exception is that once all three locating signs are mastered, she keeps just one of them, faint, which you don't lean on. A mastered sign takes its turn at tests. Failing that test, or for the arch a false alarm in the drill, ends its mastery and puts it back on mixed cows, faint. | Which of the signs that you don't lean on is kept. That herds and the study pen still show a mastered sign. That a record from before this rule gives the same cows. |
 | What's said of a mixed cow is true of her. | The rule that says whether each sign was left out, kept or turned down, and why, matches the signs that she has. It goes by your record as it was when she was sent in. | That her explanation follows that rule, whatever another tab has done since. |

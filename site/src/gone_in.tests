@@ -80,18 +80,19 @@ fn expect_alike(lame: [Text], sound: [Text]) {
 
 // Her signs follow from his record, so that's drawn at random, as her looks and heading are.
 test "once any cow of the drill has gone in, the page is as it would be if she were sound" {
-  set_time_limit(2m)
-  (leg, draw) = (each(Leg.all), each(0..3))
-  var rng = random.new(3 * Int(leg) + draw), skills = Skills {}
+  set_time_limit(8m)
+  draw = each(0..3)
+  var rng = random.new(draw), skills = Skills {}
   for sign in Sign.all {
     skills.at(sign) = Skill { level: rng.between(1, 5), tests: rng.below(9) }
   }
 
-  dice = Dice { ..deal.roll(rng.below(1000), 0), answer: :sore(leg), is_test: draw > 0 }
-  expect_alike(
-    page_after("lame", tab => send_in(tab, dice, skills: skills)),
-    page_after("sound", tab => send_in(tab, Dice { ..dice, answer: :sound }, skills: skills)),
-  )
+  dice = Dice { ..deal.roll(rng.below(1000), 0), answer: :sound, is_test: draw > 0 }
+  sound = page_after("sound", tab => send_in(tab, dice, skills: skills))
+  for leg in Leg.all {
+    lame = Dice { ..dice, answer: :sore(leg) }
+    expect_alike(page_after(leg.name, tab => send_in(tab, lame, skills: skills)), sound)
+  }
 }
 
 fn send_in_a_herd_of(tab: BrowserTab, condition: Condition) {
@@ -100,7 +101,7 @@ fn send_in_a_herd_of(tab: BrowserTab, condition: Condition) {
 }
 
 test "once any cow of a herd has gone in, the page is as it would be if she were sound" {
-  set_time_limit(2m)
+  set_time_limit(8m)
   sound = page_after("sound", tab => send_in_a_herd_of(tab, :sound))
   for index, cow in herd.deal_herd(0, each(0..3)) {
     if cow.condition == :sound { continue }

@@ -25,7 +25,10 @@ pub view Lane(gait: Gait, look: Look, heading: Heading, time: F64, marked: Leg?,
     camera={F64(heading.dx) * (time - pass_strides / 2.0) * @stride}
     has_barns={has_barns}
   >
-    <Cow gait={gait} look={look} heading={heading} time={time} marked={marked}/>
+    // Her prints go with her, or they could be studied at leisure on a first look.
+    if not has_barns or time < pass_strides {
+      <Cow gait={gait} look={look} heading={heading} time={time} marked={marked}/>
+    }
   </Scenery>
 }
 
