@@ -157,11 +157,17 @@ fn Progress.count(edit self, call: Call, is_first_look: Bool) {
 // The cow whose turn it is, if a check is under way.
 pub fn Progress.turn(self) -> Turn? { (try @check).turn() }
 
+// If there was a report, it's still there.
+spec fn keeps_any_report(was: Progress, now: Progress) -> Bool {
+  was.check?.is_finished() != true or now.check == was.check
+}
+
 // A check that's under way is kept, since another tab may have just begun it.
 pub fn Progress.start_check(edit self, id: Str, take herd: Herd) {
   // The herd is the one that was dealt, whatever is in the record, and nothing else changes.
   claim @check == if old @turn() is none { some(Check(id, herd)) } else { old @check }
   claim identical(self, Progress { ..old self, check: @check })
+  claim keeps_any_report(old self, self)
 
   if @turn() is none { @check = Check(id, herd) }
 }
@@ -170,6 +176,7 @@ pub fn Progress.send_in(edit self, turn: Turn) -> Bool {
   claim result == (old @turn() == turn and old @check?.is_sent_in == false)
   claim if result { @turn() == turn and @check?.is_sent_in == true } else { @check == old @check }
   claim identical(self, Progress { ..old self, check: @check })
+  claim keeps_any_report(old self, self)
 
   if edit @check is some(check) { check.send_in(turn) } else { false }
 }
@@ -177,6 +184,7 @@ pub fn Progress.send_in(edit self, turn: Turn) -> Bool {
 pub fn Progress.call_in_check(edit self, turn: Turn, called: Answer, now: Moment) {
   // A check never changes a sign, or uses up the drill's first cows.
   claim @skills == old @skills and @cows_drilled() == old @cows_drilled()
+  claim keeps_any_report(old self, self)
 
   // A call that isn't for the cow who awaits one changes nothing. So nor does any call once the
   // check is finished, which is why it can't be counted twice.
@@ -257,9 +265,7 @@ fn Progress.count_check(edit self, cows: [CalledCow], finished: Moment) {
 pub fn Progress.give_up(edit self, id: Str) {
   claim @check == if old @turn()?.check == id { none } else { old @check }
   claim identical(self, Progress { ..old self, check: @check })
-
-  // No report is ever lost this way.
-  claim if old @check?.is_finished() == true { @check == old @check }
+  claim keeps_any_report(old self, self)
 
   if @turn()?.check == id { @check = none }
 }
