@@ -56,7 +56,8 @@ There are four signs, each with five strengths from obvious to faint. A short st
 - **You send in each cow and call her** with the drill's keys. She passes once, so P and B do nothing. You get no verdict, and the first call on a cow stands. Visiting another screen holds her, unseen, and keys act only on the screen in view.
 - **An unfinished check is saved, and tabs share it.** After a reload, or in another tab, a cow who was sent in has gone in and awaits your call. A call is for the cow that its tab was showing, and is dropped if she has been called already.
 - **Giving up** asks first, and records and reveals nothing. A cow in the lane walks on while it asks, since she can't be paused. If another tab has finished that check or begun a new one meanwhile, nothing is given up.
-- **The report** follows the twentieth call, and stays until you start another check, even one that you then give up. N doesn't start one from there, so that it can't be lost to a habit. It gives the lame cows caught (called lame on any leg), how many of those were called on the correct leg, and the false alarms among the sound cows. A figure with nothing to count says so in words. Then come the cows that you called lame, the lame ones that you missed, and any cow's replay, chart and findings. Each row of the trim list has a tick for a correct call, and otherwise a cross, which a screen reader gives as her verdict.
+- **The report** follows the twentieth call, and stays until you start another check, even one that you then give up. It gives the lame cows caught (called lame on any leg), how many of those were called on the correct leg, and the false alarms among the sound cows. A figure with nothing to count says so in words. Then come the cows that you called lame, the lame ones that you missed, and any cow's replay, chart and findings. Each row of the trim list has a tick for a correct call, and otherwise a cross, which a screen reader gives as her verdict.
+- **"Start another check" asks first,** and says that the report will be lost. Declining leaves it as it was, and so does N. If another tab has begun or finished a check meanwhile, a yes changes nothing. With no report to lose, starting a check asks nothing.
 - **A finished check's calls join your totals, mix-ups and recent calls** once, in order, as first looks. They test no sign, a false alarm here isn't a miss on the arch, and they don't use up the drill's first three cows.
 - **Your record lists your last ten finished checks,** newest first, each dated by its last call, and the lame cows caught at each strength over those ten. Start over erases every check, finished or not.
 
@@ -89,7 +90,8 @@ The claims are in site/src/rules/, with a few in chance.stet, round.stet and app
 | In a herd too, a lame cow shows which leg is sore, and coat and size never hint. | A lame cow has a locating sign, so her walk points to that leg as above. All of her signs have one strength. A herd's looks and directions come from one random draw, and its feet from a second, and from nothing else. | The odds, over 5,000 herds. That you're given that herd, whatever your record. |
 | Until the twentieth call, nothing on the page tells whether a call was right. | Until then a check gives no results, and changes no total, mix-up, recent call or listed check. Giving up removes only that check, never a finished one, and only after you've said yes. | That every screen is the same for a lame cow as for a sound one, apart from her walk, before and after a right or a wrong call. The answers are in the browser's storage, where a developer's tools can read them. |
 | No cow passes twice, and the first call on her stands. | A check lets each cow be sent in once. It takes a call just when that's for the cow who awaits one, and no call changes an earlier one. | That a tab's call is for the cow that it's showing, and that only the tab that sent her in draws her, once and with no pause. |
-| A check changes no sign, and a finished one is counted exactly once. | A check leaves every sign's strength, run and tests alone, and doesn't use up the drill's first cows. The twentieth call adds all twenty to your totals, to "On the first pass" if correct, and to the recent calls in order, and lists the check after the nine before it. No later call on that check changes anything. | That the report stays until you start another check. |
+| A check changes no sign, and a finished one is counted exactly once. | A check leaves every sign's strength, run and tests alone, and doesn't use up the drill's first cows. The twentieth call adds all twenty to your totals, to "On the first pass" if correct, and to the recent calls in order, and lists the check after the nine before it. No later call on that check changes anything. | |
+| A report is lost only when you've said yes to losing it. | Starting a check, sending in a cow, calling one and giving up all leave a report alone. One is replaced only after a yes, and only if it's the one that was named. Start over also needs a yes. | That the report that's named is the one that you were asked about. |
 | The report's figures and lists are true. | Each figure counts the cows that it should, as does each strength's. The trim list is the cows that were called lame, in order, and every lame cow is on it or among the missed. | The trim list's ticks and crosses, the sums over ten checks, and each cow's replay. |
 
 The sideways layout is only tested, for the drill and for a check, in sixteen windows that include the corners of its range. So is the notice of an unreadable record, for nine kinds of damage, a full storage and two tabs.

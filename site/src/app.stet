@@ -26,11 +26,12 @@ claim never uses Chance.roll except [round.send_next_cow]
 claim never uses learner.record except [round.call]
 
 // Nor does any deal, send in or call a herd's cows, except through checking.stet.
-claim never uses Chance.roll_herd except [checking.start]
+claim never uses Chance.roll_herd except [checking.start, checking.replace_report]
 claim never uses learner.send_in except [checking.send_in]
 claim never uses learner.call_in_check except [checking.call]
 
-// A record is erased, or a check given up, only when its learner has said so.
+// A record is erased, a check given up or a report replaced only when its learner has said so.
+claim before learner.replace_report(_, _, _) { dialog.confirm returned true }
 claim before learner.give_up(_) { dialog.confirm returned true }
 claim before learner.forget() { dialog.confirm returned true }
 

@@ -30,6 +30,11 @@ pub fn start() {
   point_to_what_is_next()
 }
 
+pub fn replace_report(report: Str) {
+  learner.replace_report(report, page.uuid(), Chance.roll_herd())
+  point_to_what_is_next()
+}
+
 pub fn send_in() {
   next = @turn else return
   if not learner.send_in(next) { return }
@@ -38,7 +43,7 @@ pub fn send_in() {
   @clock = Playback {}
 }
 
-// The key for the next cow doesn't start a check over a report, which habit would lose at once.
+// The key for the next cow does nothing at a report.
 pub fn go_on() {
   if learner.progress.check is none { start() } else { send_in() }
 }
@@ -52,7 +57,7 @@ pub fn call(called: Answer) {
 
 // A small window may have been scrolled away from the lane, or from the top of the report.
 fn point_to_what_is_next() {
-  if not @is_sent_in {
+  if learner.progress.check is not none and not @is_sent_in {
     Window.focus(if @turn is none { "report" } else { "send-in" })
   }
 

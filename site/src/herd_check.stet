@@ -16,7 +16,7 @@ pub view HerdCheck() {
     if checking.turn is some(turn) {
       <div class="workbench"><Stage turn={turn}/><Question turn={turn}/></div>
     } else if learner.progress.check is some(check) and check.results() is some(cows) {
-      <Report key={check.id} cows={cows} on.start_another={checking.start()}/>
+      <Report key={check.id} cows={cows} on.start_another={await start_another(check.id)}/>
     } else {
       <div class="workbench">
         <section class="stage" aria-label="The lane"><EmptyLane has_gone_in={false}/></section>
@@ -119,6 +119,17 @@ view Question(turn: Turn) {
     <p class="muted">"Answer with her own left and right, whichever way she's walking."</p>
     <button class="give-up" on.click={await give_up(turn.check)}>"Give up"</button>
   </aside>
+}
+
+fn start_another(take report: Text) {
+  is_sure = await dialog.confirm(
+    "Start another check?",
+    detail: "This report will be lost, with its trim list and replays. Its figures stay on Your record.",
+    accept: "Start another",
+    decline: "Keep the report",
+    is_destructive: true,
+  )
+  if is_sure { checking.replace_report(report) }
 }
 
 fn give_up(take check: Text) {

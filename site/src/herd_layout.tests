@@ -5,7 +5,7 @@ import ./chance { Chance, LoadedDice }
 import ./layout { expect_in_view, expect_three_strides_in_full_view, open_window, windows }
 import ./rules/check { example_calls, example_herd }
 import ./rules/legs { Answer }
-import ./rules/progress { Progress, call_cows }
+import ./rules/progress { Progress, call_cows, start_next_check }
 
 with test_tabs, Chance = LoadedDice {}
 
@@ -87,7 +87,7 @@ test "the longest trim list and the longest list of checks are whole, even in a 
   (width, height) = each((640, 300), (320, 500))
   var progress = Progress {}
   for check in 0..11 {
-    progress.start_check("{check}", example_herd())
+    start_next_check(edit progress, "{check}")
     call_cows(
       edit progress,
       List.filled(20, if check % 2 == 0 { Answer.sore(:right_front) } else { :sound }),

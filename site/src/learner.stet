@@ -34,6 +34,10 @@ pub fn start_check(id: Str, herd: Herd) {
   })
 }
 
+pub fn replace_report(report: Str, id: Str, herd: Herd) {
+  @saved.change(it => it.replace_report(report, id, herd))
+}
+
 pub fn send_in(turn: Turn) -> Bool { @saved.change(it => it.send_in(turn)) }
 
 pub fn call_in_check(turn: Turn, called: Answer, now: Moment) {

@@ -5,7 +5,7 @@ import ./herd_check { begin_check, open_check, saved }
 import ./report { call_at_once, open_report }
 import ./rules/check { example_calls, example_herd, herd_of }
 import ./rules/legs { Answer }
-import ./rules/progress { Call, Progress, call_cows, noon }
+import ./rules/progress { Call, Progress, call_cows, noon, start_next_check }
 import ./rules/skill { Skill, Skills }
 
 with test_tabs, Chance = LoadedDice {}
@@ -79,7 +79,7 @@ test "the last ten checks are listed, newest first, and only they count toward e
     and not tab.screen().contains("0 of 0")
 
   for day in 1..=10 {
-    progress.start_check("{day}", example_herd())
+    start_next_check(edit progress, "{day}")
     call_cows(edit progress, example_calls(), now: noon + 24h * day)
   }
 
@@ -107,7 +107,7 @@ test "starting over erases the list, the report and a check that's under way" {
   set_time_limit(2m)
   tab = open_report(example_calls())
   if each(false, true) {
-    tab.click("Start another check")
+    for button in ["Start another check", "Start another"] { tab.click(button) }
     call_at_once(tab, example_calls()[..4])
     expect tab.is_visible("Cow 5 of 20")
   }

@@ -133,7 +133,7 @@ test "the report stays through keys and the drill, until he starts another check
   call_cows(tab, [:sound])
   tab.click("Herd check")
   expect shown_figures(tab) == ["4 of 5", "2 of 4", "2 of 15"] and saved(tab).cows_seen() == 21
-  tab.click("Start another check")
+  for button in ["Start another check", "Start another"] { tab.click(button) }
   expect tab.is_visible("Cow 1 of 20") and tab.count(css(".report")) == 0
 }
 

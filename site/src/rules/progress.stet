@@ -162,14 +162,24 @@ spec fn keeps_any_report(was: Progress, now: Progress) -> Bool {
   was.check?.is_finished() != true or now.check == was.check
 }
 
-// A check that's under way is kept, since another tab may have just begun it.
+// Any check or report that's there is kept, since it may be another tab's.
 pub fn Progress.start_check(edit self, id: Str, take herd: Herd) {
   // The herd is the one that was dealt, whatever is in the record, and nothing else changes.
-  claim @check == if old @turn() is none { some(Check(id, herd)) } else { old @check }
+  claim @check == if old @check is none { some(Check(id, herd)) } else { old @check }
   claim identical(self, Progress { ..old self, check: @check })
   claim keeps_any_report(old self, self)
 
-  if @turn() is none { @check = Check(id, herd) }
+  if @check is none { @check = Check(id, herd) }
+}
+
+// `report` is the id of the finished check whose report he has agreed to lose. While he was being
+// asked, another tab may have begun or finished a new one.
+pub fn Progress.replace_report(edit self, report: Str, id: Str, take herd: Herd) {
+  spec is_that_report = old @check?.id == report and old @check?.is_finished() == true
+  claim @check == if is_that_report { some(Check(id, herd)) } else { old @check }
+  claim identical(self, Progress { ..old self, check: @check })
+
+  if @check?.id == report and @turn() is none { @check = Check(id, herd) }
 }
 
 pub fn Progress.send_in(edit self, turn: Turn) -> Bool {

@@ -198,6 +198,12 @@ test "progress reads back as it was saved" (calls: List<(Cow, Answer)>) {
 
 pub const noon = Moment.checked_from_ms(1_800_014_400_000) else panic("it's in range")
 
+// Starts a check of the example herd, in place of any report.
+pub fn start_next_check(edit progress: Progress, id: Str) {
+  progress.check = none
+  progress.start_check(id, example_herd())
+}
+
 // Sends in and calls the next few cows of the check that's under way.
 pub fn call_cows(edit progress: Progress, calls: [Answer], now: Moment = noon) {
   for called in calls {
@@ -234,6 +240,7 @@ type Several = Int where 0 <= it <= 20
 
 type Step =
   | start
+  | replace_report(Lag)
   | send(Lag)
   | call(Lag, Answer)
   | call_several(count: Several, answer: Answer)
@@ -244,6 +251,7 @@ data Model {
   checks_begun: Int = 0,
   calls: List<Answer>? = none,
   is_sent_in: Bool = false,
+  has_report: Bool = false,
   counted: List<List<Answer>> = [],
 }
 
@@ -254,18 +262,19 @@ fn Model.turn(self, lag: Lag) -> Turn {
   }
 }
 
+fn Model.begin(edit self) {
+  self = Model { checks_begun: @checks_begun + 1, calls: [], counted: @counted }
+}
+
 fn take_step(edit progress: Progress, edit model: Model, step: Step) {
   match step {
     :start => {
       progress.start_check("{model.checks_begun + 1}", example_herd())
-      if model.calls is none {
-        model = Model {
-          ..model,
-          checks_begun: model.checks_begun + 1,
-          calls: [],
-          is_sent_in: false,
-        }
-      }
+      if model.calls is none and not model.has_report { model.begin() }
+    }
+    :replace_report(lag) => {
+      progress.replace_report(model.turn(lag).check, "{model.checks_begun + 1}", example_herd())
+      if model.has_report and lag != :by_a_check { model.begin() }
     }
     :send(lag) => {
       sets_off = lag == :current and model.calls is not none and not model.is_sent_in
@@ -280,6 +289,7 @@ fn take_step(edit progress: Progress, edit model: Model, step: Step) {
         ..model,
         calls: if calls.size < 20 { calls } else { none },
         is_sent_in: false,
+        has_report: calls.size == 20,
       }
 
       if calls.size == 20 { model.counted.push(calls) }
@@ -302,6 +312,7 @@ test "whatever tabs ask for, and however late, each finished check counts once" 
   for step in [Step.start] + steps + [Step.call_several(20, :sound)] {
     take_step(edit progress, edit model, step)
     expect (if progress.turn() is none { none } else { progress.check?.calls }) == model.calls
+    expect (progress.check?.is_finished() == true) == model.has_report
     expect progress.cows_seen() == 20 * model.counted.size and progress.cows_drilled() == 0
     expect progress.past_checks.size == min(model.counted.size, 10)
     expect progress.recent.map(call => call.called) == (model.counted.last() else [])
