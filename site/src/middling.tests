@@ -1,0 +1,63 @@
+// Tests in Chromium of windows from 640 to 960 wide, such as a small tablet's or half a laptop's.
+import test_tabs { BrowserTab, css, open_blank_tab, wait }
+import ./chance { Chance, LoadedDice, dice_for }
+import ./rules/look { Look }
+
+with test_tabs, Chance = LoadedDice {}
+
+// She has the longest name and breed, and calling her left hind gets the longest verdict.
+fn open_drill(has_touch: Bool) -> BrowserTab {
+  look = Look { name: "Buttercup", coat: :belted, size: 110 }
+  Chance.dice = dice_for(:sore(:right_front), look: look)
+  tab = open_blank_tab()
+  if has_touch { tab.add_touch_screen() }
+  tab.visit("/")
+  tab.set_frame_rate(10)
+  tab
+}
+
+// Each of these selects the lane, and what has to be seen with it.
+const while_she_walks = (".lane, .pad button, .play", 7)
+const after_a_call = (".lane, #verdict", 2)
+const in_a_check = (".lane, .pad button", 6)
+
+fn expect_together(tab: BrowserTab, parts: (Str, Int), width: Int, height: Int) {
+  boxes = tab.bounding_boxes(css(parts.0))
+  expect boxes.size == parts.1
+  for box in boxes {
+    expect 0.0 <= box.x and box.x + box.width <= F64(width)
+    expect 0.0 <= box.y and box.y + box.height <= F64(height)
+  }
+
+  // A lane that stays put as the rest scrolls could cover what's under it.
+  stage = tab.bounding_box(css(".stage"))
+  expect not tab.bounding_boxes(css(".pad button, #verdict")).any(box => box.overlaps(stage))
+}
+
+test "in a middling window, he can watch her, call her and see the verdict without scrolling" {
+  set_time_limit(3m)
+  (width, height) = each(
+    (640, 501),
+    (640, 700),
+    (683, 640),
+    (768, 700),
+    (853, 533),
+    (960, 528),
+    (960, 600),
+    (960, 760),
+    (960, 820),
+    (844, 330),
+    (390, 844),
+    (768, 1024),
+    (1280, 800),
+  )
+  tab = open_drill(each(false, true))
+  tab.resize(width, height)
+  tab.click("Send in the first cow")
+  wait(1300ms)
+  expect_together(tab, while_she_walks, width, height)
+  tab.click("Left hind")
+  expect_together(tab, after_a_call, width, height)
+  for button in ["Herd check", "Start a check", "Send her in"] { tab.click(button) }
+  expect_together(tab, in_a_check, width, height)
+}
