@@ -1,6 +1,7 @@
 // Tests in Chromium of windows from 640 to 960 wide, such as a small tablet's or half a laptop's.
 import test_tabs { BrowserTab, css, open_blank_tab, wait }
 import ./chance { Chance, LoadedDice, dice_for }
+import ./layout { zoom }
 import ./rules/look { Look }
 
 with test_tabs, Chance = LoadedDice {}
@@ -18,6 +19,7 @@ fn open_drill(has_touch: Bool) -> BrowserTab {
 
 // Each of these selects the lane, and what has to be seen with it.
 const while_she_walks = (".lane, .pad button, .play", 7)
+const once_she_has_gone_in = (".lane, .pad button, .gone-in button", 7)
 const after_a_call = (".lane, #verdict", 2)
 const in_a_check = (".lane, .pad button", 6)
 
@@ -60,4 +62,54 @@ test "in a middling window, he can watch her, call her and see the verdict witho
   expect_together(tab, after_a_call, width, height)
   for button in ["Herd check", "Start a check", "Send her in"] { tab.click(button) }
   expect_together(tab, in_a_check, width, height)
+}
+
+// Windows from all over the range, with its edges. Each width has heights that the others skip.
+fn windows_every(step: Int) -> List<(Int, Int)> {
+  var windows = List<(Int, Int)>()
+  for index, width in [640, 641, 700, 768, 830, 900, 960] {
+    windows.push((width, 300))
+    for height in 301 + index * step / 7..1100 by step { windows.push((width, height)) }
+  }
+
+  windows
+}
+
+test "any window from 640 to 960 wide has room for it all, and she's as large as on a phone" {
+  set_time_limit(5m)
+  (keys, time, parts) = each(
+    ("n", 1300ms, while_she_walks),
+    ("n", 12s, once_she_has_gone_in),
+    ("nx", 1300ms, after_a_call),
+    ("nn", 1300ms, in_a_check),
+  )
+  tab = open_drill(each(false, true))
+
+  // Nothing scrolls in so tall a window, so the page's header is in view in all the rest.
+  tab.resize(360, 3000)
+  if parts == in_a_check { tab.click("Herd check") }
+  for key in keys.chars {
+    tab.press("{key}")
+    wait(time)
+  }
+
+  on_a_phone = zoom(tab.bounding_box(css(".lane")))
+  for (width, height) in windows_every(42) {
+    tab.resize(width, height)
+    expect_together(tab, parts, width, height)
+    expect zoom(tab.bounding_box(css(".lane"))) >= on_a_phone
+  }
+}
+
+test "in any window from 640 to 960 wide, neither a call nor the next cow scrolls her away" {
+  set_time_limit(10m)
+  tab = open_drill(each(false, true))
+  for (width, height) in windows_every(140) {
+    tab.resize(width, height)
+    tab.press("n")
+    wait(1300ms)
+    expect_together(tab, while_she_walks, width, height)
+    tab.click("Left hind")
+    expect_together(tab, after_a_call, width, height)
+  }
 }
