@@ -116,7 +116,7 @@ hgroup.correct h2 { color: var(--primary-text); }
   .workbench .panel * { scroll-margin-top: calc(100vw / (var(--lane-shape)) + 3rem); }
 }
 
-@media (max-width: 40rem), (640px <= width <= 960px) and (300px <= height <= 500px) {
+@media (max-width: 40rem), (640px <= width <= 960px) and (height >= 300px) and ((height < 840px) or (orientation: landscape)) {
   /* A phone sees less of the lane, so that the cow stays large. */
   :root { --lane-shape: 3 / 2; }
 
@@ -128,8 +128,11 @@ hgroup.correct h2 { color: var(--primary-text); }
   h1 { font-size: 1.4rem; }
 }
 
-/* A phone that's held sideways is laid out as a wide window is, but at a phone's sizes. */
-@media (640px <= width <= 960px) and (300px <= height <= 500px) {
+/*
+ * A sideways phone or a middling window is laid out as a wide window is, but at a phone's sizes.
+ * One column needs an upright window, where the lane stays put, and over 800 pixels of height.
+ */
+@media (640px <= width <= 960px) and (height >= 300px) and ((height < 840px) or (orientation: landscape)) {
   .page { padding-top: 0.25rem; }
   .page > header { margin-bottom: 0.25rem; }
 
@@ -143,6 +146,8 @@ hgroup.correct h2 { color: var(--primary-text); }
     gap: 0.5rem;
   }
 
+  .stage { position: static; }
+  .workbench .panel * { scroll-margin-top: 0; }
   .stage .lane { max-height: var(--lane-height); }
   .controls .wide-only { display: none; }
 

@@ -145,8 +145,8 @@ pub fn expect_three_strides_in_full_view(tab: BrowserTab) {
 
 // Short, narrow and upright windows. In the last three, the lane stays put as the rest scrolls.
 pub const windows: List<(Int, Int)> = [
-  (1280, 600), (740, 360), (640, 300), (960, 300), (960, 360), (320, 500), (375, 553), (360, 660),
-  (640, 700), (700, 760),
+  (1280, 600), (740, 360), (640, 300), (960, 300), (960, 360), (640, 700), (700, 760), (320, 500),
+  (375, 553), (360, 660), (640, 840), (840, 840),
 ]
 
 pub fn open_window(width: Int, height: Int) -> BrowserTab {

@@ -68,7 +68,8 @@ test "in a middling window, he can watch her, call her and see the verdict witho
 fn windows_every(step: Int) -> List<(Int, Int)> {
   var windows = List<(Int, Int)>()
   for index, width in [640, 641, 700, 768, 830, 900, 960] {
-    windows.push((width, 300))
+    // The second is the shortest that has one column.
+    windows.extend([(width, 300), (width, max(width, 840))])
     for height in 301 + index * step / 7..1100 by step { windows.push((width, height)) }
   }
 

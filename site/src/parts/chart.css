@@ -28,8 +28,8 @@ svg * { vector-effect: non-scaling-stroke; }
 /* The slider overhangs the bars by half of its thumb, which lines that up with the playhead. */
 input { width: calc(100% + 16px); max-width: none; margin: 0 -8px; }
 
-/* A phone, upright or sideways. */
-@media (max-width: 40rem), (640px <= width <= 960px) and (300px <= height <= 500px) {
+/* A phone, upright or sideways, or a middling window. */
+@media (max-width: 40rem), (640px <= width <= 960px) and (height >= 300px) and ((height < 840px) or (orientation: landscape)) {
   .line { grid-template-columns: 4.6rem minmax(0, 1fr) 2.75rem 2.75rem; gap: 0 0.5rem; font-size: 0.8125rem; }
   .name { line-height: 1.05; }
   .name small { display: block; font-size: 0.7rem; }
