@@ -5,7 +5,7 @@ A drill that teaches hoof trimmers to find a cow's lame leg, and weakens whichev
 - **Drill.** A cow walks from one barn to the other. Pick a leg or call her sound, or walk her back to see her other side. She's then replayed with her sore leg marked, above a footfall chart that you can drag through. The keys are Q, W, A and S for the legs, X for sound, N for the next cow, B to walk her back and P to pause. A correct call's button turns green with a tick. A wrong call's gets a cross, the true answer is labelled, and no answer is green.
 - **Herd check.** Call 20 cows with no verdicts, of whom about one in four is lame, and get a report and a trim list.
 - **Study pen.** Choose the sore leg yourself, and turn each sign up and down.
-- **Your record.** See how far each sign has faded, which you lean on, which legs you mix up, and your last ten herd checks. It's kept in your browser. If it can't be read, you start afresh, and the drill, Herd check and Your record all say so until your next call is saved. The first save sets its text aside under the key "progress.unread".
+- **Your record.** See how far each sign has faded, which you lean on, which legs you mix up, and your last ten herd checks. Its table of calls shows every label, and every count up to 9,999, whole in any window that's at least 360 wide, with no sideways scrolling. It's kept in your browser. If it can't be read, you start afresh, and the drill, Herd check and Your record all say so until your next call is saved. The first save sets its text aside under the key "progress.unread".
 
 In any window that's 640 to 960 pixels wide and at least 300 high, such as a sideways phone's, a tablet's or half a laptop's, the lane, the five answers and Pause or Walk her back are in view together, and so are her replay and the verdict. She's at least as large as on a 360-pixel upright phone. The lane is beside the answers, unless the window is upright and at least 840 high, when it's above them. Herd check has the same layout.
 
@@ -94,7 +94,7 @@ The claims are in site/src/rules/, with a few in chance.stet, round.stet and app
 | A report is lost only when you've said yes to losing it. | Starting a check, sending in a cow, calling one and giving up all leave a report alone. One is replaced only after a yes, and only if it's the one that was named. Start over also needs a yes. | That the report that's named is the one that you were asked about. |
 | The report's figures and lists are true. | Each figure counts the cows that it should, as does each strength's. The trim list is the cows that were called lame, in order, and every lame cow is on it or among the missed. | The trim list's ticks and crosses, the sums over ten checks, and each cow's replay. |
 
-The layout from 640 to 960 wide is only tested, for the drill and for a check, by touch and by mouse, in about 150 windows up to 1,100 high. So is the notice of an unreadable record, for nine kinds of damage, a full storage and two tabs.
+The layout from 640 to 960 wide is only tested, for the drill and for a check, by touch and by mouse, in about 150 windows up to 1,100 high. So is the fit of every table, at 32 widths from 360 to 1,920, and so is the notice of an unreadable record, for nine kinds of damage, a full storage and two tabs.
 
 The *onlooker* is a test helper that's never told the answer. It goes by where her head, hooves and limbs are drawn, and by what's painted over what. It reads the drawing's figures and not its pixels, and tests in Chromium check that the style sheets leave those shapes in their places. test/colors.py reads screenshots of each coat at one moment of her walk. It checks that her limbs, hooves, prints, body and head stand out from the scenery, that her far legs are darker, and that only her sore hoof turns orange, once she's called. It also reads the chart for each of the five answers, in light and dark mode, and checks that every foot's bars stand out from the panel and that only the sore foot's are orange. It reads the answers' buttons after right and wrong calls too, and checks that only a correct call's is green. No test sees the colors of the chart's head trace, dashes and words, or of the rest of the page.
 

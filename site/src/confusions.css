@@ -19,13 +19,14 @@ text { fill: var(--foreground); font-size: 13px; font-weight: 600; text-anchor: 
 .kinds dd { margin: 0; font-weight: 700; font-variant-numeric: tabular-nums; }
 
 .calls { display: grid; grid-template-columns: minmax(0, 1fr); gap: 0.4rem; }
-.calls :global(table) { width: 100%; table-layout: fixed; }
 
-/* The columns' own widths are the least that they need, and any room that's left is shared. */
-.calls :global(:is(col, th):not(:first-child)) { width: auto !important; }
-.calls :global(:is(th, td)) { padding-inline: 0.5rem; background: var(--panel); }
-.calls :global(th), .calls :global(th *) { white-space: normal; }
-.correct { margin-inline-end: -0.45rem; padding: 0.15rem 0.45rem; border-radius: 1rem; background: var(--tint); color: var(--primary-text); font-weight: 700; }
+/* The table's own widths give way, so that each column fits its longest word or count. */
+.calls :global(table) { width: 100%; min-width: 0 !important; table-layout: auto; }
+.calls :global(:is(col, th)) { width: auto !important; }
+.calls :global(:is(col, th):not(:first-child)) { width: 14% !important; }
+.calls :global(:is(th, td)) { padding-inline: 0.25rem; background: var(--panel); }
+.calls :global(:is(th, th *, td)) { white-space: normal; }
+.correct { margin-inline: -0.25rem; padding: 0.15rem 0.25rem; border-radius: 1rem; background: var(--tint); color: var(--primary-text); font-weight: 700; }
 
 @media (max-width: 70rem) {
   .views { grid-template-columns: repeat(auto-fit, minmax(14rem, 1fr)); }

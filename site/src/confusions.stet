@@ -117,14 +117,8 @@ fn row(progress: Progress, truth: Answer) -> Row {
 }
 
 view CallTable(progress: Progress) {
-  live columns = [data_table.column("truth", "She was", sortable: false, width: 84)] + answers.map(
-    called => data_table.column(
-      called.name(),
-      called.label(),
-      sortable: false,
-      width: 50,
-      numeric: true,
-    )
+  live columns = [data_table.column("truth", "She was", sortable: false)] + answers.map(
+    called => data_table.column(called.name(), called.label(), sortable: false, numeric: true)
   )
   live table = data_table.table(
     answers.map(truth => row(progress, truth)),

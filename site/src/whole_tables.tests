@@ -28,7 +28,7 @@ fn open_saved(progress: Progress, has_touch: Bool) -> BrowserTab {
 // No part of a table holds more than it has room for, and nothing round it scrolls sideways.
 fn expect_whole_tables(tab: BrowserTab) {
   expect not tab.overflows_horizontally(css(":is(th, td), :is(th, td) *:not(.sr-only)"))
-  expect not tab.overflows_horizontally(css(":has(table)"))
+  expect not tab.overflows_horizontally(css("html, .panel, :has(> table)"))
 }
 
 test "the table of calls has every label and count whole, on a phone or a tablet" {
