@@ -19,10 +19,6 @@ To run it, with Node 22.15 or later:
 
 The cow is a simplification. Her figures were chosen to be teachable, aren't clinical measurements, and are given for a cow of middling size whatever size she's drawn.
 
-## A question for the owner
-
-**What should a mixed cow show once all three locating signs are mastered?** Leaving out every mastered sign would leave nothing to say which leg is sore, and with the arch mastered too she'd walk as a sound cow does. The brief says that a lame cow always shows a sign that identifies her leg, so that rule wins, and she keeps one, faint. It's the one that a test of the arch would bring along, which is the short step unless you lean on that. The three could take turns instead.
-
 ## The owner's decisions, and their limits
 
 - **The arch keeps its own test,** with its faint companion, and a false alarm is a miss on it. So someone who reads every faint locating sign can master the arch without seeing it, and a false alarm counts against the arch whatever misled him.
@@ -30,7 +26,12 @@ The cow is a simplification. Her figures were chosen to be teachable, aren't cli
 - **The faintest figures stay as they are** in rules/gait.stet. Nobody has tested whether a person can see them. On a 360-pixel phone, the smallest cow's faint nod and faint arch are each about 3 pixels. A sound back sags by 4 cm, so a faint arch is a back that's about straight.
 - **A second look earns no mastery,** since a real cow can't be paused. A record that was saved before this rule keeps its strengths and its counts, so those may include cows that were paused.
 - **A pass after a second look still counts toward leaning.** So it can turn a sign down on mixed cows, though that sign's strength doesn't move.
+- **With all three locating signs mastered, a mixed cow keeps one, chosen as described below.** They needn't take turns, so it's the short step unless you lean on that.
 - **Herd check stays as it's described below.**
+- **The notice of full storage is enough.** The page goes on, and a reload loses whatever couldn't be saved.
+- **A browser that's killed can lose its last minute of saves,** even a finished check.
+- **Keys go by letter,** and not by their place on the keyboard. So they move on a French layout, and do nothing on one without Latin letters.
+- **Printing, enlarged fonts and other small windows aren't catered for.** A printed trim list has no ticks.
 
 ## How the drill adapts
 
@@ -57,7 +58,7 @@ There are four signs, each with five strengths from obvious to faint. A short st
 - **An unfinished check is saved, and tabs share it.** After a reload, or in another tab, a cow who was sent in has gone in and awaits your call. A call is for the cow that its tab was showing, and is dropped if she has been called already.
 - **Giving up** asks first, and records and reveals nothing. A cow in the lane walks on while it asks, since she can't be paused. If another tab has finished that check or begun a new one meanwhile, nothing is given up.
 - **The report** follows the twentieth call, and stays until you start another check, even one that you then give up. It gives the lame cows caught (called lame on any leg), how many of those were called on the correct leg, and the false alarms among the sound cows. A figure with nothing to count says so in words. Then come the cows that you called lame, the lame ones that you missed, and any cow's replay, chart and findings. Each row of the trim list has a tick for a correct call, and otherwise a cross, which a screen reader gives as her verdict.
-- **"Start another check" asks first,** and says that the report will be lost. Declining leaves it as it was, and so does N. If another tab has begun or finished a check meanwhile, a yes changes nothing. With no report to lose, starting a check asks nothing.
+- **"Start another check" asks first,** and says that the report will be lost. Declining leaves it as it was, and N does nothing there. If another tab has begun or finished a check meanwhile, a yes changes nothing. With no report to lose, starting a check asks nothing.
 - **A finished check's calls join your totals, mix-ups and recent calls** once, in order, as first looks. They test no sign, a false alarm here isn't a miss on the arch, and they don't use up the drill's first three cows.
 - **Your record lists your last ten finished checks,** newest first, each dated by its last call, and the lame cows caught at each strength over those ten. Start over erases every check, finished or not.
 
