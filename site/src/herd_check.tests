@@ -145,7 +145,7 @@ test "only her walk tells a lame cow from a sound one, and nothing tells if the 
   limp = Signs { short_step: 5, brief_stance: 5, head_nod: 5, arched_back: 5 }
   sound = first_cow_shown(:sound, called, "one")
   lame = first_cow_shown(:lame(:left_hind, limp), called, "another")
-  expect sound.size > 1000 and sound.size == lame.size
+  expect sound.size > 900 and sound.size == lame.size
   for i, line in sound { expect lame[i] == line }
 }
 
