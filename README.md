@@ -27,11 +27,11 @@ The cow is a simplification. Her figures were chosen to be teachable, aren't cli
 - **A second look earns no mastery,** since a real cow can't be paused. A record that was saved before this rule keeps its strengths and its counts, so those may include cows that were paused.
 - **A pass after a second look still counts toward leaning.** So it can turn a sign down on mixed cows, though that sign's strength doesn't move.
 - **With all three locating signs mastered, a mixed cow keeps one, chosen as described below.** They needn't take turns, so it's the short step unless you lean on that.
-- **Herd check stays as it's described below.**
 - **The notice of full storage is enough.** The page goes on, and a reload loses whatever couldn't be saved.
 - **A browser that's killed can lose its last minute of saves,** even a finished check.
 - **Keys go by letter,** and not by their place on the keyboard. So they move on a French layout, and do nothing on one without Latin letters.
 - **Printing, enlarged fonts and other small windows aren't catered for.** A printed trim list has no ticks.
+- **Large counts may overhang their circles** on the map of mix-ups.
 
 ## How the drill adapts
 
