@@ -1,4 +1,4 @@
-import ./rules/check { example_herd }
+import ./helpers/examples { example_herd }
 import ./rules/legs { Answer, Heading }
 import ./rules/look { Look, model }
 

@@ -2,11 +2,12 @@
 import json
 import test_tabs { BrowserTab, css, open_tab, wait }
 import ./chance { Chance, LoadedDice, dice_for }
+import ./helpers/examples { due_for_a_test, past_warm_up }
 import ./onlooker { Sighting, open_page, watch_a_stride }
 import ./rules/deal { Dice }
 import ./rules/legs { Answer, Heading, answers }
 import ./rules/look { Coat, Look, names }
-import ./rules/progress { Call, Progress }
+import ./rules/progress { Progress }
 import ./rules/signs { Sign, Signs }
 import ./rules/skill { Skill, Skills }
 import ./sight { read }
@@ -21,9 +22,7 @@ pub fn open_slow_page() -> BrowserTab {
 
 // Sends in a cow for a learner who's past the warm-up, and who forgets every earlier cow.
 pub fn send_in(tab: BrowserTab, dice: Dice, skills: Skills = Skills {}) {
-  var progress = Progress { skills }
-  progress.tally[Call { truth: :sound, called: :sound }] = 30
-  tab.store(:local, "progress", json.encode(progress))
+  tab.store(:local, "progress", json.encode(past_warm_up(skills)))
   Chance.dice = dice
   tab.click(css(".next"))
 }
@@ -154,9 +153,7 @@ test "a cow who tests a sign is drawn with that sign alone, at the learner's lev
   sign = each(Sign.all)
   tab = open_page()
   for level in 1..=5 {
-    done = Skill { tests: 9 }
-    var skills = Skills { short_step: done, brief_stance: done, head_nod: done, arched_back: done }
-    skills.at(sign) = Skill { level }
+    skills = due_for_a_test(sign, Skill { level })
     answer = answers[(level + Int(sign)) % 4]
     look = looks_with(Coat.all[level])[Int(sign) % 2]
     send_in(

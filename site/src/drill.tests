@@ -1,8 +1,9 @@
 import json
 import test_tabs { BrowserTab, css, open_tab, wait }
+import ./helpers/examples { due_for_a_test, past_warm_up }
 import ./onlooker { diagnose, open_drill, position }
-import ./rules/progress { Call, Progress }
-import ./rules/skill { Skill, Skills }
+import ./rules/progress { Progress }
+import ./rules/skill { Skill }
 
 with test_tabs
 
@@ -163,18 +164,7 @@ test "keys that come too soon, too late or on another tab do nothing" {
 
 test "a third hit in a row fades a sign, and the next cow to show it shows less" {
   set_time_limit(3m)
-  other = Skill { tests: 9 }
-  var progress = Progress {
-    skills: Skills {
-      short_step: other,
-      brief_stance: other,
-      head_nod: Skill { hits: 2 },
-      arched_back: other,
-    },
-  }
-
-  progress.tally[Call { truth: :sound, called: :sound }] = 30
-  tab = open_drill(progress)
+  tab = open_drill(past_warm_up(due_for_a_test(:head_nod, Skill { hits: 2 })))
   tab.click(diagnose(tab))
   while tab.count(css(".coaching")) == 0 { call_the_next_cow(tab) }
   expect tab.texts(css(".findings dt")) == ["Head nod, obvious"]

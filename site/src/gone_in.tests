@@ -3,8 +3,8 @@ import random
 import test_tabs { BrowserTab, becomes_true, css, open_tab, wait }
 import ./chance { Chance, LoadedDice, dice_for }
 import ./chosen_cows { open_slow_page, send_in }
+import ./helpers/examples { herd_of }
 import ./herd_check { begin_check }
-import ./rules/check { herd_of }
 import ./rules/deal { Dice }
 import ./rules/herd
 import ./rules/legs { Answer, Leg }

@@ -1,11 +1,12 @@
 import json
 import test_tabs { BrowserTab, css, open_tab, wait }
-import ./chance { Chance, LoadedDice, dice_for }
+import ./chance { Chance, LoadedDice }
 import ./chosen_cows { describe, open_slow_page }
+import ./helpers/examples { example_calls, herd_of }
 import ./keys { keys_for }
 import ./onlooker { diagnose, open_page }
-import ./rules/check { Check, example_calls, herd_of }
-import ./rules/legs { Answer, answers }
+import ./rules/check { Check }
+import ./rules/legs { Answer }
 import ./rules/progress { Progress }
 import ./rules/signs { Condition, Signs }
 import ./rules/skill { Skill, Skills }

@@ -2,18 +2,16 @@
 import json
 import test_tabs { BoundingBox, BrowserTab, css, wait }
 import ./chance { Chance, LoadedDice }
+import ./helpers/examples { advance_check, example_calls, first_check_after, start_next_check }
 import ./layout { expect_in_view, expect_three_strides_in_full_view, open_window, windows }
-import ./rules/check { example_calls, example_herd }
 import ./rules/legs { Answer }
-import ./rules/progress { Progress, call_cows, start_next_check }
+import ./rules/progress { Progress }
 
 with test_tabs, Chance = LoadedDice {}
 
-// Opens the ticket's check, with this many cows called.
+// Opens the example check, with this many cows called.
 fn open_check_at(called: Int, width: Int, height: Int) -> BrowserTab {
-  var progress = Progress {}
-  progress.start_check("first", example_herd())
-  call_cows(edit progress, example_calls()[..called])
+  progress = first_check_after(example_calls()[..called])
   tab = open_window(width, height)
   tab.store(:local, "progress", json.encode(progress))
   tab.click("Herd check")
@@ -88,7 +86,7 @@ test "the longest trim list and the longest list of checks are whole, even in a 
   var progress = Progress {}
   for check in 0..11 {
     start_next_check(edit progress, "{check}")
-    call_cows(
+    advance_check(
       edit progress,
       List.filled(20, if check % 2 == 0 { Answer.sore(:right_front) } else { :sound }),
     )

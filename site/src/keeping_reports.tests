@@ -2,11 +2,11 @@
 import json
 import test_tabs { BrowserTab, css, open_blank_tab, wait }
 import ./chance { Chance, LoadedDice }
+import ./helpers/examples { first_check_after, herd_of }
 import ./herd_check { open_check, saved }
 import ./report { call_at_once }
-import ./rules/check { herd_of }
 import ./rules/legs { Answer }
-import ./rules/progress { Progress, call_cows }
+import ./rules/progress { Progress }
 import ./rules/signs { Signs }
 
 with test_tabs, Chance = LoadedDice {}
@@ -15,10 +15,7 @@ with test_tabs, Chance = LoadedDice {}
 fn record_after(called: Int) -> Progress {
   herd =
     herd_of(number => if number <= 3 { :lame(:left_hind, Signs { head_nod: 5 }) } else { :sound })
-  var progress = Progress {}
-  progress.start_check("first", herd)
-  call_cows(edit progress, herd[..called].map(cow => cow.condition.answer()))
-  progress
+  first_check_after(herd[..called].map(cow => cow.condition.answer()), herd: herd)
 }
 
 fn open_report() -> BrowserTab {

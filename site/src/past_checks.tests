@@ -1,11 +1,13 @@
 import json
-import test_tabs { BrowserTab, css, open_blank_tab, wait }
+import test_tabs { BrowserTab, css, open_blank_tab }
 import ./chance { Chance, LoadedDice }
+import ./helpers/examples {
+  advance_check, example_calls, first_check_after, herd_of, noon, past_warm_up, start_next_check,
+}
 import ./herd_check { begin_check, open_check, saved }
 import ./report { call_at_once, open_report }
-import ./rules/check { example_calls, example_herd, herd_of }
 import ./rules/legs { Answer }
-import ./rules/progress { Call, Progress, call_cows, noon, start_next_check }
+import ./rules/progress { Progress }
 import ./rules/skill { Skill, Skills }
 
 with test_tabs, Chance = LoadedDice {}
@@ -46,10 +48,8 @@ test "Your record is as it was until the twentieth call, and his signs are even 
     head_nod: Skill { level: 1, hits: 2, tests: 14, recent: [:named, :named] },
   }
 
-  var progress = Progress { skills }
-  progress.tally[Call { truth: :sound, called: :sound }] = 30
   tab = open_check()
-  tab.store(:local, "progress", json.encode(progress))
+  tab.store(:local, "progress", json.encode(past_warm_up(skills)))
   tab.click("Your record")
   before = tab.screen()
   for button in ["Herd check", "Start a check"] { tab.click(button) }
@@ -63,9 +63,7 @@ test "Your record is as it was until the twentieth call, and his signs are even 
 
 test "the last ten checks are listed, newest first, and only they count toward each strength" {
   set_time_limit(2m)
-  var progress = Progress {}
-  progress.start_check("sound", herd_of(_ => :sound))
-  call_cows(edit progress, List.filled(20, Answer.sound))
+  var progress = first_check_after(List.filled(20, Answer.sound), herd: herd_of(_ => :sound))
   tab = open_blank_tab()
   tab.set_time_zone("Pacific/Auckland")
   tab.visit("/")
@@ -80,7 +78,7 @@ test "the last ten checks are listed, newest first, and only they count toward e
 
   for day in 1..=10 {
     start_next_check(edit progress, "{day}")
-    call_cows(edit progress, example_calls(), now: noon + 24h * day)
+    advance_check(edit progress, example_calls(), now: noon + 24h * day)
   }
 
   tab.store(:local, "progress", json.encode(progress))

@@ -1,9 +1,9 @@
-import test_tabs { BrowserTab, css, wait }
+import test_tabs { BrowserTab, css }
 import ./chance { Chance, LoadedDice, dice_for }
 import ./chosen_cows { cross, tick }
+import ./helpers/examples { example_calls, example_herd, herd_of }
 import ./herd_check { begin_check, call_cows, open_check, saved }
 import ./onlooker { diagnose }
-import ./rules/check { example_calls, example_herd, herd_of }
 import ./rules/legs { Answer }
 import ./rules/signs { Signs }
 import ./sight { read }

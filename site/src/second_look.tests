@@ -3,11 +3,12 @@ import json
 import test_tabs { BrowserTab, css, wait }
 import ./chance { Chance, LoadedDice, dice_for }
 import ./chosen_cows { open_slow_page, send_in }
+import ./helpers/examples { due_for_a_test }
+import ./rules/deal
 import ./rules/legs { answers }
 import ./rules/progress { Progress }
 import ./rules/signs { Sign }
 import ./rules/skill { Skill, Skills }
-import ./rules/deal
 
 with test_tabs, Chance = LoadedDice {}
 
@@ -22,11 +23,8 @@ fn saved(tab: BrowserTab) -> Progress {
 
 // Sends in a test of this sign, who's lame on her left hind. The sign's next few turns follow.
 fn open_test(sign: Sign, skill: Skill) -> BrowserTab {
-  done = Skill { tests: 9 }
-  var skills = Skills { short_step: done, brief_stance: done, head_nod: done, arched_back: done }
-  skills.at(sign) = skill
   tab = open_slow_page()
-  send_in(tab, dice_for(:sore(:left_hind), is_test: true), skills: skills)
+  send_in(tab, dice_for(:sore(:left_hind), is_test: true), skills: due_for_a_test(sign, skill))
   wait(2s)
   tab
 }

@@ -1,9 +1,9 @@
 // Tests in Chromium that no table cuts off a label or a figure.
 import json
 import test_tabs { BrowserTab, css, open_blank_tab }
-import ./rules/check { herd_of }
+import ./helpers/examples { advance_check, herd_of }
 import ./rules/legs { Answer, answers }
-import ./rules/progress { Call, Progress, call_cows }
+import ./rules/progress { Call, Progress }
 import ./rules/signs { Signs }
 
 with test_tabs
@@ -53,7 +53,7 @@ test "every table is whole in any window at least 360 wide, by touch or mouse" {
   // Both of the report's lists have the longest labels, and cows with two digits.
   var progress = with_every_count_at(9980)
   progress.start_check("first", herd_of(_ => :lame(:right_front, Signs { head_nod: 5 })))
-  call_cows(
+  advance_check(
     edit progress,
     List.filled_by(20, index => [Answer.sound, :sore(:right_front)][index % 2]),
   )

@@ -1,35 +1,5 @@
 import json
-import ./legs { Heading }
-import ./look { Coat, Look }
-import ./signs { Condition, Signs }
-
-fn every_sign(strength: Int) -> Signs {
-  Signs { short_step: strength, brief_stance: strength, head_nod: strength, arched_back: strength }
-}
-
-// The ticket's herd, and the calls that go with it.
-table example(number: Int) -> (Condition, Answer) {
-  3    => (:lame(:left_hind, every_sign(5)), :sore(:left_hind))
-  5    => (:sound, :sore(:right_hind))
-  7    => (:lame(:right_hind, Signs { short_step: 3, arched_back: 3 }), :sore(:left_hind))
-  8    => (:lame(:left_front, Signs { brief_stance: 4 }), :sore(:left_front))
-  11   => (:sound, :sore(:left_front))
-  14   => (:lame(:left_hind, Signs { head_nod: 1 }), :sound)
-  20   => (:lame(:right_hind, every_sign(2)), :sore(:right_front))
-  else => (:sound, :sound)
-}
-
-// No two of its cows look alike.
-pub fn herd_of(condition_of: fn(Int) -> Condition) -> Herd {
-  List.filled_by(20, index => HerdCow {
-    look: Look { name: look.names[index], coat: Coat.all[index % 6], size: 110 - index },
-    heading: Heading.all[index % 2],
-    condition: condition_of(index + 1),
-  })
-}
-
-pub fn example_herd() -> Herd { herd_of(number => example(number).0) }
-pub fn example_calls() -> List<Answer> { List.filled_by(20, index => example(index + 1).1) }
+import ../helpers/examples { example_calls, example_herd }
 
 fn cow(number: Int) -> Turn { Turn { check: "first", number } }
 

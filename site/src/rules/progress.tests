@@ -1,5 +1,5 @@
 import random
-import ./check { example_calls, example_herd }
+import ../helpers/examples { advance_check, example_calls, example_herd, noon }
 import ./legs { Leg }
 import ./look { Look }
 import ./signs { Condition, Signs }
@@ -196,23 +196,6 @@ test "progress reads back as it was saved" (calls: List<(Cow, Answer)>) {
   expect Verdict.all.sum(verdict => progress.total(verdict)) == calls.size
 }
 
-pub const noon = Moment.checked_from_ms(1_800_014_400_000) else panic("it's in range")
-
-// Starts a check of the example herd, in place of any report.
-pub fn start_next_check(edit progress: Progress, id: Str) {
-  progress.check = none
-  progress.start_check(id, example_herd())
-}
-
-// Sends in and calls the next few cows of the check that's under way.
-pub fn call_cows(edit progress: Progress, calls: [Answer], now: Moment = noon) {
-  for called in calls {
-    turn = progress.turn() else panic("no check is under way")
-    expect progress.send_in(turn)
-    progress.call_in_check(turn, called, now)
-  }
-}
-
 test "a check's calls are counted together at the twentieth, in order, and touch no sign" {
   skills = Skills {
     arched_back: Skill { level: 3, misses: 1 },
@@ -223,10 +206,10 @@ test "a check's calls are counted together at the twentieth, in order, and touch
   progress.record(cow_with(:sound), :sound, false)
   before = copy progress
   progress.start_check("first", example_herd())
-  call_cows(edit progress, example_calls()[..19])
+  advance_check(edit progress, example_calls()[..19])
   expect Progress { ..progress, check: none } == before
 
-  call_cows(edit progress, example_calls()[19..])
+  advance_check(edit progress, example_calls()[19..])
   expect progress.skills == skills and progress.correct_on_first_pass == 15
   expect Verdict.all.map(verdict => progress.total(verdict)) == [16, 1, 1, 0, 1, 2]
   expect progress.recent.map(call => call.called) == example_calls()
@@ -246,7 +229,7 @@ type Step =
   | call_several(count: Several, answer: Answer)
   | give_up(Lag)
 
-// The ticket's words, with no Check in them. `counted` has each finished check's calls.
+// README.md's rules for a check, with no Check in them. `counted` has each finished check's calls.
 data Model {
   checks_begun: Int = 0,
   calls: List<Answer>? = none,

@@ -1,8 +1,9 @@
-import ./check { checked, example_calls, example_herd }
+import ../helpers/examples { example_calls, example_herd }
+import ./check { checked }
 
 fn of(count: Size, among: Size) -> Share { Share { count, among } }
 
-test "the ticket's herd and calls give its figures and its lists" {
+test "the example check gives its figures and its lists" {
   cows = checked(example_herd(), example_calls()).results() else panic("it's finished")
   expect score(cows) == Score {
     caught: of(4, 5),
