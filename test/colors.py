@@ -3,7 +3,7 @@
 and that an answer's button is green only after a correct call.
 
 The page tests read where shapes are, and can't tell if a style sheet has made one invisible.
-site/src/portraits.tests takes the pictures, and says where the parts are in them.
+site/src/helpers/portraits.tests takes the pictures, and says where the parts are in them.
 """
 import colorsys
 import math
@@ -118,7 +118,7 @@ def pad_faults(name, spots):
 
 def take(call):
     """Runs a call that takes pictures, and returns the spots that it lists for each."""
-    command = ["stet", "eval", "--json", "--for", "5m", "site/src/portraits.tests", call]
+    command = ["stet", "eval", "--json", "--for", "5m", "site/src/helpers/portraits.tests", call]
     output = subprocess.run(command, stdout=subprocess.PIPE, text=True, check=True).stdout
     pictures = {}
     for name, kind, x, y in re.findall(r"@ ([\w-]+) (\w+) (\d+) (\d+);", output):

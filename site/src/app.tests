@@ -1,11 +1,10 @@
-import test_tabs { BrowserTab, css, open_tab, wait }
+import test_tabs { BrowserTab, css, wait }
+import ./helpers/browser { open_page }
 
 with test_tabs
 
 test "on a small phone, the cow and every answer are in view together, and nothing is too wide" {
-  tab = open_tab("/")
-  tab.set_frame_rate(10)
-  tab.resize(360, 660)
+  tab = open_page(window: (360, 660))
   tab.click("Send in the first cow")
   wait(2s)
   (lane, pad) = (tab.bounding_box(css(".lane")), tab.bounding_box(css(".pad")))
@@ -21,9 +20,7 @@ test "on a small phone, the cow and every answer are in view together, and nothi
 }
 
 test "a window that was scrolled down to the chart goes back up for the next cow" {
-  tab = open_tab("/")
-  tab.set_frame_rate(10)
-  tab.resize(660, 360)
+  tab = open_page(window: (660, 360))
   tab.click("Send in the first cow")
   wait(2s)
   tab.click("Sound")
@@ -34,8 +31,7 @@ test "a window that was scrolled down to the chart goes back up for the next cow
 }
 
 test "a double click on an answer makes one call, and leaves it on the screen" {
-  tab = open_tab("/")
-  tab.set_frame_rate(10)
+  tab = open_page()
   tab.double_click("Send in the first cow")
   wait(2s)
   tab.double_click("Sound")
@@ -45,15 +41,12 @@ test "a double click on an answer makes one call, and leaves it on the screen" {
 
 test "nothing that someone clicks or types at random breaks the page" {
   set_time_limit(3m)
-  tab = open_tab("/")
-  tab.set_frame_rate(4)
+  tab = open_page(frame_rate: 4)
   tab.run_random_steps(80)
 }
 
 test "on a phone that's held sideways, the verdict is in view after a call" {
-  tab = open_tab("/")
-  tab.set_frame_rate(10)
-  tab.resize(740, 360)
+  tab = open_page(window: (740, 360))
   tab.click("Send in the first cow")
   wait(2s)
   tab.click("Sound")
@@ -68,8 +61,7 @@ fn tips_out_of_reach(tab: BrowserTab) -> Int {
 }
 
 test "no screen has a tooltip that only a mouse can see" {
-  tab = open_tab("/")
-  tab.set_frame_rate(10)
+  tab = open_page()
   for _ in 0..3 {
     expect tips_out_of_reach(tab) == 0
     tab.press("n")
@@ -87,9 +79,7 @@ test "no screen has a tooltip that only a mouse can see" {
 }
 
 test "on a phone that's held sideways, the cow and every answer are in view together" {
-  tab = open_tab("/")
-  tab.set_frame_rate(10)
-  tab.resize(844, 390)
+  tab = open_page(window: (844, 390))
   tab.click("Send in the first cow")
   wait(2s)
   (lane, pad) = (tab.bounding_box(css(".lane")), tab.bounding_box(css(".pad")))
@@ -97,8 +87,7 @@ test "on a phone that's held sideways, the cow and every answer are in view toge
 }
 
 test "with the browser's own dice, each check has a herd of its own" {
-  tab = open_tab("/")
-  tab.click("Herd check")
+  tab = open_page(at: "Herd check")
   var first_cows = Set<Text>()
   for _ in 0..3 {
     for key in ["n", "n"] { tab.press(key) }

@@ -1,28 +1,22 @@
 // Tests of the drill that choose its cows, so that two can be compared who differ in one thing.
-import json
-import test_tabs { BrowserTab, css, open_tab, wait }
+import test_tabs { BrowserTab, css, wait }
 import ./chance { Chance, LoadedDice, dice_for }
+import ./helpers/browser { open_page, save, saved }
 import ./helpers/examples { due_for_a_test, past_warm_up }
-import ./onlooker { Sighting, open_page, watch_a_stride }
+import ./helpers/onlooker { Sighting, onlooker_rate, watch_a_stride }
+import ./helpers/sight { read }
 import ./rules/deal { Dice }
 import ./rules/legs { Answer, Heading, answers }
 import ./rules/look { Coat, Look, names }
 import ./rules/progress { Progress }
 import ./rules/signs { Sign, Signs }
 import ./rules/skill { Skill, Skills }
-import ./sight { read }
 
 with test_tabs, Chance = LoadedDice {}
 
-pub fn open_slow_page() -> BrowserTab {
-  tab = open_tab("/")
-  tab.set_frame_rate(10)
-  tab
-}
-
 // Sends in a cow for a learner who's past the warm-up, and who forgets every earlier cow.
 pub fn send_in(tab: BrowserTab, dice: Dice, skills: Skills = Skills {}) {
-  tab.store(:local, "progress", json.encode(past_warm_up(skills)))
+  save(tab, past_warm_up(skills))
   Chance.dice = dice
   tab.click(css(".next"))
 }
@@ -48,7 +42,7 @@ fn appearance(tab: BrowserTab) -> List<Text> {
 test "a cow keeps the coat, size and heading that she was dealt, whatever is in her feet" {
   set_time_limit(3m)
   coat = each(Coat.all)
-  tab = open_slow_page()
+  tab = open_page()
   for look in looks_with(coat) {
     for heading in Heading.all {
       var seen = Set<List<Text>>()
@@ -95,7 +89,7 @@ test "until she's called, only her walk tells a lame cow from a sound one" {
   set_time_limit(3m)
   lame = each(dice_for(:sore(:left_front)), dice_for(:sore(:right_hind), is_test: true))
   is_paused = each(false, true)
-  tab = open_slow_page()
+  tab = open_page()
   var pages = List<List<Text>>()
   for dice in [dice_for(:sound), lame] {
     send_in(tab, dice)
@@ -111,7 +105,7 @@ test "until she's called, only her walk tells a lame cow from a sound one" {
 
 test "a limp is drawn the same, whatever her coat and size" {
   set_time_limit(1m)
-  tab = open_slow_page()
+  tab = open_page()
   var poses = Set<List<Text>>()
   for look in Coat.all.flat_map(coat => looks_with(coat)) {
     send_in(tab, dice_for(:sore(:right_hind), look: look))
@@ -151,7 +145,7 @@ fn expect_the_chart_to_agree(tab: BrowserTab, seen: Sighting) {
 test "a cow who tests a sign is drawn with that sign alone, at the learner's level, and charted so" {
   set_time_limit(3m)
   sign = each(Sign.all)
-  tab = open_page()
+  tab = open_page(frame_rate: onlooker_rate)
   for level in 1..=5 {
     skills = due_for_a_test(sign, Skill { level })
     answer = answers[(level + Int(sign)) % 4]
@@ -178,7 +172,7 @@ test "a sign that's leaned on is drawn two strengths fainter, and the others are
   skills.at(if sign == :head_nod { :short_step } else { :head_nod }).recent = [
     :overlooked, :overlooked,
   ]
-  tab = open_page()
+  tab = open_page(frame_rate: onlooker_rate)
   send_in(tab, dice_for(:sore(:left_hind)), skills: skills)
   plain = Signs { short_step: 5, brief_stance: 5, head_nod: 5, arched_back: 5 }
   expect_to_show(watch_a_stride(tab), plain.changed(sign, 3))
@@ -192,13 +186,13 @@ test "a sign that's leaned on is drawn two strengths fainter, and the others are
 
 test "a sound cow is drawn with no trace of any sign" {
   set_time_limit(1m)
-  tab = open_page()
+  tab = open_page(frame_rate: onlooker_rate)
   send_in(tab, dice_for(:sound, is_test: each(false, true)))
   expect_to_show(watch_a_stride(tab), Signs {})
 }
 
 test "a test that another tab has overtaken says that it doesn't count" {
-  (first, second) = (open_slow_page(), open_slow_page())
+  (first, second) = (open_page(), open_page())
   skills = Skills { short_step: Skill { hits: 2 } }
   for tab in [first, second] {
     send_in(tab, dice_for(:sore(:left_hind), is_test: true), skills: skills)
@@ -223,7 +217,7 @@ pub const cross = "M18 6 6 18M6 6l12 12"
 
 test "a correct call's button has a tick, and a wrong one's has a cross, with the answer labelled" {
   set_time_limit(2m)
-  tab = open_slow_page()
+  tab = open_page()
   for truth in answers {
     for called in answers {
       send_in(tab, dice_for(truth))
@@ -239,10 +233,7 @@ test "a correct call's button has a tick, and a wrong one's has a cross, with th
 }
 
 // Another tab saves these skills, while this one has a cow in the lane.
-fn change_skills(tab: BrowserTab, skills: Skills) {
-  saved = json.decode<Progress>(tab.stored(:local, "progress") else panic("nothing was saved"))
-  tab.store(:local, "progress", json.encode(Progress { ..saved, skills }))
-}
+fn change_skills(tab: BrowserTab, skills: Skills) { save(tab, Progress { ..saved(tab), skills }) }
 
 fn leaning_on_the_nod(level: Int) -> Skills {
   Skills {
@@ -252,7 +243,7 @@ fn leaning_on_the_nod(level: Int) -> Skills {
 }
 
 test "a cow isn't said to have shown less of a sign that another tab has since brought back" {
-  tab = open_slow_page()
+  tab = open_page()
   send_in(tab, dice_for(:sore(:left_hind)), skills: Skills { head_nod: Skill { level: 3 } })
   wait(2s)
   change_skills(tab, leaning_on_the_nod(4))
@@ -261,7 +252,7 @@ test "a cow isn't said to have shown less of a sign that another tab has since b
 }
 
 test "a cow who showed less of a sign says so, even if another tab has since ended his leaning" {
-  tab = open_slow_page()
+  tab = open_page()
   send_in(tab, dice_for(:sore(:left_hind)), skills: leaning_on_the_nod(5))
   wait(2s)
   change_skills(tab, Skills {})

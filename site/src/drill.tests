@@ -1,8 +1,7 @@
-import json
-import test_tabs { BrowserTab, css, open_tab, wait }
+import test_tabs { BrowserTab, css, wait }
+import ./helpers/browser { open_page, saved }
 import ./helpers/examples { due_for_a_test, past_warm_up }
-import ./onlooker { diagnose, open_drill, position }
-import ./rules/progress { Progress }
+import ./helpers/onlooker { diagnose, onlooker_rate, position }
 import ./rules/skill { Skill }
 
 with test_tabs
@@ -11,7 +10,8 @@ fn verdict(tab: BrowserTab) -> Text { tab.texts(css("#verdict h2")).join("") }
 
 test "an onlooker who sees only the drawing gets every cow right" {
   set_time_limit(10m)
-  tab = open_drill()
+  tab = open_page(frame_rate: onlooker_rate)
+  tab.click("Send in the first cow")
   var kinds = Set<(Text, Bool)>()
 
   // It goes on until it has seen all five answers, on cows going each way.
@@ -25,7 +25,8 @@ test "an onlooker who sees only the drawing gets every cow right" {
 }
 
 test "nothing is marked or charted until the call is made" {
-  tab = open_drill()
+  tab = open_page(frame_rate: onlooker_rate)
+  tab.click("Send in the first cow")
   wait(2s)
   expect tab.count(css(".marked, .chart, .pad [aria-pressed]")) == 0
   tab.click("Left hind")
@@ -33,7 +34,8 @@ test "nothing is marked or charted until the call is made" {
 }
 
 test "no call is taken before she's in sight, or after one has been made" {
-  tab = open_drill()
+  tab = open_page(frame_rate: onlooker_rate)
+  tab.click("Send in the first cow")
   expect tab.is_disabled("Sound")
   wait(1500ms)
   tab.click("Sound")
@@ -41,7 +43,8 @@ test "no call is taken before she's in sight, or after one has been made" {
 }
 
 test "she goes in after a few strides, and can be walked back the other way" {
-  tab = open_drill()
+  tab = open_page(frame_rate: onlooker_rate)
+  tab.click("Send in the first cow")
   (facing, answer) = (position(tab, ".cow").0, diagnose(tab))
   wait(9s)
   expect not tab.is_visible("Walk her back")
@@ -52,7 +55,8 @@ test "she goes in after a few strides, and can be walked back the other way" {
 }
 
 test "she waits in the lane while the learner is in the study pen" {
-  tab = open_drill()
+  tab = open_page(frame_rate: onlooker_rate)
+  tab.click("Send in the first cow")
   answer = diagnose(tab)
   tab.click("Study pen")
   wait(12s)
@@ -73,7 +77,8 @@ fn watch_a_lame_cow(tab: BrowserTab) -> Text {
 }
 
 test "a call on the wrong side is marked, charted and explained" {
-  tab = open_drill()
+  tab = open_page(frame_rate: onlooker_rate)
+  tab.click("Send in the first cow")
   answer = watch_a_lame_cow(tab)
   (side, some(end)) = answer.cut(' ') else panic("a leg has two words")
   mistake = "{if side == "Left" { "Right" } else { "Left" }} {end}"
@@ -96,12 +101,13 @@ test "a call on the wrong side is marked, charted and explained" {
 
 // The cows seen, those called correctly, and those called correctly on the first pass.
 fn saved_totals(tab: BrowserTab) -> List<Int> {
-  progress = json.decode<Progress>(tab.stored(:local, "progress") else "\{}")
+  progress = saved(tab)
   [progress.cows_seen(), progress.total(:correct), progress.correct_on_first_pass]
 }
 
 test "calls are kept after a reload, and one on a second pass is counted apart" {
-  tab = open_drill()
+  tab = open_page(frame_rate: onlooker_rate)
+  tab.click("Send in the first cow")
   tab.click(diagnose(tab))
   tab.click("Next cow")
   answer = diagnose(tab)
@@ -115,7 +121,8 @@ test "calls are kept after a reload, and one on a second pass is counted apart" 
 }
 
 test "two tabs that drill at the same time add to one record" {
-  (first, second) = (open_drill(), open_drill())
+  (first, second) = (open_page(frame_rate: onlooker_rate), open_page(frame_rate: onlooker_rate))
+  for tab in [first, second] { tab.click("Send in the first cow") }
   (first_answer, second_answer) = (diagnose(first), diagnose(second))
   first.click(first_answer)
   second.click(second_answer)
@@ -132,7 +139,8 @@ test "each key makes the call that its button shows" {
     ("s", "Right hind"),
     ("x", "Sound"),
   )
-  tab = open_drill()
+  tab = open_page(frame_rate: onlooker_rate)
+  tab.click("Send in the first cow")
   expect tab.texts(css("[aria-label='{label}'] .key-hint")) == [letter.upper_ascii()]
   wait(2s)
   tab.press(letter)
@@ -141,8 +149,7 @@ test "each key makes the call that its button shows" {
 }
 
 test "keys that come too soon, too late or on another tab do nothing" {
-  tab = open_tab("/")
-  tab.set_frame_rate(10)
+  tab = open_page()
   for letter in ["q", "b", "n", "q"] { tab.press(letter) }
   wait(2s)
   introduction = tab.texts(css("hgroup p"))
@@ -164,7 +171,9 @@ test "keys that come too soon, too late or on another tab do nothing" {
 
 test "a third hit in a row fades a sign, and the next cow to show it shows less" {
   set_time_limit(3m)
-  tab = open_drill(past_warm_up(due_for_a_test(:head_nod, Skill { hits: 2 })))
+  record = past_warm_up(due_for_a_test(:head_nod, Skill { hits: 2 }))
+  tab = open_page(record: record, frame_rate: onlooker_rate)
+  tab.click("Send in the next cow")
   tab.click(diagnose(tab))
   while tab.count(css(".coaching")) == 0 { call_the_next_cow(tab) }
   expect tab.texts(css(".findings dt")) == ["Head nod, obvious"]

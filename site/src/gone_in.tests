@@ -1,16 +1,16 @@
 // What's left in the lane once a cow has gone in.
 import random
-import test_tabs { BrowserTab, becomes_true, css, open_tab, wait }
+import test_tabs { BrowserTab, becomes_true, css, wait }
 import ./chance { Chance, LoadedDice, dice_for }
-import ./chosen_cows { open_slow_page, send_in }
+import ./chosen_cows { send_in }
+import ./helpers/browser { open_page }
 import ./helpers/examples { herd_of }
-import ./herd_check { begin_check }
+import ./helpers/sight { read }
 import ./rules/deal { Dice }
 import ./rules/herd
 import ./rules/legs { Answer, Leg }
 import ./rules/signs { Condition, Sign, Signs }
 import ./rules/skill { Skill, Skills }
-import ./sight { read }
 
 with test_tabs, Chance = LoadedDice {}
 
@@ -26,7 +26,7 @@ fn expect_prints_until_she_goes_in(tab: BrowserTab) {
 
 test "in the drill, she leaves prints until she has gone in, on each pass, and on her replay" {
   set_time_limit(1m)
-  tab = open_slow_page()
+  tab = open_page()
   send_in(tab, dice_for(each(Answer.sore(:left_hind), Answer.sound), is_test: true))
   expect_prints_until_she_goes_in(tab)
   tab.click("Walk her back")
@@ -46,7 +46,8 @@ test "in a check, she leaves prints until she has gone in" {
   set_time_limit(1m)
   condition = each(Condition.lame(:left_hind, Signs { short_step: 5 }), Condition.sound)
   Chance.herd = herd_of(_ => condition)
-  tab = begin_check()
+  tab = open_page(at: "Herd check")
+  tab.click("Start a check")
   tab.click("Send her in")
   expect_prints_until_she_goes_in(tab)
 }
@@ -64,8 +65,7 @@ fn everything_in(tab: BrowserTab, selector: Str) -> List<Text> {
 
 // All that's on the page once the cow that `send` sends in has gone in, for a learner of its own.
 fn page_after(browser: Str, send: fn(BrowserTab)) -> List<Text> {
-  tab = open_tab("/", browser: browser)
-  tab.set_frame_rate(10)
+  tab = open_page(browser: browser)
   send(tab)
   expect becomes_true(12s, () => tab.count(css(".gone-in")) == 1)
   page = [tab.screen()] + everything_in(tab, "main")

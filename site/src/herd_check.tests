@@ -1,10 +1,10 @@
-import json
-import test_tabs { BrowserTab, css, open_tab, wait }
+import test_tabs { BrowserTab, css, wait }
 import ./chance { Chance, LoadedDice }
-import ./chosen_cows { describe, open_slow_page }
+import ./chosen_cows { describe }
+import ./helpers/browser { open_page, save, saved }
 import ./helpers/examples { example_calls, herd_of }
+import ./helpers/onlooker { diagnose, onlooker_rate }
 import ./keys { keys_for }
-import ./onlooker { diagnose, open_page }
 import ./rules/check { Check }
 import ./rules/legs { Answer }
 import ./rules/progress { Progress }
@@ -12,18 +12,6 @@ import ./rules/signs { Condition, Signs }
 import ./rules/skill { Skill, Skills }
 
 with test_tabs, Chance = LoadedDice {}
-
-pub fn open_check() -> BrowserTab {
-  tab = open_slow_page()
-  tab.click("Herd check")
-  tab
-}
-
-pub fn begin_check() -> BrowserTab {
-  tab = open_check()
-  tab.click("Start a check")
-  tab
-}
 
 // Sends in and calls the next few cows, by their keys.
 pub fn call_cows(tab: BrowserTab, calls: [Answer]) {
@@ -34,18 +22,13 @@ pub fn call_cows(tab: BrowserTab, calls: [Answer]) {
   }
 }
 
-pub fn saved(tab: BrowserTab) -> Progress {
-  json.decode<Progress>(tab.stored(:local, "progress") else "\{}")
-}
-
 fn saved_calls(tab: BrowserTab) -> List<Answer> { saved(tab).check?.calls else [] }
 fn card(tab: BrowserTab) -> List<Text> { tab.texts(css(".lane-card :is(h2, p)")) }
 fn walked(tab: BrowserTab) -> Text { tab.attribute(css("progress"), "value") else "" }
 
 test "each cow is drawn as she was dealt, so an onlooker finds every sore leg" {
   set_time_limit(3m)
-  tab = open_page()
-  tab.click("Herd check")
+  tab = open_page(at: "Herd check", frame_rate: onlooker_rate)
   tab.click("Start a check")
   for index, cow in Chance.herd {
     expect tab.is_visible("Cow {index + 1} of 20")
@@ -63,7 +46,8 @@ test "each cow is drawn as she was dealt, so an onlooker finds every sore leg" {
 }
 
 test "no call is taken before she's in sight, and the keyboard goes on to the next cow" {
-  tab = begin_check()
+  tab = open_page(at: "Herd check")
+  tab.click("Start a check")
   expect card(tab) == ["Cow 1 is waiting", "She passes only once."] and tab.is_disabled("Sound")
   for key in ["x", "enter", "x"] { tab.press(key) }
   expect tab.is_disabled("Sound") and saved_calls(tab) == []
@@ -75,7 +59,7 @@ test "no call is taken before she's in sight, and the keyboard goes on to the ne
 }
 
 test "she passes once, with no pause, while the drill's cow waits on her first look" {
-  tab = open_slow_page()
+  tab = open_page()
   tab.press("n")
   wait(5600ms)
   halfway = walked(tab)
@@ -102,7 +86,8 @@ test "she passes once, with no pause, while the drill's cow waits on her first l
 }
 
 test "another screen holds her, and its keys don't reach her" {
-  tab = begin_check()
+  tab = open_page(at: "Herd check")
+  tab.click("Start a check")
   tab.press("n")
   wait(3s)
   so_far = walked(tab)
@@ -121,9 +106,7 @@ test "another screen holds her, and its keys don't reach her" {
 // All that shows as cow 1 waits, passes, has gone in and has been called.
 fn first_cow_shown(condition: Condition, called: Answer, browser: Str) -> List<Text> {
   Chance.herd = herd_of(_ => condition)
-  tab = open_tab("/", browser: browser)
-  tab.set_frame_rate(10)
-  tab.click("Herd check")
+  tab = open_page(at: "Herd check", browser: browser)
   var shown = List<Text>()
   for (key, time) in [("n", 0s), ("n", 5s), ("p", 7s), (keys_for(:call(called)), 0s)] {
     tab.press(key)
@@ -152,13 +135,14 @@ test "only her walk tells a lame cow from a sound one, and nothing tells if the 
 
 test "after a reload she has gone in, and a late call from another tab is dropped" {
   set_time_limit(2m)
-  first = begin_check()
+  first = open_page(at: "Herd check")
+  first.click("Start a check")
   call_cows(first, example_calls()[..6])
   first.press("n")
   wait(500ms)
   first.reload()
   first.click("Herd check")
-  second = open_check()
+  second = open_page(at: "Herd check")
   for tab in [first, second] {
     tab.press("n")
     expect tab.is_visible("Cow 7 of 20") and card(tab)[0] == "Cow 7 has gone in"
@@ -175,8 +159,9 @@ test "after a reload she has gone in, and a late call from another tab is droppe
 }
 
 test "a cow who's passing in one tab has gone in in another, and leaves both when she's called" {
-  first = begin_check()
-  second = open_check()
+  first = open_page(at: "Herd check")
+  first.click("Start a check")
+  second = open_page(at: "Herd check")
   first.press("n")
   second.press("n")
   expect first.count(css(".cow")) == 1 and second.count(css(".cow")) == 0
@@ -185,17 +170,18 @@ test "a cow who's passing in one tab has gone in in another, and leaves both whe
   expect card(first)[0] == "Cow 2 has gone in"
 }
 
-// Another tab makes this change, and this one misses the news, as a frozen tab would.
+// Another tab makes this change, and this one misses the news.
 fn change_unheard(tab: BrowserTab, change: fn(edit Progress)) {
   var progress = saved(tab)
   change(edit progress)
-  tab.store(:local, "progress", json.encode(progress), is_heard: false)
+  save(tab, progress, is_heard: false)
 }
 
 fn turn_of(progress: Progress) -> Turn { progress.turn() else panic("no check is under way") }
 
 test "a tab that has fallen behind can't call the next cow, or show one a second time" {
-  tab = begin_check()
+  tab = open_page(at: "Herd check")
+  tab.click("Start a check")
   tab.press("n")
   wait(2s)
   change_unheard(tab, progress => {
@@ -215,7 +201,7 @@ test "a tab that has fallen behind can't call the next cow, or show one a second
 
 test "giving up asks first, records and reveals nothing, and the next check is of a new herd" {
   set_time_limit(2m)
-  tab = open_check()
+  tab = open_page(at: "Herd check")
   (screen, record) = (tab.screen(), saved(tab))
   tab.click("Start a check")
   call_cows(tab, example_calls()[..12])
@@ -232,7 +218,8 @@ test "giving up asks first, records and reveals nothing, and the next check is o
 }
 
 test "being asked about giving up doesn't pause her, and keys don't call her meanwhile" {
-  tab = begin_check()
+  tab = open_page(at: "Herd check")
+  tab.click("Start a check")
   tab.press("n")
   tab.click("Give up")
   wait(12s)
@@ -242,8 +229,9 @@ test "being asked about giving up doesn't pause her, and keys don't call her mea
 }
 
 test "a yes to giving up doesn't end a check that another tab has begun since" {
-  first = begin_check()
-  second = open_check()
+  first = open_page(at: "Herd check")
+  first.click("Start a check")
+  second = open_page(at: "Herd check")
   first.click("Give up")
   for button in ["Give up", "Give it up", "Start a check"] { second.click(button) }
   first.click("Give it up")
@@ -251,15 +239,16 @@ test "a yes to giving up doesn't end a check that another tab has begun since" {
 }
 
 test "a learner whose signs have faded is dealt the same herd as a newcomer" {
-  tab = open_check()
+  tab = open_page(at: "Herd check")
   skills = Skills { head_nod: Skill { level: 1, hits: 2 }, arched_back: Skill { level: 3 } }
-  tab.store(:local, "progress", json.encode(Progress { skills: each(Skills {}, skills) }))
+  save(tab, Progress { skills: each(Skills {}, skills) })
   tab.click("Start a check")
   expect saved(tab).check is some(check) and check == Check(check.id, Chance.herd)
 }
 
 test "a check goes on while storage is full, and is saved with the next call that can be" {
-  tab = begin_check()
+  tab = open_page(at: "Herd check")
+  tab.click("Start a check")
   tab.set_storage_full(true)
   call_cows(tab, example_calls()[..3])
   expect tab.is_visible("Cow 4 of 20") and saved_calls(tab) == []

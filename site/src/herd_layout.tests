@@ -1,22 +1,15 @@
 // Tests in Chromium that a check and its report suit each window that the drill does.
-import json
 import test_tabs { BoundingBox, BrowserTab, css, wait }
 import ./chance { Chance, LoadedDice }
+import ./helpers/browser { open_page }
 import ./helpers/examples { advance_check, example_calls, first_check_after, start_next_check }
-import ./layout { expect_in_view, expect_three_strides_in_full_view, open_window, windows }
+import ./layout { expect_in_view, expect_three_strides_in_full_view, windows }
 import ./rules/legs { Answer }
 import ./rules/progress { Progress }
 
 with test_tabs, Chance = LoadedDice {}
 
-// Opens the example check, with this many cows called.
-fn open_check_at(called: Int, width: Int, height: Int) -> BrowserTab {
-  progress = first_check_after(example_calls()[..called])
-  tab = open_window(width, height)
-  tab.store(:local, "progress", json.encode(progress))
-  tab.click("Herd check")
-  tab
-}
+fn example_after(called: Int) -> Progress { first_check_after(example_calls()[..called]) }
 
 fn is_in_window(tab: BrowserTab, target: Str, width: Int, height: Int) -> Bool {
   tab.bounding_boxes(target).all(box => {
@@ -29,7 +22,7 @@ fn is_in_window(tab: BrowserTab, target: Str, width: Int, height: Int) -> Bool {
 
 test "on a small phone, every screen can be reached, and the largest cow is seen with her answers" {
   set_time_limit(1m)
-  tab = open_check_at(0, 360, 660)
+  tab = open_page(at: "Herd check", record: example_after(0), window: (360, 660))
   expect tab.count(css("[role=tab]")) == 4 and is_in_window(tab, css("[role=tab]"), 360, 660)
   tab.click("Send her in")
   expect_three_strides_in_full_view(tab)
@@ -39,7 +32,7 @@ test "on a small phone, every screen can be reached, and the largest cow is seen
 test "in any window, a double click on an answer sends in no cow and loses no report" {
   set_time_limit(2m)
   (width, height) = each(windows)
-  tab = open_check_at(18, width, height)
+  tab = open_page(at: "Herd check", record: example_after(18), window: (width, height))
   expect is_in_window(tab, css("[role=tab]"), width, height)
   tab.click("Send her in")
   wait(2s)
@@ -54,7 +47,7 @@ test "in any window, a double click on an answer sends in no cow and loses no re
 test "in any window, the report opens at its top, fits its width, and brings a chosen cow into view" {
   set_time_limit(2m)
   (width, height) = each(windows)
-  tab = open_check_at(19, width, height)
+  tab = open_page(at: "Herd check", record: example_after(19), window: (width, height))
   tab.press("n")
   wait(2s)
   tab.hover("Give up")
@@ -70,7 +63,7 @@ test "in any window, the report opens at its top, fits its width, and brings a c
 
 test "the report outlasts a double click on an answer that lies where its own button will" {
   set_time_limit(1m)
-  tab = open_check_at(19, 860, 1300)
+  tab = open_page(at: "Herd check", record: example_after(19), window: (860, 1300))
   tab.press("n")
   wait(2s)
   answer = tab.bounding_box("Sound")
@@ -92,9 +85,7 @@ test "the longest trim list and the longest list of checks are whole, even in a 
     )
   }
 
-  tab = open_window(width, height)
-  tab.store(:local, "progress", json.encode(progress))
-  tab.click("Herd check")
+  tab = open_page(at: "Herd check", record: progress, window: (width, height))
   expect tab.texts(css(".trim-list td button")) == List.filled_by(20, index => "Cow {index + 1}")
   expect not tab.overflows_horizontally(css("html, .trim-list td"))
   tab.click("Your record")

@@ -1,9 +1,8 @@
 // A report is lost only when he has said yes to losing it.
-import json
-import test_tabs { BrowserTab, css, open_blank_tab, wait }
+import test_tabs { BrowserTab, css, wait }
 import ./chance { Chance, LoadedDice }
+import ./helpers/browser { open_page, save, saved }
 import ./helpers/examples { first_check_after, herd_of }
-import ./herd_check { open_check, saved }
 import ./report { call_at_once }
 import ./rules/legs { Answer }
 import ./rules/progress { Progress }
@@ -18,23 +17,12 @@ fn record_after(called: Int) -> Progress {
   first_check_after(herd[..called].map(cow => cow.condition.answer()), herd: herd)
 }
 
-fn open_report() -> BrowserTab {
-  tab = open_check()
-  tab.store(:local, "progress", json.encode(record_after(20)))
-  tab
-}
-
 fn caught(tab: BrowserTab) -> List<Text> { tab.texts(css(".figures > :first-child dt + dd")) }
 fn is_asking(tab: BrowserTab) -> Bool { tab.count(css("dialog[open]")) == 1 }
 
 test "on a tablet, a second tap where the last answer was doesn't lose the report" {
   set_time_limit(3m)
-  tab = open_blank_tab()
-  tab.add_touch_screen()
-  tab.resize(768, 1024)
-  tab.visit("/")
-  tab.set_frame_rate(10)
-  tab.store(:local, "progress", json.encode(record_after(19)))
+  tab = open_page(record: record_after(19), window: (768, 1024), has_touch: true)
   for button in ["Herd check", "Send her in"] { tab.tap(button) }
   wait(2s)
   (sound, across) = (tab.bounding_box("Sound"), each(0.02, 0.5, 0.8, 0.9, 0.98))
@@ -50,7 +38,7 @@ test "on a tablet, a second tap where the last answer was doesn't lose the repor
 
 test "starting another check asks first, and only a yes loses the report" {
   set_time_limit(2m)
-  tab = open_report()
+  tab = open_page(at: "Herd check", record: record_after(20))
   tab.click("See cow 2")
   tab.click("Start another check")
   expect is_asking(tab) and tab.has_text(css("dialog"), "report will be lost")
@@ -67,7 +55,7 @@ test "starting another check asks first, and only a yes loses the report" {
 }
 
 test "with no report to lose, starting a check asks nothing" {
-  tab = open_check()
+  tab = open_page(at: "Herd check")
   if each(false, true) { tab.press("n") } else { tab.click("Start a check") }
   expect tab.is_visible("Cow 1 is waiting") and not is_asking(tab)
 }
@@ -76,7 +64,8 @@ test "a yes changes nothing if another tab has since begun, finished or given up
   set_time_limit(2m)
   (called, gives_up, shown) =
     each((2, false, "Cow 3 is waiting"), (20, false, "0 of 5"), (2, true, "Start a check"))
-  (first, second) = (open_report(), open_check())
+  (first, second) =
+    (open_page(at: "Herd check", record: record_after(20)), open_page(at: "Herd check"))
   first.click("Start another check")
   expect is_asking(first)
   for button in ["Start another check", "Start another"] { second.click(button) }
@@ -92,8 +81,8 @@ test "a yes changes nothing if another tab has since begun, finished or given up
 
 test "a tab that hasn't heard of a report doesn't start a check over it" {
   set_time_limit(1m)
-  tab = open_check()
-  tab.store(:local, "progress", json.encode(record_after(20)), is_heard: false)
+  tab = open_page(at: "Herd check")
+  save(tab, record_after(20), is_heard: false)
   if each(false, true) { tab.press("n") } else { tab.click("Start a check") }
   expect caught(tab) == ["3 of 3"] and saved(tab) == record_after(20)
 }

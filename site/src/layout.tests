@@ -1,9 +1,10 @@
 // Tests in Chromium of where things really are on the screen, which a style sheet could change.
-import test_tabs { BoundingBox, BrowserTab, css, open_blank_tab, open_tab, wait }
+import test_tabs { BoundingBox, BrowserTab, css, wait }
 import ./chance { Chance, LoadedDice, dice_for }
+import ./helpers/browser { open_page }
+import ./helpers/sight { Spot, survey }
 import ./rules/legs { Heading }
 import ./rules/look { Look }
-import ./sight { Spot, survey }
 
 with test_tabs, Chance = LoadedDice {}
 
@@ -45,11 +46,7 @@ test "each button of the pad is by its own leg of the cow who's seen from above"
     (932, 430, "ar"),
     (960, 300, "en"),
   )
-  tab = open_blank_tab()
-  tab.set_language(language)
-  tab.resize(width, height)
-  tab.visit("/")
-  tab.set_frame_rate(10)
+  tab = open_page(window: (width, height), language: language)
   tab.click("Send in the first cow")
   wait(2s)
   expect_buttons_by_their_legs(tab)
@@ -61,8 +58,7 @@ test "each button of the pad is by its own leg of the cow who's seen from above"
 
 test "the map of mix-ups has her feet where the pad has them" {
   set_time_limit(1m)
-  tab = open_tab("/")
-  tab.set_frame_rate(10)
+  tab = open_page()
   tab.click("Send in the first cow")
   wait(2s)
   tab.click("Sound")
@@ -108,8 +104,7 @@ test "she's painted as she's drawn, in the drill and in its replay" {
   set_time_limit(3m)
   heading = each(Heading.all)
   Chance.dice = dice_for(:sore(:left_hind), heading: heading)
-  tab = open_tab("/")
-  tab.set_frame_rate(10)
+  tab = open_page()
   tab.click("Send in the first cow")
   wait(3s)
   expect_painted_as_drawn(tab)
@@ -121,9 +116,7 @@ test "a cow of any size is in full view for three strides, even on a phone" {
   set_time_limit(2m)
   look = Look { name: "Meg", coat: :jersey, size: each(88, 110) }
   Chance.dice = dice_for(:sore(:left_front), heading: each(Heading.all), look: look)
-  tab = open_tab("/")
-  tab.set_frame_rate(10)
-  tab.resize(360, 660)
+  tab = open_page(window: (360, 660))
   tab.click("Send in the first cow")
   expect_three_strides_in_full_view(tab)
 }
@@ -149,13 +142,6 @@ pub const windows: List<(Int, Int)> = [
   (375, 553), (360, 660), (640, 840), (840, 840),
 ]
 
-pub fn open_window(width: Int, height: Int) -> BrowserTab {
-  tab = open_tab("/")
-  tab.set_frame_rate(10)
-  tab.resize(width, height)
-  tab
-}
-
 // A browser scrolls by whole pixels, so this allows for the part of one that's left over.
 pub fn expect_in_view(tab: BrowserTab, target: Str, height: Int) {
   whole = tab.bounding_box(target)
@@ -167,7 +153,7 @@ pub fn expect_in_view(tab: BrowserTab, target: Str, height: Int) {
 test "in any window, a call leaves its verdict in view, however it's made" {
   set_time_limit(2m)
   (width, height) = each(windows)
-  tab = open_window(width, height)
+  tab = open_page(window: (width, height))
   for way in ["key", "Left front", "Sound"] {
     tab.press("n")
     wait(2s)
@@ -179,7 +165,7 @@ test "in any window, a call leaves its verdict in view, however it's made" {
 test "in any window, the lane doesn't hide a control that the keyboard has reached" {
   set_time_limit(2m)
   (width, height) = each(windows)
-  tab = open_window(width, height)
+  tab = open_page(window: (width, height))
   tab.click("Study pen")
   tab.focus("Arched back")
   for _ in 0..8 {
@@ -194,14 +180,14 @@ test "in any window, the notice of practice is in view, hides none of her and mo
   set_time_limit(2m)
   (width, height) = each(windows)
   Chance.dice = dice_for(:sore(:left_front), look: Look { name: "Meg", coat: :jersey, size: 110 })
-  tab = open_window(width, height)
+  tab = open_page(window: (width, height))
   tab.press("n")
   wait(4s)
-  answers = tab.bounding_boxes(css(".pad button"))
+  buttons = tab.bounding_boxes(css(".pad button"))
   tab.press("p")
   notice = tab.bounding_box(css(".practice"))
   expect 0.0 <= notice.y and notice.y + notice.height <= F64(height)
   expect not tab.bounding_boxes(css(".cow :is(.hoof, .limb, .prints)"))
     .any(it => it.overlaps(notice))
-  expect tab.bounding_boxes(css(".pad button")) == answers
+  expect tab.bounding_boxes(css(".pad button")) == buttons
 }

@@ -1,10 +1,9 @@
 // What becomes of a sign once it's mastered: in the lane, in the explanation and on Your record.
-import json
 import test_tabs { BrowserTab, css, wait }
 import ./chance { Chance, LoadedDice, dice_for }
-import ./chosen_cows { expect_to_show, open_slow_page, send_in }
-import ./herd_check { saved }
-import ./onlooker { open_page, watch_a_stride }
+import ./chosen_cows { expect_to_show, send_in }
+import ./helpers/browser { open_page, save, save_text, saved }
+import ./helpers/onlooker { onlooker_rate, watch_a_stride }
 import ./rules/check { Check }
 import ./rules/deal { Dice }
 import ./rules/legs { Answer, Leg }
@@ -63,8 +62,8 @@ const old_record = `{"skills":{`
 
 test "a mastered nod that he leans on is left out, even from a record that was saved before" {
   set_time_limit(2m)
-  tab = open_page()
-  tab.store(:local, "progress", old_record)
+  tab = open_page(frame_rate: onlooker_rate)
+  save_text(tab, old_record)
   expect_next_to_show(tab, without_a_nod)
   expect findings(tab) == ["Short step, obvious", "Brief stance, obvious", "Arched back, obvious"]
   expect tab.is_visible("Head steady")
@@ -76,7 +75,7 @@ test "a mastered nod that he leans on is left out, even from a record that was s
 
 test "a faint nod stays after a pass on a second look, and goes after one on a first" {
   set_time_limit(2m)
-  tab = open_page()
+  tab = open_page(frame_rate: onlooker_rate)
   send_in(tab, dice_for(left_hind), skills: with_nod(nearly_mastered))
   expect_to_show(watch_a_stride(tab), with_a_faint_nod)
   tab.click("Left hind")
@@ -92,7 +91,7 @@ test "a faint nod stays after a pass on a second look, and goes after one on a f
 
 test "a mastered nod is tested in its turn, and a miss brings it back" {
   set_time_limit(2m)
-  tab = open_page()
+  tab = open_page(frame_rate: onlooker_rate)
   dice = Dice { ..dice_for(left_hind, is_test: true), follows_run: each(false, true) }
   send_in(tab, dice, skills: with_nod(mastered))
   expect cards_saying(tab, "left out") == [:head_nod]
@@ -113,7 +112,7 @@ test "two signs are left out beside one that's leaned on, and a false alarm brin
   }
 
   shown = Signs { brief_stance: 5, head_nod: 2 }
-  tab = open_page()
+  tab = open_page(frame_rate: onlooker_rate)
   send_in(tab, dice_for(left_hind), skills: skills)
   expect_to_show(watch_a_stride(tab), shown)
   tab.click("Left hind")
@@ -132,7 +131,7 @@ test "two signs are left out beside one that's leaned on, and a false alarm brin
 
 test "a cow in the lane goes on nodding when he masters the nod in another tab" {
   set_time_limit(2m)
-  (first, second) = (open_page(), open_slow_page())
+  (first, second) = (open_page(frame_rate: onlooker_rate), open_page())
   send_in(first, dice_for(left_hind), skills: with_nod(nearly_mastered))
   send_next(second, dice_for(left_hind, is_test: true))
   wait(2s)
@@ -146,7 +145,7 @@ test "a cow in the lane goes on nodding when he masters the nod in another tab" 
 
 test "a cow in the lane still has no nod when he misses one in another tab, and says why" {
   set_time_limit(2m)
-  (first, second) = (open_page(), open_slow_page())
+  (first, second) = (open_page(frame_rate: onlooker_rate), open_page())
   send_in(first, dice_for(left_hind), skills: with_nod(mastered))
   send_next(second, dice_for(left_hind, is_test: true))
   wait(2s)
@@ -165,7 +164,7 @@ const all_mastered = Skills {
 
 test "when every sign is mastered, a mixed cow still shows which leg is sore" {
   set_time_limit(1m)
-  (tab, leg) = (open_page(), each(Leg.all))
+  (tab, leg) = (open_page(frame_rate: onlooker_rate), each(Leg.all))
   send_in(tab, dice_for(:sore(leg)), skills: all_mastered)
   seen = watch_a_stride(tab)
   expect seen.answer == leg.label
@@ -174,7 +173,7 @@ test "when every sign is mastered, a mixed cow still shows which leg is sore" {
 
 test "the mastered sign that she keeps is said to be kept, and not left out" {
   set_time_limit(1m)
-  tab = open_slow_page()
+  tab = open_page()
   send_in(tab, dice_for(left_hind), skills: all_mastered)
   wait(2s)
   tab.click("Left hind")
@@ -186,10 +185,8 @@ test "the mastered sign that she keeps is said to be kept, and not left out" {
 
 test "a mastered nod is still in a herd, as it is for a newcomer, and in the study pen" {
   set_time_limit(2m)
-  tab = open_page()
-  tab.store(:local, "progress", json.encode(Progress {
-    skills: each(Skills {}, with_nod(mastered)),
-  }))
+  tab = open_page(frame_rate: onlooker_rate)
+  save(tab, Progress { skills: each(Skills {}, with_nod(mastered)) })
 
   for button in ["Herd check", "Start a check"] { tab.click(button) }
   expect saved(tab).check is some(check) and check == Check(check.id, Chance.herd)

@@ -1,21 +1,14 @@
 // Tests in Chromium of windows from 640 to 960 wide, such as a small tablet's or half a laptop's.
-import test_tabs { BrowserTab, css, open_blank_tab, wait }
+import test_tabs { BrowserTab, css, wait }
 import ./chance { Chance, LoadedDice, dice_for }
+import ./helpers/browser { open_page }
 import ./layout { zoom }
 import ./rules/look { Look }
 
 with test_tabs, Chance = LoadedDice {}
 
 // She has the longest name and breed, and calling her left hind gets the longest verdict.
-fn open_drill(has_touch: Bool) -> BrowserTab {
-  look = Look { name: "Buttercup", coat: :belted, size: 110 }
-  Chance.dice = dice_for(:sore(:right_front), look: look)
-  tab = open_blank_tab()
-  if has_touch { tab.add_touch_screen() }
-  tab.visit("/")
-  tab.set_frame_rate(10)
-  tab
-}
+const largest = Look { name: "Buttercup", coat: :belted, size: 110 }
 
 // Each of these selects the lane, and what has to be seen with it.
 const while_she_walks = (".lane, .pad button, .play", 7)
@@ -53,7 +46,8 @@ test "in a middling window, he can watch her, call her and see the verdict witho
     (768, 1024),
     (1280, 800),
   )
-  tab = open_drill(each(false, true))
+  Chance.dice = dice_for(:sore(:right_front), look: largest)
+  tab = open_page(has_touch: each(false, true))
   tab.resize(width, height)
   tab.click("Send in the first cow")
   wait(1300ms)
@@ -84,7 +78,8 @@ test "any window from 640 to 960 wide has room for it all, and she's as large as
     ("nx", 1300ms, after_a_call),
     ("nn", 1300ms, in_a_check),
   )
-  tab = open_drill(each(false, true))
+  Chance.dice = dice_for(:sore(:right_front), look: largest)
+  tab = open_page(has_touch: each(false, true))
 
   // Nothing scrolls in so tall a window, so the page's header is in view in all the rest.
   tab.resize(360, 3000)
@@ -104,7 +99,8 @@ test "any window from 640 to 960 wide has room for it all, and she's as large as
 
 test "in any window from 640 to 960 wide, neither a call nor the next cow scrolls her away" {
   set_time_limit(10m)
-  tab = open_drill(each(false, true))
+  Chance.dice = dice_for(:sore(:right_front), look: largest)
+  tab = open_page(has_touch: each(false, true))
   for (width, height) in windows_every(140) {
     tab.resize(width, height)
     tab.press("n")

@@ -1,11 +1,10 @@
-import json
-import test_tabs { BrowserTab, css, open_blank_tab }
+import test_tabs { BrowserTab, css }
 import ./chance { Chance, LoadedDice }
+import ./helpers/browser { open_page, save, saved }
 import ./helpers/examples {
   advance_check, example_calls, first_check_after, herd_of, noon, past_warm_up, start_next_check,
 }
-import ./herd_check { begin_check, open_check, saved }
-import ./report { call_at_once, open_report }
+import ./report { call_at_once, play_a_check }
 import ./rules/legs { Answer }
 import ./rules/progress { Progress }
 import ./rules/skill { Skill, Skills }
@@ -23,7 +22,8 @@ fn listed(tab: BrowserTab) -> List<List<Text>> {
 
 test "a finished check joins his totals, mix-ups and recent calls, and is listed" {
   set_time_limit(2m)
-  tab = open_report(example_calls())
+  tab = open_page(at: "Herd check")
+  play_a_check(tab, example_calls())
   for _ in 0..2 {
     tab.click("Your record")
     expect totals(tab) == ["20", "15", "15"]
@@ -48,8 +48,8 @@ test "Your record is as it was until the twentieth call, and his signs are even 
     head_nod: Skill { level: 1, hits: 2, tests: 14, recent: [:named, :named] },
   }
 
-  tab = open_check()
-  tab.store(:local, "progress", json.encode(past_warm_up(skills)))
+  tab = open_page(at: "Herd check")
+  save(tab, past_warm_up(skills))
   tab.click("Your record")
   before = tab.screen()
   for button in ["Herd check", "Start a check"] { tab.click(button) }
@@ -64,11 +64,8 @@ test "Your record is as it was until the twentieth call, and his signs are even 
 test "the last ten checks are listed, newest first, and only they count toward each strength" {
   set_time_limit(2m)
   var progress = first_check_after(List.filled(20, Answer.sound), herd: herd_of(_ => :sound))
-  tab = open_blank_tab()
-  tab.set_time_zone("Pacific/Auckland")
-  tab.visit("/")
-  tab.click("Your record")
-  tab.store(:local, "progress", json.encode(progress))
+  tab = open_page(at: "Your record", time_zone: "Pacific/Auckland")
+  save(tab, progress)
 
   // Noon in Greenwich is the next day in Auckland.
   expect listed(tab)
@@ -81,7 +78,7 @@ test "the last ten checks are listed, newest first, and only they count toward e
     advance_check(edit progress, example_calls(), now: noon + 24h * day)
   }
 
-  tab.store(:local, "progress", json.encode(progress))
+  save(tab, progress)
   expect totals(tab)[0] == "220" and listed(tab).size == 10
   for index, check in listed(tab) {
     expect check == ["Jan {26 - index}, 2027, 1:00 AM", "4 of 5", "2 of 4", "2 of 15"]
@@ -103,7 +100,8 @@ fn expect_to_start_over(tab: BrowserTab) {
 
 test "starting over erases the list, the report and a check that's under way" {
   set_time_limit(2m)
-  tab = open_report(example_calls())
+  tab = open_page(at: "Herd check")
+  play_a_check(tab, example_calls())
   if each(false, true) {
     for button in ["Start another check", "Start another"] { tab.click(button) }
     call_at_once(tab, example_calls()[..4])
@@ -114,7 +112,8 @@ test "starting over erases the list, the report and a check that's under way" {
 }
 
 test "a newcomer whose first check is under way can start over too" {
-  tab = begin_check()
+  tab = open_page(at: "Herd check")
+  tab.click("Start a check")
   call_at_once(tab, [:sound])
   expect_to_start_over(tab)
 }

@@ -1,5 +1,6 @@
 import json
-import test_tabs { BrowserTab, css, open_tab, role, wait }
+import test_tabs { BrowserTab, css, role, wait }
+import ./helpers/browser { open_page, save_text }
 import ./rules/legs { Answer }
 import ./rules/progress { Call }
 import ./rules/skill { Skill }
@@ -32,23 +33,16 @@ fn example() -> Progress {
   progress
 }
 
-fn open_record(progress: Progress) -> BrowserTab {
-  tab = open_tab("/")
-  tab.store(:local, "progress", json.encode(progress))
-  tab.click("Your record")
-  tab
-}
-
 fn totals(tab: BrowserTab) -> List<Text> { tab.texts(css(".totals dd")) }
 
 test "an empty record leads back to the drill" {
-  tab = open_record(Progress {})
+  tab = open_page(at: "Your record", record: Progress {})
   tab.click("Go to the drill")
   expect tab.is_visible("Send in the first cow")
 }
 
 test "the totals and each sign's standing are shown" {
-  tab = open_record(example())
+  tab = open_page(at: "Your record", record: example())
   expect totals(tab) == ["59", "31", "25"]
   expect tab.is_visible("1 correct of your last 3 cows")
   expect tab.count(css(".recent li")) == 3 and tab.count(css(".recent .correct:nth-child(2)")) == 1
@@ -68,7 +62,7 @@ test "the totals and each sign's standing are shown" {
 }
 
 test "side and front-to-back confusions are counted, mapped and tabled" {
-  tab = open_record(example())
+  tab = open_page(at: "Your record", record: example())
   expect tab.texts(css(".kinds dt"))[..2] == ["Wrong side", "Wrong end"]
   expect tab.texts(css(".kinds dd")) == ["10", "4", "3", "5", "6"]
   lines = ["fronts", "hinds", "lefts", "rights", "falling", "rising"]
@@ -89,7 +83,7 @@ test "side and front-to-back confusions are counted, mapped and tabled" {
 }
 
 test "starting over asks first, and then erases the record and sends away the cow in the lane" {
-  tab = open_record(example())
+  tab = open_page(at: "Your record", record: example())
   tab.click("Drill")
   tab.click("Send in the next cow")
   tab.click("Your record")
@@ -103,9 +97,7 @@ test "starting over asks first, and then erases the record and sends away the co
 }
 
 test "a damaged record doesn't stop the drill" {
-  tab = open_tab("/")
-  tab.store(:local, "progress", `{"skills":{"head_nod":{"level":0}}}`)
-  tab.reload()
+  tab = open_page(saved_text: `{"skills":{"head_nod":{"level":0}}}`)
   tab.click("Send in the first cow")
   wait(2s)
   tab.click("Sound")
@@ -116,7 +108,7 @@ test "a damaged record doesn't stop the drill" {
 test "the keyboard can find out what each recent mistake was" {
   var progress = example()
   progress.recent.push(call(:sound, :sore(:left_hind)))
-  tab = open_record(progress)
+  tab = open_page(at: "Your record", record: progress)
   var tips = List<Text>()
   for _ in 0..6 {
     tab.press("tab")
@@ -128,9 +120,7 @@ test "the keyboard can find out what each recent mistake was" {
 }
 
 test "a damaged record is owned up to" {
-  tab = open_tab("/")
-  tab.store(:local, "progress", `{"skills":{"head_nod":{"level":0}}}`)
-  tab.reload()
+  tab = open_page(saved_text: `{"skills":{"head_nod":{"level":0}}}`)
   expect tab.has_text(css("main"), "couldn't be read")
   tab.click("Your record")
   expect tab.has_text(css("main"), "couldn't be read")
@@ -146,14 +136,6 @@ fn expect_notices(tab: BrowserTab, expected: [Text]) {
     tab.click(place)
     expect tab.texts(css(".unread")) == expected
   }
-}
-
-fn open_saved(text: Str?) -> BrowserTab {
-  tab = open_tab("/")
-  tab.store(:local, "progress", text)
-  tab.reload()
-  tab.set_frame_rate(10)
-  tab
 }
 
 fn call_a_cow(tab: BrowserTab) {
@@ -181,7 +163,7 @@ fn damaged_records() -> List<Text> {
 test "however a record is damaged, each screen says so until a call is saved, and its text is kept" {
   set_time_limit(2m)
   damaged = each(damaged_records())
-  tab = open_saved(damaged)
+  tab = open_page(saved_text: damaged)
   expect_notices(tab, notice)
   tab.reload()
   expect_notices(tab, notice)
@@ -205,12 +187,11 @@ test "however a record is damaged, each screen says so until a call is saved, an
 }
 
 test "a newcomer, and anyone whose record can be read, sees no notice" {
-  saved = each(none, some(json.encode(Progress {})), some(json.encode(example())))
-  expect_notices(open_saved(saved), [])
+  expect_notices(open_page(record: each(none, some(Progress {}), some(example()))), [])
 }
 
 test "the notice stays if his call can't be saved, and goes with the first that can" {
-  tab = open_saved("<html>")
+  tab = open_page(saved_text: "<html>")
   tab.set_storage_full(true)
   call_a_cow(tab)
   expect_notices(tab, notice)
@@ -221,8 +202,8 @@ test "the notice stays if his call can't be saved, and goes with the first that 
 }
 
 test "the notice comes and goes in every tab" {
-  (first, second) = (open_saved(json.encode(example())), open_tab("/"))
-  first.store(:local, "progress", "<html>")
+  (first, second) = (open_page(record: example()), open_page())
+  save_text(first, "<html>")
   for tab in [first, second] { expect_notices(tab, notice) }
   call_a_cow(first)
   for tab in [first, second] { expect_notices(tab, []) }
@@ -230,7 +211,7 @@ test "the notice comes and goes in every tab" {
 
 test "starting a check doesn't end the notice, and its first call does" {
   set_time_limit(1m)
-  tab = open_saved("<html>")
+  tab = open_page(saved_text: "<html>")
   for button in ["Herd check", "Start a check", "Send her in"] { tab.click(button) }
   expect_notices(tab, notice)
   tab.reload()

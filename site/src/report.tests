@@ -1,18 +1,19 @@
 import test_tabs { BrowserTab, css }
 import ./chance { Chance, LoadedDice, dice_for }
 import ./chosen_cows { cross, tick }
+import ./helpers/browser { open_page, saved }
 import ./helpers/examples { example_calls, example_herd, herd_of }
-import ./herd_check { begin_check, call_cows, open_check, saved }
-import ./onlooker { diagnose }
+import ./helpers/onlooker { diagnose, onlooker_rate }
+import ./helpers/sight { read }
+import ./herd_check { call_cows }
 import ./rules/legs { Answer }
 import ./rules/signs { Signs }
-import ./sight { read }
 
 with test_tabs, Chance = LoadedDice {}
 
 // A cow who's sent in from another tab has gone in, so this one needn't wait to call her.
 pub fn call_at_once(tab: BrowserTab, calls: [Answer]) {
-  sender = open_check()
+  sender = open_page(at: "Herd check")
   for called in calls {
     sender.press("n")
     tab.click(called.label())
@@ -21,17 +22,17 @@ pub fn call_at_once(tab: BrowserTab, calls: [Answer]) {
   sender.close()
 }
 
-pub fn open_report(calls: [Answer]) -> BrowserTab {
-  tab = begin_check()
+pub fn play_a_check(tab: BrowserTab, calls: [Answer]) {
+  tab.click("Start a check")
   call_at_once(tab, calls)
-  tab
 }
 
 fn shown_figures(tab: BrowserTab) -> List<Text> { tab.texts(css(".figures dt + dd")) }
 
 test "the report has the figures, the trim list and the missed cows, even after a reload" {
   set_time_limit(2m)
-  tab = begin_check()
+  tab = open_page(at: "Herd check")
+  tab.click("Start a check")
   call_cows(tab, example_calls()[..19])
   expect tab.count(css(".report")) == 0
   call_cows(tab, example_calls()[19..])
@@ -68,7 +69,8 @@ test "the trim list has a tick for each correct call, and a cross and a verdict 
     if number is 3 | 7 | 8 { example_herd()[number - 1].condition } else { :sound }
   })
 
-  tab = open_report(example_calls()[..8] + List.filled(12, Answer.sound))
+  tab = open_page(at: "Herd check")
+  play_a_check(tab, example_calls()[..8] + List.filled(12, Answer.sound))
   tab.resize(360, 660)
   expect tab.texts(css(".figures > :nth-child(2) > *"))[..2] == ["Correct leg", "2 of 3"]
   expect tab.texts(css(".trim-list td button")) == ["Cow 3", "Cow 5", "Cow 7", "Cow 8"]
@@ -82,8 +84,9 @@ test "the trim list has a tick for each correct call, and a cross and a verdict 
 
 test "choosing a cow replays her with her sore leg marked, above her chart, with her findings" {
   set_time_limit(3m)
-  tab = open_report(example_calls())
-  tab.set_frame_rate(40)
+  tab = open_page(at: "Herd check")
+  play_a_check(tab, example_calls())
+  tab.set_frame_rate(onlooker_rate)
   expect tab.count(css(".chart")) == 0
   tab.click("Cow 14")
   expect diagnose(tab) == "Left hind"
@@ -117,7 +120,8 @@ test "a figure or a list with nothing in it says so in words" {
     ),
   )
   Chance.herd = herd_of(_ => condition)
-  tab = open_report(List.filled(20, Answer.sound))
+  tab = open_page(at: "Herd check")
+  play_a_check(tab, List.filled(20, Answer.sound))
   expect shown_figures(tab) == expected.map(text => Text(text))
     and not tab.screen().contains("0 of 0")
   expect tab.texts(css(".trim-list p"))
@@ -127,7 +131,8 @@ test "a figure or a list with nothing in it says so in words" {
 
 test "the report stays through keys and the drill, until he starts another check" {
   set_time_limit(2m)
-  tab = open_report(example_calls())
+  tab = open_page(at: "Herd check")
+  play_a_check(tab, example_calls())
   for key in ["n", "x", "enter", "space"] { tab.press(key) }
   tab.click("Drill")
   call_cows(tab, [:sound])
@@ -139,16 +144,18 @@ test "the report stays through keys and the drill, until he starts another check
 
 test "a yes to giving up doesn't lose a check that another tab has finished since" {
   set_time_limit(2m)
-  first = begin_check()
+  first = open_page(at: "Herd check")
+  first.click("Start a check")
   first.click("Give up")
-  call_at_once(open_check(), example_calls())
+  call_at_once(open_page(at: "Herd check"), example_calls())
   first.click("Give it up")
   expect shown_figures(first) == ["4 of 5", "2 of 4", "2 of 15"]
 }
 
 test "a check doesn't use up the drill's first three cows" {
   set_time_limit(2m)
-  tab = open_report(example_calls())
+  tab = open_page(at: "Herd check")
+  play_a_check(tab, example_calls())
   Chance.dice = dice_for(:sore(:left_hind), is_test: true)
   tab.click("Drill")
   expect tab.is_visible("Send in the first cow")

@@ -1,12 +1,12 @@
 // What counts as a second look, and what a call that follows one is worth.
-import json
 import test_tabs { BrowserTab, css, wait }
 import ./chance { Chance, LoadedDice, dice_for }
-import ./chosen_cows { open_slow_page, send_in }
+import ./chosen_cows { send_in }
+import ./helpers/browser { open_page, saved }
 import ./helpers/examples { due_for_a_test }
 import ./rules/deal
 import ./rules/legs { answers }
-import ./rules/progress { Progress }
+import ./rules/progress
 import ./rules/signs { Sign }
 import ./rules/skill { Skill, Skills }
 
@@ -17,16 +17,10 @@ const practice: List<Text> = ["Second look: this cow is now practice."]
 fn notice(tab: BrowserTab) -> List<Text> { tab.texts(css(".practice")) }
 fn coaching(tab: BrowserTab) -> Text { tab.texts(css(".coaching")).join("") }
 
-fn saved(tab: BrowserTab) -> Progress {
-  json.decode<Progress>(tab.stored(:local, "progress") else panic("nothing was saved"))
-}
-
 // Sends in a test of this sign, who's lame on her left hind. The sign's next few turns follow.
-fn open_test(sign: Sign, skill: Skill) -> BrowserTab {
-  tab = open_slow_page()
+fn send_in_a_test(tab: BrowserTab, sign: Sign, skill: Skill) {
   send_in(tab, dice_for(:sore(:left_hind), is_test: true), skills: due_for_a_test(sign, skill))
   wait(2s)
-  tab
 }
 
 fn walk_her_back(tab: BrowserTab) {
@@ -37,7 +31,8 @@ fn walk_her_back(tab: BrowserTab) {
 }
 
 test "a pass after a pause is practice, and the next one without a pause fades the sign" {
-  tab = open_test(:short_step, Skill { hits: 2 })
+  tab = open_page()
+  send_in_a_test(tab, :short_step, Skill { hits: 2 })
   is_by_key = each(false, true)
   for button in ["Pause", "Play"] {
     if is_by_key { tab.press("p") } else { tab.click(button) }
@@ -60,7 +55,8 @@ test "a pass after a pause is practice, and the next one without a pause fades t
 }
 
 test "after a second look, a pass doesn't end a run of misses and a miss adds to it" {
-  tab = open_test(:head_nod, Skill { level: 4, misses: 1 })
+  tab = open_page()
+  send_in_a_test(tab, :head_nod, Skill { level: 4, misses: 1 })
   walk_her_back(tab)
   tab.click("Left hind")
   expect saved(tab).skills.head_nod == Skill { level: 4, misses: 1, tests: 1, recent: [:named] }
@@ -74,7 +70,8 @@ test "after a second look, a pass doesn't end a run of misses and a miss adds to
 }
 
 test "neither a visit to the study pen nor a pause once she's gone in is a second look" {
-  tab = open_test(:brief_stance, Skill { level: 1, hits: 2 })
+  tab = open_page()
+  send_in_a_test(tab, :brief_stance, Skill { level: 1, hits: 2 })
   tab.click("Study pen")
   tab.click("Pause")
   tab.press("p")
@@ -87,7 +84,8 @@ test "neither a visit to the study pen nor a pause once she's gone in is a secon
 }
 
 test "nothing that he does before he calls her undoes a second look" {
-  tab = open_test(:arched_back, Skill { level: 1, hits: 2 })
+  tab = open_page()
+  send_in_a_test(tab, :arched_back, Skill { level: 1, hits: 2 })
   for letter in ["p", "p", "n", "b"] { tab.press(letter) }
   tab.click("Your record")
   tab.click("Drill")
@@ -103,7 +101,7 @@ test "nothing that he does before he calls her undoes a second look" {
 
 test "a newcomer who pauses a hundred cows, and calls them all correctly, fades nothing" {
   set_time_limit(5m)
-  tab = open_slow_page()
+  tab = open_page()
   for i in 0..100 {
     Chance.dice = deal.roll(i, 1000 + i)
     tab.press("n")
@@ -123,7 +121,7 @@ test "a newcomer who pauses a hundred cows, and calls them all correctly, fades 
 }
 
 test "a false alarm counts against the arch, however long he looked" {
-  tab = open_slow_page()
+  tab = open_page()
   send_in(tab, dice_for(:sound), skills: Skills { arched_back: Skill { level: 3, misses: 1 } })
   walk_her_back(tab)
   tab.click("Left hind")
@@ -132,7 +130,8 @@ test "a false alarm counts against the arch, however long he looked" {
 }
 
 test "a second look in one tab leaves the cow in another tab a test" {
-  (paused, unpaused) = (open_test(:head_nod, Skill {}), open_test(:head_nod, Skill {}))
+  (paused, unpaused) = (open_page(), open_page())
+  for tab in [paused, unpaused] { send_in_a_test(tab, :head_nod, Skill {}) }
   paused.click("Pause")
   expect notice(paused) == practice and notice(unpaused) == []
   for tab in [unpaused, paused] { tab.click("Left hind") }

@@ -1,9 +1,8 @@
 // Tests in Chromium of the drill and the herd check on a phone that's held sideways.
-import test_tabs { BoundingBox, BrowserTab, css, open_blank_tab, wait }
+import test_tabs { BoundingBox, BrowserTab, css, wait }
 import ./chance { Chance, LoadedDice, dice_for }
-import ./layout {
-  expect_buttons_by_their_legs, expect_three_strides_in_full_view, open_window, zoom,
-}
+import ./helpers/browser { open_page, save_text }
+import ./layout { expect_buttons_by_their_legs, expect_three_strides_in_full_view, zoom }
 import ./rules/deal
 import ./rules/herd { HerdCow }
 import ./rules/legs { Heading, answers }
@@ -26,12 +25,7 @@ data Phone { tab: BrowserTab, width: Int, height: Int }
 
 fn open_phone(width: Int, height: Int) -> Phone {
   Chance.dice = dice_for(:sore(:right_front), heading: Heading.all[width % 2], look: largest)
-  tab = open_blank_tab()
-  tab.add_touch_screen()
-  tab.resize(width, height)
-  tab.visit("/")
-  tab.set_frame_rate(10)
-  Phone { tab, width, height }
+  Phone { tab: open_page(window: (width, height), has_touch: true), width, height }
 }
 
 // Where it is, which has to be wholly in the window.
@@ -137,9 +131,9 @@ fn zoom_in_the_drill(tab: BrowserTab) -> F64 {
 
 test "on any sideways phone, she's at least as large as on a small upright one" {
   set_time_limit(2m)
-  upright = zoom_in_the_drill(open_window(360, 660))
+  upright = zoom_in_the_drill(open_page(window: (360, 660)))
   for (width, height) in phones {
-    expect zoom_in_the_drill(open_window(width, height)) >= upright
+    expect zoom_in_the_drill(open_page(window: (width, height))) >= upright
   }
 }
 
@@ -167,7 +161,7 @@ test "on any sideways phone, the notice of a damaged record is in view and in no
   set_time_limit(2m)
   (width, height) = each(phones)
   phone = open_phone(width, height)
-  phone.tab.store(:local, "progress", "<html>")
+  save_text(phone.tab, "<html>")
   _ = phone.seen(css(".unread"))
   phone.tab.tap("Send in the first cow")
   wait(2s)

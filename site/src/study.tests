@@ -1,14 +1,12 @@
-import test_tabs { BrowserTab, css, open_blank_tab, open_tab, role, wait }
-import ./onlooker { diagnose, open_page, position, watch_a_stride }
-import ./sight { read, survey }
+import test_tabs { BrowserTab, css, role, wait }
+import ./helpers/browser { open_page }
+import ./helpers/onlooker { diagnose, onlooker_rate, position, watch_a_stride }
+import ./helpers/sight { read, survey }
 
 with test_tabs
 
-fn open_study() -> BrowserTab {
-  tab = open_tab("/")
-  tab.click("Study pen")
-  tab
-}
+// Some of these tests time her walk to within a frame, so they have as many as a browser does.
+const full_rate = 60
 
 fn pose(tab: BrowserTab) -> Text? { tab.attribute(css(".near .front .hoof"), "transform") }
 
@@ -19,7 +17,7 @@ fn is_walking(tab: BrowserTab) -> Bool {
 }
 
 test "she walks until she's paused" {
-  tab = open_study()
+  tab = open_page(at: "Study pen", frame_rate: full_rate)
   expect is_walking(tab)
   tab.click("Pause")
   expect not is_walking(tab)
@@ -28,16 +26,14 @@ test "she walks until she's paused" {
 }
 
 test "she waits to be played for someone who prefers less motion" {
-  tab = open_blank_tab()
-  tab.set_reduced_motion(true)
-  tab.visit("/")
+  tab = open_page(frame_rate: full_rate, prefers_less_motion: true)
   expect not is_walking(tab)
   tab.click("Study pen")
   expect not is_walking(tab)
 }
 
 test "turning her round shows her other side" {
-  tab = open_study()
+  tab = open_page(at: "Study pen", frame_rate: full_rate)
   expect tab.is_visible("Her right side is toward you.")
   expect tab.attribute(css(".cow"), "transform") == "scale(1 1) translate(-28 0)"
   tab.click("Turn her round")
@@ -46,7 +42,7 @@ test "turning her round shows her other side" {
 }
 
 test "the sore leg that's marked is her own, whichever way she walks" {
-  tab = open_study()
+  tab = open_page(at: "Study pen", frame_rate: full_rate)
   tab.click("Left front")
   expect tab.count(css(".leg.marked")) == 1 and tab.count(css(".far .front.leg.marked")) == 1
   tab.click("Turn her round")
@@ -54,7 +50,7 @@ test "the sore leg that's marked is her own, whichever way she walks" {
 }
 
 test "the last sign that locates her sore leg can't be taken away" {
-  tab = open_study()
+  tab = open_page(at: "Study pen", frame_rate: full_rate)
   tab.type("Short step", "0")
   tab.type("Head nod", "0")
   expect tab.count(role(:alert)) == 0
@@ -71,7 +67,7 @@ test "the last sign that locates her sore leg can't be taken away" {
 }
 
 test "a sound cow has no signs, and gets them back with a sore leg" {
-  tab = open_study()
+  tab = open_page(at: "Study pen", frame_rate: full_rate)
   tab.type("Arched back", "5")
   tab.click("Sound")
   expect tab.texts(css("output")) == ["absent", "absent", "absent", "absent"]
@@ -89,7 +85,7 @@ fn bars(tab: BrowserTab, leg: Str) -> List<Text> {
 }
 
 test "the chart of a sound cow has even bars and steps" {
-  tab = open_study()
+  tab = open_page(at: "Study pen", frame_rate: full_rate)
   tab.click("Sound")
   expect bars(tab, "left_hind") == ["0+68", "100+68"]
   expect bars(tab, "right_front") == ["0+43", "75+68", "175+25"]
@@ -99,7 +95,7 @@ test "the chart of a sound cow has even bars and steps" {
 }
 
 test "the chart shows each sign on the row of the sore leg" {
-  tab = open_study()
+  tab = open_page(at: "Study pen", frame_rate: full_rate)
   tab.click("Left front")
   tab.type("Short step", "2")
   tab.type("Brief stance", "5")
@@ -117,7 +113,7 @@ test "the chart shows each sign on the row of the sore leg" {
 }
 
 test "dragging along the chart stops her at that moment" {
-  tab = open_study()
+  tab = open_page(at: "Study pen", frame_rate: full_rate)
   tab.click("Sound")
   tab.type("Moment in her walk", "159")
   expect not is_walking(tab) and tab.is_visible("Play")
@@ -129,7 +125,7 @@ test "dragging along the chart stops her at that moment" {
 }
 
 test "slow motion takes three times as long over a stride" {
-  tab = open_study()
+  tab = open_page(at: "Study pen", frame_rate: full_rate)
   tab.click("Slow motion")
   tab.type("Moment in her walk", "10")
   tab.click("Play")
@@ -141,8 +137,7 @@ test "each locating sign, alone and at its faintest, draws the leg that was chos
   set_time_limit(3m)
   locators = ["Short step", "Brief stance", "Head nod"]
   kept = each("Short step", "Brief stance", "Head nod")
-  tab = open_page()
-  tab.click("Study pen")
+  tab = open_page(at: "Study pen", frame_rate: onlooker_rate)
   for sign in locators {
     tab.type(sign, if sign == kept { "1" } else { "0" })
   }
@@ -158,7 +153,7 @@ test "each locating sign, alone and at its faintest, draws the leg that was chos
 }
 
 test "an arched back raises the middle of her spine" {
-  tab = open_study()
+  tab = open_page(at: "Study pen", frame_rate: full_rate)
   tab.type("Arched back", "0")
   expect (tab.attribute(css(".cow .body"), "d") else "").contains("Q -2.00 -140.00 ")
   tab.type("Arched back", "5")
@@ -166,8 +161,7 @@ test "an arched back raises the middle of her spine" {
 }
 
 test "her spine is raised by as much as the chart says" {
-  tab = open_page()
-  tab.click("Study pen")
+  tab = open_page(at: "Study pen", frame_rate: onlooker_rate)
   tab.type("Arched back", "0")
   level = watch_a_stride(tab).back
   tab.type("Arched back", "5")
@@ -176,7 +170,7 @@ test "her spine is raised by as much as the chart says" {
 }
 
 test "a planted hoof stands in its own print, and keeps its place on the passing ground" {
-  tab = open_study()
+  tab = open_page(at: "Study pen", frame_rate: full_rate)
   tab.click("Sound")
   if each(false, true) { tab.click("Turn her round") }
   facing = position(tab, ".cow").0
@@ -194,7 +188,7 @@ test "a planted hoof stands in its own print, and keeps its place on the passing
 }
 
 test "the leg that's marked is the one that steps short, and it stands in the marked print" {
-  tab = open_study()
+  tab = open_page(at: "Study pen", frame_rate: full_rate)
   tab.type("Short step", "5")
   if each(false, true) { tab.click("Turn her round") }
 
@@ -213,7 +207,7 @@ test "the leg that's marked is the one that steps short, and it stands in the ma
 }
 
 test "her hide is shaded over the near legs as they're drawn, and her neck holds her head" {
-  tab = open_study()
+  tab = open_page(at: "Study pen", frame_rate: full_rate)
   tab.type("Head nod", "5")
   if each(false, true) { tab.click("Turn her round") }
   [body, head] = survey(tab, ["body", "head"]) else panic("she has a body and then a head")

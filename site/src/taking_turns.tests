@@ -1,33 +1,25 @@
 // A sign that has had far more tests than the others still gets its turn on the page.
 import test_tabs { BrowserTab, css, wait }
 import ./chance { Chance, LoadedDice, dice_for }
-import ./chosen_cows { open_slow_page }
-import ./herd_check { saved }
+import ./helpers/browser { open_page, saved }
 import ./rules/deal { Dice }
 import ./rules/signs { Sign }
 import ./rules/skill { Skill }
 
 with test_tabs, Chance = LoadedDice {}
 
-// Opens a record as it was saved before waits were kept. Each sign has a level, hits and tests.
-fn open_old_record(skills: [(Int, Int, Int)]) -> BrowserTab {
+// A record as it was saved before waits were kept. Each sign has a level, hits and tests.
+fn old_record(skills: [(Int, Int, Int)]) -> Text {
   fields = Sign.all.map(sign => {
     (level, hits, tests) = skills[Int(sign)]
     "\"{sign.name}\":\{\"level\":{level},\"hits\":{hits},\"misses\":0,\"tests\":{tests},\"recent\":[]}"
   })
 
-  tab = open_slow_page()
-  tab.store(
-    :local,
-    "progress",
-    `{"skills":{`
-      + fields.join(",")
-      + `},"tally":[[{"truth":"sound","called":"sound"},170]],"recent":[],`
-      + `"correct_on_first_pass":30,"check":null,"past_checks":[],"cows_checked":0,`
-      + `"owes_notice":false}`,
-  )
-  tab.reload()
-  tab
+  `{"skills":{`
+    + fields.join(",")
+    + `},"tally":[[{"truth":"sound","called":"sound"},170]],"recent":[],`
+    + `"correct_on_first_pass":30,"check":null,"past_checks":[],"cows_checked":0,`
+    + `"owes_notice":false}`
 }
 
 // Sends in a cow who's lame on her left hind, calls her, and returns the signs that she had.
@@ -43,7 +35,7 @@ const a_test = dice_for(:sore(:left_hind), is_test: true)
 
 test "an old record opens as it was, and its most tested sign is in the next twelve tests" {
   set_time_limit(2m)
-  tab = open_old_record([(5, 0, 60), (5, 0, 10), (5, 0, 10), (5, 0, 10)])
+  tab = open_page(saved_text: old_record([(5, 0, 60), (5, 0, 10), (5, 0, 10), (5, 0, 10)]))
   expect Sign.all.map(sign => saved(tab).skills.at(sign))
     == [60, 10, 10, 10].map(tests => Skill { tests })
 
@@ -59,7 +51,7 @@ test "an old record opens as it was, and its most tested sign is in the next twe
 
 test "a mastered nod is in the next twelve tests, however many it's had, and a miss brings it back" {
   set_time_limit(2m)
-  tab = open_old_record([(3, 0, 14), (3, 0, 14), (1, 3, 40), (3, 0, 14)])
+  tab = open_page(saved_text: old_record([(3, 0, 14), (3, 0, 14), (1, 3, 40), (3, 0, 14)]))
   var tests = 1
   while findings_on_next(tab, a_test, "Sound") != ["Head nod, faint"] {
     tests += 1

@@ -1,6 +1,6 @@
 // Tests in Chromium that no table cuts off a label or a figure.
-import json
-import test_tabs { BrowserTab, css, open_blank_tab }
+import test_tabs { BrowserTab, css }
+import ./helpers/browser { open_page }
 import ./helpers/examples { advance_check, herd_of }
 import ./rules/legs { Answer, answers }
 import ./rules/progress { Call, Progress }
@@ -17,14 +17,6 @@ fn with_every_count_at(count: Size) -> Progress {
   progress
 }
 
-fn open_saved(progress: Progress, has_touch: Bool) -> BrowserTab {
-  tab = open_blank_tab()
-  if has_touch { tab.add_touch_screen() }
-  tab.store(:local, "progress", json.encode(progress))
-  tab.visit("/")
-  tab
-}
-
 // No part of a table holds more than it has room for, and nothing round it scrolls sideways.
 fn expect_whole_tables(tab: BrowserTab) {
   expect not tab.overflows_horizontally(css(":is(th, td), :is(th, td) *:not(.sr-only)"))
@@ -33,8 +25,11 @@ fn expect_whole_tables(tab: BrowserTab) {
 
 test "the table of calls has every label and count whole, on a phone or a tablet" {
   set_time_limit(2m)
-  tab = open_saved(with_every_count_at(9999), each(true, false))
-  tab.click("Your record")
+  tab = open_page(
+    at: "Your record",
+    record: with_every_count_at(9999),
+    has_touch: each(true, false),
+  )
   for (width, height) in [(390, 844), (360, 740), (820, 1180), (844, 390)] {
     tab.resize(width, height)
     expect tab.texts(css(".calls tbody tr:has(span)"))
@@ -57,8 +52,11 @@ test "every table is whole in any window at least 360 wide, by touch or mouse" {
     edit progress,
     List.filled_by(20, index => [Answer.sound, :sore(:right_front)][index % 2]),
   )
-  tab = open_saved(progress, each(true, false))
-  tab.click(each("Your record", "Herd check"))
+  tab = open_page(
+    at: each("Your record", "Herd check"),
+    record: progress,
+    has_touch: each(true, false),
+  )
   expect tab.count(css("table")) == 2
   for width in widths {
     for height in [400, 1000] {

@@ -1,25 +1,11 @@
-// Helpers for page tests. The onlooker is never told the answer. It works it out as a person would,
-// from where the hooves and the head are drawn, and uses none of the page's own rules.
-import json
-import test_tabs { BrowserTab, css, open_tab, wait }
-import ./rules/progress { Progress }
+// The onlooker is never told the answer. It works it out as a person would, from where the hooves
+// and the head are drawn, and uses none of the page's own rules.
+import test_tabs { BrowserTab, css, wait }
 import ./sight { Shape, Spot, survey }
 
-const frames_a_second = 40
+// A page that it watches has to be drawn at this many frames a second.
+pub const onlooker_rate = 40
 const frames_a_stride = 60
-
-pub fn open_page() -> BrowserTab {
-  tab = open_tab("/")
-  tab.set_frame_rate(frames_a_second)
-  tab
-}
-
-pub fn open_drill(progress: Progress = Progress {}) -> BrowserTab {
-  tab = open_page()
-  tab.store(:local, "progress", json.encode(progress))
-  tab.click(css(".next"))
-  tab
-}
 
 // The two numbers that an element's transform begins with.
 pub fn position(tab: BrowserTab, selector: Str) -> (F64, F64) {
@@ -93,7 +79,7 @@ fn follow(tab: BrowserTab, shapes: [Shape], faces_right: Bool) -> (List<Trail>, 
   var trails = shapes.filter(shape => shape.kind == "hoof").map(hoof => Trail { hoof })
   var heights = List<F64>()
   for frame in 0..frames_a_stride {
-    wait(1s / frames_a_second)
+    wait(1s / onlooker_rate)
     if frame % 13 == 0 { expect_whole_legs(tab, shapes) }
     heights.push(-head.spot(tab).y * down)
     for edit trail in trails {

@@ -1,9 +1,10 @@
 // Takes the screenshots for test/colors.py, since a page test can't read a drawing's pixels.
-import test_tabs { BrowserTab, css, open_tab, wait }
-import ./chance { Chance, LoadedDice, dice_for }
-import ./layout { middle, on_screen }
-import ./rules/legs { Answer, Heading, Leg }
-import ./rules/look { Coat, Look }
+import test_tabs { BrowserTab, css, wait }
+import ../chance { Chance, LoadedDice, dice_for }
+import ../layout { middle, on_screen }
+import ../rules/legs { Answer, Heading, Leg }
+import ../rules/look { Coat, Look }
+import ./browser { open_page }
 import ./sight { Spot, survey }
 
 with test_tabs, Chance = LoadedDice {}
@@ -14,10 +15,8 @@ pub fn take_portraits(coat: Coat) -> Text {
   heading = Heading.all[Int(coat) % 2]
   sore = legs.leg_at(heading.near_side(), :hind)
   Chance.dice = dice_for(:sore(sore), heading: heading, look: Look { name: "Meg", coat })
-  tab = open_tab("/")
-  tab.set_frame_rate(10)
+  tab = open_page(window: (700, 900))
   tab.set_dark_mode(Int(coat) >= 3)
-  tab.resize(700, 900)
   tab.press("n")
 
   // She's clear of both barns, and no leg hides another.
@@ -67,10 +66,8 @@ fn shin(limb: [Spot], toe: Spot) -> Spot {
 // leg's bars, and one on the bare panel, as in "@ chart-sound-dark left_hind 120 240;".
 pub fn take_chart(answer: Answer, is_dark: Bool) -> Text {
   Chance.dice = dice_for(answer)
-  tab = open_tab("/")
-  tab.set_frame_rate(10)
+  tab = open_page(window: (1000, 900))
   tab.set_dark_mode(is_dark)
-  tab.resize(1000, 900)
   tab.press("n")
 
   // One foot is in the air, and its bars are paler.
@@ -101,10 +98,8 @@ pub fn take_chart(answer: Answer, is_dark: Bool) -> Text {
 // "@ pad-sound-left_hind-dark left_hind 120 240;", where the call follows the truth.
 pub fn take_pad(truth: Answer, called: Answer, is_dark: Bool) -> Text {
   Chance.dice = dice_for(truth)
-  tab = open_tab("/")
-  tab.set_frame_rate(10)
+  tab = open_page(window: (1000, 520))
   tab.set_dark_mode(is_dark)
-  tab.resize(1000, 520)
   tab.press("n")
   wait(2s)
 
