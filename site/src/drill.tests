@@ -2,11 +2,10 @@ import test_tabs { BrowserTab, css, wait }
 import ./helpers/browser { open_page, saved }
 import ./helpers/examples { due_for_a_test, past_warm_up }
 import ./helpers/onlooker { diagnose, onlooker_rate, position }
+import ./helpers/readings { coaching_shown, findings_shown, verdict_shown }
 import ./rules/skill { Skill }
 
 with test_tabs
-
-fn verdict(tab: BrowserTab) -> Text { tab.texts(css("#verdict h2")).join("") }
 
 test "an onlooker who sees only the drawing gets every cow right" {
   set_time_limit(10m)
@@ -19,7 +18,7 @@ test "an onlooker who sees only the drawing gets every cow right" {
     answer = diagnose(tab)
     kinds.add((answer, position(tab, ".cow").0 > 0.0))
     tab.click(answer)
-    expect verdict(tab) == "Correct"
+    expect verdict_shown(tab) == "Correct"
     tab.click("Next cow")
   }
 }
@@ -63,7 +62,7 @@ test "she waits in the lane while the learner is in the study pen" {
   tab.click("Drill")
   expect not tab.is_visible("Walk her back")
   tab.click(answer)
-  expect verdict(tab) == "Correct"
+  expect verdict_shown(tab) == "Correct"
 }
 
 // Passes over sound cows, and returns the answer for the first lame one.
@@ -83,11 +82,11 @@ test "a call on the wrong side is marked, charted and explained" {
   (side, some(end)) = answer.cut(' ') else panic("a leg has two words")
   mistake = "{if side == "Left" { "Right" } else { "Left" }} {end}"
   tab.click(mistake)
-  expect verdict(tab) == "Wrong side"
+  expect verdict_shown(tab) == "Wrong side"
     and tab.texts(css("#verdict strong")) == [answer.lower_ascii()]
   expect tab.attribute(answer, "aria-pressed") == "true" and tab.name_of(css(".mistake")) == mistake
   expect tab.has_text(css(".foot.marked .name"), answer)
-  expect tab.texts(css(".findings dt"))
+  expect findings_shown(tab)
     == ["Short step, obvious", "Brief stance, obvious", "Head nod, obvious", "Arched back, obvious"]
 
   // The words about her near side follow her when she's turned.
@@ -144,7 +143,7 @@ test "each key makes the call that its button shows" {
   expect tab.texts(css("[aria-label='{label}'] .key-hint")) == [letter.upper_ascii()]
   wait(2s)
   tab.press(letter)
-  called = if verdict(tab) == "Correct" { ".pad [aria-pressed=true]" } else { ".mistake" }
+  called = if verdict_shown(tab) == "Correct" { ".pad [aria-pressed=true]" } else { ".mistake" }
   expect tab.name_of(css(called)) == label
 }
 
@@ -176,9 +175,9 @@ test "a third hit in a row fades a sign, and the next cow to show it shows less"
   tab.click("Send in the next cow")
   tab.click(diagnose(tab))
   while tab.count(css(".coaching")) == 0 { call_the_next_cow(tab) }
-  expect tab.texts(css(".findings dt")) == ["Head nod, obvious"]
-  expect tab.texts(css(".coaching"))
-    == ["She tested the head nod alone. That's 3 in a row, so it fades from obvious to clear."]
+  expect findings_shown(tab) == ["Head nod, obvious"]
+  expect coaching_shown(tab)
+    == "She tested the head nod alone. That's 3 in a row, so it fades from obvious to clear."
 
   call_the_next_cow(tab)
   while tab.is_visible("No signs") { call_the_next_cow(tab) }

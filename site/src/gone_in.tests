@@ -2,10 +2,10 @@
 import random
 import test_tabs { BrowserTab, becomes_true, css, wait }
 import ./chance { Chance, LoadedDice, dice_for }
-import ./chosen_cows { send_in }
 import ./helpers/browser { open_page }
 import ./helpers/examples { herd_of }
-import ./helpers/sight { read }
+import ./helpers/readings { describe, expect_alike }
+import ./helpers/steps { send_in_afresh }
 import ./rules/deal { Dice }
 import ./rules/herd
 import ./rules/legs { Answer, Leg }
@@ -27,7 +27,7 @@ fn expect_prints_until_she_goes_in(tab: BrowserTab) {
 test "in the drill, she leaves prints until she has gone in, on each pass, and on her replay" {
   set_time_limit(1m)
   tab = open_page()
-  send_in(tab, dice_for(each(Answer.sore(:left_hind), Answer.sound), is_test: true))
+  send_in_afresh(tab, dice_for(each(Answer.sore(:left_hind), Answer.sound), is_test: true))
   expect_prints_until_she_goes_in(tab)
   tab.click("Walk her back")
   expect_prints_until_she_goes_in(tab)
@@ -52,30 +52,14 @@ test "in a check, she leaves prints until she has gone in" {
   expect_prints_until_she_goes_in(tab)
 }
 
-// How this element and all that it holds are dressed and placed, even if it's behind a barn.
-fn everything_in(tab: BrowserTab, selector: Str) -> List<Text> {
-  attributes = ["class", "style", "transform", "d"].map(name => read(tab, selector, name))
-  var lines: List<Text> = ["{selector}: {attributes}"]
-  for child in 1..=tab.count(css("{selector} > *")) {
-    lines.append(everything_in(tab, "{selector} > :nth-child({child})"))
-  }
-
-  lines
-}
-
 // All that's on the page once the cow that `send` sends in has gone in, for a learner of its own.
 fn page_after(browser: Str, send: fn(BrowserTab)) -> List<Text> {
   tab = open_page(browser: browser)
   send(tab)
   expect becomes_true(12s, () => tab.count(css(".gone-in")) == 1)
-  page = [tab.screen()] + everything_in(tab, "main")
+  page = [tab.screen()] + describe(tab, "main")
   tab.close()
   page
-}
-
-fn expect_alike(lame: [Text], sound: [Text]) {
-  expect sound.size > 200 and lame.size == sound.size
-  for i, line in sound { expect lame[i] == line }
 }
 
 // Her signs follow from his record, so that's drawn at random, as her looks and heading are.
@@ -88,10 +72,10 @@ test "once any cow of the drill has gone in, the page is as it would be if she w
   }
 
   dice = Dice { ..deal.roll(rng.below(1000), 0), answer: :sound, is_test: draw > 0 }
-  sound = page_after("sound", tab => send_in(tab, dice, skills: skills))
+  sound = page_after("sound", tab => send_in_afresh(tab, dice, skills: skills))
   for leg in Leg.all {
     lame = Dice { ..dice, answer: :sore(leg) }
-    expect_alike(page_after(leg.name, tab => send_in(tab, lame, skills: skills)), sound)
+    expect_alike(page_after(leg.name, tab => send_in_afresh(tab, lame, skills: skills)), sound)
   }
 }
 

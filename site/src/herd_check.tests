@@ -1,9 +1,10 @@
 import test_tabs { BrowserTab, css, wait }
 import ./chance { Chance, LoadedDice }
-import ./chosen_cows { describe }
 import ./helpers/browser { open_page, save, saved }
 import ./helpers/examples { example_calls, herd_of }
 import ./helpers/onlooker { diagnose, onlooker_rate }
+import ./helpers/readings { describe, expect_alike }
+import ./helpers/steps { call_cows }
 import ./keys { keys_for }
 import ./rules/check { Check }
 import ./rules/legs { Answer }
@@ -12,15 +13,6 @@ import ./rules/signs { Condition, Signs }
 import ./rules/skill { Skill, Skills }
 
 with test_tabs, Chance = LoadedDice {}
-
-// Sends in and calls the next few cows, by their keys.
-pub fn call_cows(tab: BrowserTab, calls: [Answer]) {
-  for called in calls {
-    tab.press("n")
-    wait(1300ms)
-    tab.press(keys_for(:call(called)))
-  }
-}
 
 fn saved_calls(tab: BrowserTab) -> List<Answer> { saved(tab).check?.calls else [] }
 fn card(tab: BrowserTab) -> List<Text> { tab.texts(css(".lane-card :is(h2, p)")) }
@@ -111,7 +103,7 @@ fn first_cow_shown(condition: Condition, called: Answer, browser: Str) -> List<T
   for (key, time) in [("n", 0s), ("n", 5s), ("p", 7s), (keys_for(:call(called)), 0s)] {
     tab.press(key)
     wait(time)
-    shown.append(describe(tab, "#herd-check") + [tab.screen()])
+    shown.append(describe(tab, "#herd-check", ignores_her_walk: true) + [tab.screen()])
   }
 
   for place in ["Your record", "Drill"] {
@@ -129,8 +121,7 @@ test "only her walk tells a lame cow from a sound one, and nothing tells if the 
   limp = Signs { short_step: 5, brief_stance: 5, head_nod: 5, arched_back: 5 }
   sound = first_cow_shown(:sound, called, "one")
   lame = first_cow_shown(:lame(:left_hind, limp), called, "another")
-  expect sound.size > 900 and sound.size == lame.size
-  for i, line in sound { expect lame[i] == line }
+  expect_alike(lame, sound, more_lines_than: 900)
 }
 
 test "after a reload she has gone in, and a late call from another tab is dropped" {

@@ -3,7 +3,7 @@ import test_tabs { BrowserTab, css, wait }
 import ./chance { Chance, LoadedDice }
 import ./helpers/browser { open_page, save, saved }
 import ./helpers/examples { first_check_after, herd_of }
-import ./report { call_at_once }
+import ./helpers/steps { call_at_once }
 import ./rules/legs { Answer }
 import ./rules/progress { Progress }
 import ./rules/signs { Signs }

@@ -1,9 +1,10 @@
 // What becomes of a sign once it's mastered: in the lane, in the explanation and on Your record.
 import test_tabs { BrowserTab, css, wait }
 import ./chance { Chance, LoadedDice, dice_for }
-import ./chosen_cows { expect_to_show, send_in }
 import ./helpers/browser { open_page, save, save_text, saved }
-import ./helpers/onlooker { onlooker_rate, watch_a_stride }
+import ./helpers/onlooker { expect_to_show, onlooker_rate, watch_a_stride }
+import ./helpers/readings { coaching_shown, findings_shown }
+import ./helpers/steps { send_in, send_in_afresh }
 import ./rules/check { Check }
 import ./rules/deal { Dice }
 import ./rules/legs { Answer, Leg }
@@ -27,17 +28,9 @@ fn with_nod(head_nod: Skill) -> Skills {
   Skills { short_step: other, brief_stance: other, head_nod, arched_back: other }
 }
 
-fn coaching(tab: BrowserTab) -> Text { tab.texts(css(".coaching")).join("") }
-fn findings(tab: BrowserTab) -> List<Text> { tab.texts(css(".findings dt")) }
-
-fn send_next(tab: BrowserTab, dice: Dice) {
-  Chance.dice = dice
-  tab.click(css(".next"))
-}
-
 // Watches the next mixed cow, who has to be drawn with just these signs, and calls her.
 fn expect_next_to_show(tab: BrowserTab, shown: Signs) {
-  send_next(tab, dice_for(left_hind))
+  send_in(tab, dice_for(left_hind))
   expect_to_show(watch_a_stride(tab), shown)
   tab.click("Left hind")
 }
@@ -65,9 +58,10 @@ test "a mastered nod that he leans on is left out, even from a record that was s
   tab = open_page(frame_rate: onlooker_rate)
   save_text(tab, old_record)
   expect_next_to_show(tab, without_a_nod)
-  expect findings(tab) == ["Short step, obvious", "Brief stance, obvious", "Arched back, obvious"]
+  expect findings_shown(tab)
+    == ["Short step, obvious", "Brief stance, obvious", "Arched back, obvious"]
   expect tab.is_visible("Head steady")
-  expect coaching(tab) == "You've mastered the head nod, so she left it out."
+  expect coaching_shown(tab) == "You've mastered the head nod, so she left it out."
   expect cards_saying(tab, "You lean on this") == [:head_nod]
   expect cards_saying(tab, "left out") == [:head_nod]
   expect cards_saying(tab, "faint") == [] and cards_saying(tab, "every sign") == []
@@ -76,15 +70,15 @@ test "a mastered nod that he leans on is left out, even from a record that was s
 test "a faint nod stays after a pass on a second look, and goes after one on a first" {
   set_time_limit(2m)
   tab = open_page(frame_rate: onlooker_rate)
-  send_in(tab, dice_for(left_hind), skills: with_nod(nearly_mastered))
+  send_in_afresh(tab, dice_for(left_hind), skills: with_nod(nearly_mastered))
   expect_to_show(watch_a_stride(tab), with_a_faint_nod)
   tab.click("Left hind")
   for is_paused in [true, false] {
-    send_next(tab, dice_for(left_hind, is_test: true))
+    send_in(tab, dice_for(left_hind, is_test: true))
     wait(2s)
     if is_paused { tab.click("Pause") }
     tab.click("Left hind")
-    expect findings(tab) == ["Head nod, faint"]
+    expect findings_shown(tab) == ["Head nod, faint"]
     expect_next_to_show(tab, if is_paused { with_a_faint_nod } else { without_a_nod })
   }
 }
@@ -93,13 +87,13 @@ test "a mastered nod is tested in its turn, and a miss brings it back" {
   set_time_limit(2m)
   tab = open_page(frame_rate: onlooker_rate)
   dice = Dice { ..dice_for(left_hind, is_test: true), follows_run: each(false, true) }
-  send_in(tab, dice, skills: with_nod(mastered))
+  send_in_afresh(tab, dice, skills: with_nod(mastered))
   expect cards_saying(tab, "left out") == [:head_nod]
   expect_to_show(watch_a_stride(tab), Signs { head_nod: 1 })
   tab.click("Right hind")
-  expect coaching(tab) == "She tested the head nod alone. Get 3 in a row to master it."
+  expect coaching_shown(tab) == "She tested the head nod alone. Get 3 in a row to master it."
   expect_next_to_show(tab, with_a_faint_nod)
-  expect coaching(tab) == "" and cards_saying(tab, "left out") == []
+  expect coaching_shown(tab) == "" and cards_saying(tab, "left out") == []
 }
 
 test "two signs are left out beside one that's leaned on, and a false alarm brings the arch back" {
@@ -113,16 +107,16 @@ test "two signs are left out beside one that's leaned on, and a false alarm brin
 
   shown = Signs { brief_stance: 5, head_nod: 2 }
   tab = open_page(frame_rate: onlooker_rate)
-  send_in(tab, dice_for(left_hind), skills: skills)
+  send_in_afresh(tab, dice_for(left_hind), skills: skills)
   expect_to_show(watch_a_stride(tab), shown)
   tab.click("Left hind")
-  expect findings(tab) == ["Brief stance, obvious", "Head nod, slight"]
+  expect findings_shown(tab) == ["Brief stance, obvious", "Head nod, slight"]
   expect tab.texts(css(".foot .step")) == List.filled(4, Text("72 cm"))
   expect tab.is_visible("Back level")
-  expect coaching(tab)
+  expect coaching_shown(tab)
     == "You've mastered the short step and the arched back, so she left them out. You lean on the head nod, so she showed you less of that."
 
-  send_next(tab, dice_for(:sound))
+  send_in(tab, dice_for(:sound))
   wait(2s)
   tab.click("Left hind")
   expect_next_to_show(tab, Signs { ..shown, arched_back: 1 })
@@ -132,27 +126,27 @@ test "two signs are left out beside one that's leaned on, and a false alarm brin
 test "a cow in the lane goes on nodding when he masters the nod in another tab" {
   set_time_limit(2m)
   (first, second) = (open_page(frame_rate: onlooker_rate), open_page())
-  send_in(first, dice_for(left_hind), skills: with_nod(nearly_mastered))
-  send_next(second, dice_for(left_hind, is_test: true))
+  send_in_afresh(first, dice_for(left_hind), skills: with_nod(nearly_mastered))
+  send_in(second, dice_for(left_hind, is_test: true))
   wait(2s)
   second.click("Left hind")
   expect saved(first).skills.head_nod.is_mastered()
   expect_to_show(watch_a_stride(first), with_a_faint_nod)
   first.click("Left hind")
-  expect findings(first).has("Head nod, faint") and coaching(first) == ""
+  expect findings_shown(first).has("Head nod, faint") and coaching_shown(first) == ""
   expect_next_to_show(first, without_a_nod)
 }
 
 test "a cow in the lane still has no nod when he misses one in another tab, and says why" {
   set_time_limit(2m)
   (first, second) = (open_page(frame_rate: onlooker_rate), open_page())
-  send_in(first, dice_for(left_hind), skills: with_nod(mastered))
-  send_next(second, dice_for(left_hind, is_test: true))
+  send_in_afresh(first, dice_for(left_hind), skills: with_nod(mastered))
+  send_in(second, dice_for(left_hind, is_test: true))
   wait(2s)
   second.click("Sound")
   expect_to_show(watch_a_stride(first), without_a_nod)
   first.click("Left hind")
-  expect coaching(first) == "You had mastered the head nod, so she left it out."
+  expect coaching_shown(first) == "You had mastered the head nod, so she left it out."
 }
 
 const all_mastered = Skills {
@@ -165,7 +159,7 @@ const all_mastered = Skills {
 test "when every sign is mastered, a mixed cow still shows which leg is sore" {
   set_time_limit(1m)
   (tab, leg) = (open_page(frame_rate: onlooker_rate), each(Leg.all))
-  send_in(tab, dice_for(:sore(leg)), skills: all_mastered)
+  send_in_afresh(tab, dice_for(:sore(leg)), skills: all_mastered)
   seen = watch_a_stride(tab)
   expect seen.answer == leg.label
   expect_to_show(seen, Signs { short_step: 1 })
@@ -174,10 +168,10 @@ test "when every sign is mastered, a mixed cow still shows which leg is sore" {
 test "the mastered sign that she keeps is said to be kept, and not left out" {
   set_time_limit(1m)
   tab = open_page()
-  send_in(tab, dice_for(left_hind), skills: all_mastered)
+  send_in_afresh(tab, dice_for(left_hind), skills: all_mastered)
   wait(2s)
   tab.click("Left hind")
-  expect coaching(tab)
+  expect coaching_shown(tab)
     == "You've mastered the brief stance, the head nod and the arched back, so she left them out. She kept the short step, faint, since a lame cow always shows which leg is sore."
   expect cards_saying(tab, "left out") == [:brief_stance, :head_nod, :arched_back]
   expect cards_saying(tab, "this is kept") == [:short_step]

@@ -4,14 +4,14 @@ import ./helpers/browser { open_page, save, saved }
 import ./helpers/examples {
   advance_check, example_calls, first_check_after, herd_of, noon, past_warm_up, start_next_check,
 }
-import ./report { call_at_once, play_a_check }
+import ./helpers/readings { totals_shown }
+import ./helpers/steps { call_at_once, play_a_check }
 import ./rules/legs { Answer }
 import ./rules/progress { Progress }
 import ./rules/skill { Skill, Skills }
 
 with test_tabs, Chance = LoadedDice {}
 
-fn totals(tab: BrowserTab) -> List<Text> { tab.texts(css(".totals dd")) }
 fn strengths(tab: BrowserTab) -> List<Text> { tab.texts(css(".strengths dd")) }
 
 // Each check's date and three figures.
@@ -26,7 +26,7 @@ test "a finished check joins his totals, mix-ups and recent calls, and is listed
   play_a_check(tab, example_calls())
   for _ in 0..2 {
     tab.click("Your record")
-    expect totals(tab) == ["20", "15", "15"]
+    expect totals_shown(tab) == ["20", "15", "15"]
     expect tab.texts(css(".kinds dd")) == ["1", "1", "0", "1", "2"]
     mistakes = [5, 7, 11, 14, 20].map(n => tab.name_of(css(".recent li:nth-child({n})")))
     expect mistakes
@@ -79,7 +79,7 @@ test "the last ten checks are listed, newest first, and only they count toward e
   }
 
   save(tab, progress)
-  expect totals(tab)[0] == "220" and listed(tab).size == 10
+  expect totals_shown(tab)[0] == "220" and listed(tab).size == 10
   for index, check in listed(tab) {
     expect check == ["Jan {26 - index}, 2027, 1:00 AM", "4 of 5", "2 of 4", "2 of 15"]
   }

@@ -1,6 +1,8 @@
 import json
 import test_tabs { BrowserTab, css, role, wait }
 import ./helpers/browser { open_page, save_text }
+import ./helpers/readings { totals_shown }
+import ./helpers/steps { call_cows }
 import ./rules/legs { Answer }
 import ./rules/progress { Call }
 import ./rules/skill { Skill }
@@ -33,8 +35,6 @@ fn example() -> Progress {
   progress
 }
 
-fn totals(tab: BrowserTab) -> List<Text> { tab.texts(css(".totals dd")) }
-
 test "an empty record leads back to the drill" {
   tab = open_page(at: "Your record", record: Progress {})
   tab.click("Go to the drill")
@@ -43,7 +43,7 @@ test "an empty record leads back to the drill" {
 
 test "the totals and each sign's standing are shown" {
   tab = open_page(at: "Your record", record: example())
-  expect totals(tab) == ["59", "31", "25"]
+  expect totals_shown(tab) == ["59", "31", "25"]
   expect tab.is_visible("1 correct of your last 3 cows")
   expect tab.count(css(".recent li")) == 3 and tab.count(css(".recent .correct:nth-child(2)")) == 1
   expect tab.texts(css(".sign .level")) == ["obvious", "obvious", "clear", "mastered"]
@@ -89,7 +89,7 @@ test "starting over asks first, and then erases the record and sends away the co
   tab.click("Your record")
   tab.click("Start over")
   tab.click("Cancel")
-  expect totals(tab) == ["59", "31", "25"]
+  expect totals_shown(tab) == ["59", "31", "25"]
   tab.click("Start over")
   tab.click("Erase it")
   tab.click("Go to the drill")
@@ -102,7 +102,7 @@ test "a damaged record doesn't stop the drill" {
   wait(2s)
   tab.click("Sound")
   tab.click("Your record")
-  expect totals(tab)[0] == "1"
+  expect totals_shown(tab)[0] == "1"
 }
 
 test "the keyboard can find out what each recent mistake was" {
@@ -138,12 +138,6 @@ fn expect_notices(tab: BrowserTab, expected: [Text]) {
   }
 }
 
-fn call_a_cow(tab: BrowserTab) {
-  tab.press("n")
-  wait(2s)
-  tab.click("Sound")
-}
-
 // These break a limit, have the wrong type, name an unknown case, are cut short, or aren't JSON.
 fn damaged_records() -> List<Text> {
   whole = json.encode(example())
@@ -177,7 +171,7 @@ test "however a record is damaged, each screen says so until a call is saved, an
   tab.reload()
   expect_notices(tab, [])
   tab.click("Your record")
-  expect totals(tab)[0] == "1" and tab.stored(:local, "progress.unread") == damaged
+  expect totals_shown(tab)[0] == "1" and tab.stored(:local, "progress.unread") == damaged
 
   tab.click("Start over")
   tab.click("Erase it")
@@ -193,10 +187,10 @@ test "a newcomer, and anyone whose record can be read, sees no notice" {
 test "the notice stays if his call can't be saved, and goes with the first that can" {
   tab = open_page(saved_text: "<html>")
   tab.set_storage_full(true)
-  call_a_cow(tab)
+  call_cows(tab, [:sound])
   expect_notices(tab, notice)
   tab.set_storage_full(false)
-  call_a_cow(tab)
+  call_cows(tab, [:sound])
   expect_notices(tab, [])
   expect tab.stored(:local, "progress.unread") == "<html>"
 }
@@ -205,7 +199,7 @@ test "the notice comes and goes in every tab" {
   (first, second) = (open_page(record: example()), open_page())
   save_text(first, "<html>")
   for tab in [first, second] { expect_notices(tab, notice) }
-  call_a_cow(first)
+  call_cows(first, [:sound])
   for tab in [first, second] { expect_notices(tab, []) }
 }
 
@@ -217,7 +211,7 @@ test "starting a check doesn't end the notice, and its first call does" {
   tab.reload()
   expect_notices(tab, notice)
   if each(false, true) {
-    call_a_cow(tab)
+    call_cows(tab, [:sound])
   } else {
     for button in ["Herd check", "Sound"] { tab.click(button) }
   }

@@ -1,33 +1,15 @@
 import test_tabs { BrowserTab, css }
 import ./chance { Chance, LoadedDice, dice_for }
-import ./chosen_cows { cross, tick }
 import ./helpers/browser { open_page, saved }
 import ./helpers/examples { example_calls, example_herd, herd_of }
 import ./helpers/onlooker { diagnose, onlooker_rate }
+import ./helpers/readings { cross_icon, figures_shown, findings_shown, tick_icon }
 import ./helpers/sight { read }
-import ./herd_check { call_cows }
+import ./helpers/steps { call_at_once, call_cows, play_a_check }
 import ./rules/legs { Answer }
 import ./rules/signs { Signs }
 
 with test_tabs, Chance = LoadedDice {}
-
-// A cow who's sent in from another tab has gone in, so this one needn't wait to call her.
-pub fn call_at_once(tab: BrowserTab, calls: [Answer]) {
-  sender = open_page(at: "Herd check")
-  for called in calls {
-    sender.press("n")
-    tab.click(called.label())
-  }
-
-  sender.close()
-}
-
-pub fn play_a_check(tab: BrowserTab, calls: [Answer]) {
-  tab.click("Start a check")
-  call_at_once(tab, calls)
-}
-
-fn shown_figures(tab: BrowserTab) -> List<Text> { tab.texts(css(".figures dt + dd")) }
 
 test "the report has the figures, the trim list and the missed cows, even after a reload" {
   set_time_limit(2m)
@@ -39,7 +21,7 @@ test "the report has the figures, the trim list and the missed cows, even after 
   expect tab.is_focused(css("#report"))
   for _ in 0..2 {
     expect tab.texts(css(".figures dt")) == ["Lame cows caught", "Correct leg", "False alarms"]
-    expect shown_figures(tab) == ["4 of 5", "2 of 4", "2 of 15"]
+    expect figures_shown(tab) == ["4 of 5", "2 of 4", "2 of 15"]
     expect tab.texts(css(".trim-list tr")) == [
       "Cow Your call She was Verdict",
       "Cow 3 Left hind Left hind",
@@ -74,8 +56,12 @@ test "the trim list has a tick for each correct call, and a cross and a verdict 
   tab.resize(360, 660)
   expect tab.texts(css(".figures > :nth-child(2) > *"))[..2] == ["Correct leg", "2 of 3"]
   expect tab.texts(css(".trim-list td button")) == ["Cow 3", "Cow 5", "Cow 7", "Cow 8"]
-  expect marks(tab)
-    == [(tick, "Correct"), (cross, "False alarm"), (cross, "Wrong side"), (tick, "Correct")]
+  expect marks(tab) == [
+    (tick_icon, "Correct"),
+    (cross_icon, "False alarm"),
+    (cross_icon, "Wrong side"),
+    (tick_icon, "Correct"),
+  ]
   expect not tab.overflows_horizontally(css("html, .trim-list :is(:has(> table), th, td)"))
   tab.click("Your record")
   expect tab.texts(css(".past-checks :is(th, td):nth-child(3)")) == ["Correct leg", "2 of 3"]
@@ -94,7 +80,7 @@ test "choosing a cow replays her with her sore leg marked, above her chart, with
   // She walks rightward, so her left legs are the far ones.
   expect tab.count(css(".leg.marked")) == 1 and tab.count(css(".far .leg.hind.marked")) == 1
   expect tab.texts(css(".foot.marked .name")) == ["Left hind far"]
-  expect tab.texts(css(".findings dt")) == ["Head nod, faint"]
+  expect findings_shown(tab) == ["Head nod, faint"]
   expect tab.texts(css("#chosen-cow > *"))
     == ["Missed a lame cow", "Cow 14 is lame on her left hind. You called her sound."]
   lane = tab.bounding_box(css(".lane"))
@@ -122,7 +108,7 @@ test "a figure or a list with nothing in it says so in words" {
   Chance.herd = herd_of(_ => condition)
   tab = open_page(at: "Herd check")
   play_a_check(tab, List.filled(20, Answer.sound))
-  expect shown_figures(tab) == expected.map(text => Text(text))
+  expect figures_shown(tab) == expected.map(text => Text(text))
     and not tab.screen().contains("0 of 0")
   expect tab.texts(css(".trim-list p"))
     == ["Your trim list is empty, since you called no cow lame."]
@@ -137,7 +123,7 @@ test "the report stays through keys and the drill, until he starts another check
   tab.click("Drill")
   call_cows(tab, [:sound])
   tab.click("Herd check")
-  expect shown_figures(tab) == ["4 of 5", "2 of 4", "2 of 15"] and saved(tab).cows_seen() == 21
+  expect figures_shown(tab) == ["4 of 5", "2 of 4", "2 of 15"] and saved(tab).cows_seen() == 21
   for button in ["Start another check", "Start another"] { tab.click(button) }
   expect tab.is_visible("Cow 1 of 20") and tab.count(css(".report")) == 0
 }
@@ -149,7 +135,7 @@ test "a yes to giving up doesn't lose a check that another tab has finished sinc
   first.click("Give up")
   call_at_once(open_page(at: "Herd check"), example_calls())
   first.click("Give it up")
-  expect shown_figures(first) == ["4 of 5", "2 of 4", "2 of 15"]
+  expect figures_shown(first) == ["4 of 5", "2 of 4", "2 of 15"]
 }
 
 test "a check doesn't use up the drill's first three cows" {

@@ -1,9 +1,10 @@
 // What counts as a second look, and what a call that follows one is worth.
 import test_tabs { BrowserTab, css, wait }
 import ./chance { Chance, LoadedDice, dice_for }
-import ./chosen_cows { send_in }
 import ./helpers/browser { open_page, saved }
 import ./helpers/examples { due_for_a_test }
+import ./helpers/readings { coaching_shown, totals_shown, verdict_shown }
+import ./helpers/steps { send_in_afresh }
 import ./rules/deal
 import ./rules/legs { answers }
 import ./rules/progress
@@ -15,11 +16,14 @@ with test_tabs, Chance = LoadedDice {}
 const practice: List<Text> = ["Second look: this cow is now practice."]
 
 fn notice(tab: BrowserTab) -> List<Text> { tab.texts(css(".practice")) }
-fn coaching(tab: BrowserTab) -> Text { tab.texts(css(".coaching")).join("") }
 
 // Sends in a test of this sign, who's lame on her left hind. The sign's next few turns follow.
 fn send_in_a_test(tab: BrowserTab, sign: Sign, skill: Skill) {
-  send_in(tab, dice_for(:sore(:left_hind), is_test: true), skills: due_for_a_test(sign, skill))
+  send_in_afresh(
+    tab,
+    dice_for(:sore(:left_hind), is_test: true),
+    skills: due_for_a_test(sign, skill),
+  )
   wait(2s)
 }
 
@@ -40,9 +44,9 @@ test "a pass after a pause is practice, and the next one without a pause fades t
   }
 
   tab.click("Left hind")
-  expect tab.texts(css("#verdict h2")) == ["Correct"]
+  expect verdict_shown(tab) == "Correct"
   expect saved(tab).skills.short_step == Skill { hits: 2, tests: 1, recent: [:named] }
-  expect coaching(tab)
+  expect coaching_shown(tab)
     == "She tested the short step alone. You took a second look, so it stays obvious and your run is unchanged."
 
   // Pausing her replay has no bearing on the next cow.
@@ -65,7 +69,7 @@ test "after a second look, a pass doesn't end a run of misses and a miss adds to
   tab.click("Pause")
   tab.click("Sound")
   expect saved(tab).skills.head_nod == Skill { level: 5, tests: 2, recent: [:named, :overlooked] }
-  expect coaching(tab)
+  expect coaching_shown(tab)
     == "She tested the head nod alone. That's two misses in a row, so it goes back from clear to obvious."
 }
 
@@ -96,7 +100,7 @@ test "nothing that he does before he calls her undoes a second look" {
   // The wrong leg passes a test of the arch, so that's practice too.
   tab.click("Right front")
   expect saved(tab).skills.arched_back == Skill { level: 1, hits: 2, tests: 1, recent: [:noticed] }
-  expect coaching(tab).contains("You took a second look, so it stays faint")
+  expect coaching_shown(tab).contains("You took a second look, so it stays faint")
 }
 
 test "a newcomer who pauses a hundred cows, and calls them all correctly, fades nothing" {
@@ -113,7 +117,7 @@ test "a newcomer who pauses a hundred cows, and calls them all correctly, fades 
   }
 
   tab.click("Your record")
-  expect tab.texts(css(".totals dd")) == ["100", "100", "0"]
+  expect totals_shown(tab) == ["100", "100", "0"]
   expect tab.texts(css(".sign .level")) == ["obvious", "obvious", "obvious", "obvious"]
   progress = saved(tab)
   tests = Sign.all.map(sign => progress.skills.at(sign).tests).sorted()
@@ -122,10 +126,13 @@ test "a newcomer who pauses a hundred cows, and calls them all correctly, fades 
 
 test "a false alarm counts against the arch, however long he looked" {
   tab = open_page()
-  send_in(tab, dice_for(:sound), skills: Skills { arched_back: Skill { level: 3, misses: 1 } })
+  send_in_afresh(tab, dice_for(:sound), skills: Skills {
+    arched_back: Skill { level: 3, misses: 1 },
+  })
+
   walk_her_back(tab)
   tab.click("Left hind")
-  expect tab.texts(css("#verdict h2")) == ["False alarm"]
+  expect verdict_shown(tab) == "False alarm"
   expect saved(tab).skills == Skills { arched_back: Skill { level: 4 } }
 }
 

@@ -1,7 +1,8 @@
 // A sign that has had far more tests than the others still gets its turn on the page.
-import test_tabs { BrowserTab, css, wait }
+import test_tabs { BrowserTab, wait }
 import ./chance { Chance, LoadedDice, dice_for }
 import ./helpers/browser { open_page, saved }
+import ./helpers/readings { findings_shown }
 import ./rules/deal { Dice }
 import ./rules/signs { Sign }
 import ./rules/skill { Skill }
@@ -28,7 +29,7 @@ fn findings_on_next(tab: BrowserTab, dice: Dice, called: Str) -> List<Text> {
   tab.press("n")
   wait(1300ms)
   tab.click(called)
-  tab.texts(css(".findings dt"))
+  findings_shown(tab)
 }
 
 const a_test = dice_for(:sore(:left_hind), is_test: true)

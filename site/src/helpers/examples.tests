@@ -1,7 +1,7 @@
 // Herds and records for tests to start from. Nothing here needs a page.
 import ../rules/herd { Herd, HerdCow }
 import ../rules/legs { Answer, Heading }
-import ../rules/look { Coat, Look }
+import ../rules/look { Coat, Look, names }
 import ../rules/progress { Call, Progress }
 import ../rules/signs { Condition, Sign, Signs }
 import ../rules/skill { Skill, Skills }
@@ -73,4 +73,14 @@ pub fn due_for_a_test(sign: Sign, take skill: Skill) -> Skills {
   var skills = Skills { short_step: done, brief_stance: done, head_nod: done, arched_back: done }
   skills.at(sign) = skill
   skills
+}
+
+// A small cow and a large one with this coat. Over all the coats, they reach both limits of size.
+pub fn looks_with(coat: Coat) -> List<Look> {
+  [88 + 2 * Int(coat), 110 - 2 * Int(coat)].map(size => Look {
+    name: names[size - 88],
+    coat,
+    size,
+    markings: size,
+  })
 }

@@ -1,6 +1,7 @@
 // The onlooker is never told the answer. It works it out as a person would, from where the hooves
 // and the head are drawn, and uses none of the page's own rules.
 import test_tabs { BrowserTab, css, wait }
+import ../rules/signs { Signs }
 import ./sight { Shape, Spot, survey }
 
 // A page that it watches has to be drawn at this many frames a second.
@@ -137,3 +138,12 @@ fn looks_sore(foot: Trail, partner: Trail, head: [F64], is_front: Bool) -> Bool 
 
 // The head rests for half of each stride, so its middle height is its usual one.
 fn usual_height(head: [F64]) -> F64 { head.sorted()[head.size / 2] }
+
+// Each list has what's to be seen at strengths 0 to 5. A stance is timed to the nearest frame, and
+// every head bobs by 0.6 cm.
+pub fn expect_to_show(seen: Sighting, shown: Signs) {
+  expect seen.step.is_near([72.0, 65.0, 62.0, 58.0, 53.0, 47.0][shown.short_step], 0.1)
+  expect seen.stance.is_near([68.0, 62.0, 59.0, 53.0, 47.0, 41.0][shown.brief_stance], 1.67)
+  expect seen.nod.is_near([0.0, 4.0, 7.0, 11.0, 16.0, 22.0][shown.head_nod], 1.2)
+  expect seen.back.is_near([140.25, 144.25, 146.25, 150.25, 153.25, 158.25][shown.arched_back], 0.1)
+}
