@@ -4,6 +4,7 @@ import ./chance { Chance, LoadedDice }
 import ./helpers/browser { open_page, save, saved }
 import ./helpers/examples { first_check_after, herd_of }
 import ./helpers/steps { call_at_once }
+import ./helpers/windows { upright_tablet }
 import ./rules/legs { Answer }
 import ./rules/progress { Progress }
 import ./rules/signs { Signs }
@@ -22,7 +23,7 @@ fn is_asking(tab: BrowserTab) -> Bool { tab.count(css("dialog[open]")) == 1 }
 
 test "on a tablet, a second tap where the last answer was doesn't lose the report" {
   set_time_limit(3m)
-  tab = open_page(record: record_after(19), window: (768, 1024), has_touch: true)
+  tab = open_page(record: record_after(19), window: upright_tablet, has_touch: true)
   for button in ["Herd check", "Send her in"] { tab.tap(button) }
   wait(2s)
   (sound, across) = (tab.bounding_box("Sound"), each(0.02, 0.5, 0.8, 0.9, 0.98))

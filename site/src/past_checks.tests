@@ -1,11 +1,12 @@
 import test_tabs { BrowserTab, css }
 import ./chance { Chance, LoadedDice }
-import ./helpers/browser { open_page, save, saved }
+import ./helpers/browser { open_page, resize, save, saved }
 import ./helpers/examples {
   advance_check, example_calls, first_check_after, herd_of, noon, past_warm_up, start_next_check,
 }
 import ./helpers/readings { totals_shown }
 import ./helpers/steps { call_at_once, play_a_check }
+import ./helpers/windows { tiny_phone }
 import ./rules/legs { Answer }
 import ./rules/progress { Progress }
 import ./rules/skill { Skill, Skills }
@@ -85,7 +86,7 @@ test "the last ten checks are listed, newest first, and only they count toward e
   }
 
   expect strengths(tab) == ["10 of 10", "10 of 10", "10 of 10", "10 of 10", "0 of 10"]
-  tab.resize(320, 500)
+  resize(tab, tiny_phone)
   expect not tab.overflows_horizontally(css("html, .past-checks, .past-checks :has(> table)"))
 }
 

@@ -1,11 +1,12 @@
 import test_tabs { BrowserTab, css }
 import ./chance { Chance, LoadedDice, dice_for }
-import ./helpers/browser { open_page, saved }
+import ./helpers/browser { open_page, resize, saved }
 import ./helpers/examples { example_calls, example_herd, herd_of }
 import ./helpers/onlooker { diagnose, onlooker_rate }
 import ./helpers/readings { cross_icon, figures_shown, findings_shown, tick_icon }
 import ./helpers/sight { read }
 import ./helpers/steps { call_at_once, call_cows, play_a_check }
+import ./helpers/windows { small_phone }
 import ./rules/legs { Answer }
 import ./rules/signs { Signs }
 
@@ -53,7 +54,7 @@ test "the trim list has a tick for each correct call, and a cross and a verdict 
 
   tab = open_page(at: "Herd check")
   play_a_check(tab, example_calls()[..8] + List.filled(12, Answer.sound))
-  tab.resize(360, 660)
+  resize(tab, small_phone)
   expect tab.texts(css(".figures > :nth-child(2) > *"))[..2] == ["Correct leg", "2 of 3"]
   expect tab.texts(css(".trim-list td button")) == ["Cow 3", "Cow 5", "Cow 7", "Cow 8"]
   expect marks(tab) == [

@@ -2,6 +2,7 @@
 import json
 import test_tabs { BrowserTab, open_blank_tab }
 import ../rules/progress { Progress }
+import ./windows { Viewport }
 
 // Every page test starts here.
 //
@@ -12,7 +13,7 @@ pub fn open_page(
   at: Str? = none,
   record: Progress? = none,
   saved_text: Str? = none,
-  window: (Int, Int)? = none,
+  window: Viewport? = none,
   has_touch: Bool = false,
   frame_rate: Int = 10,
   browser: Str = "tab",
@@ -24,7 +25,7 @@ pub fn open_page(
   if record is some(progress) { save(tab, progress) }
   if saved_text is some(text) { save_text(tab, text) }
   if has_touch { tab.add_touch_screen() }
-  if window is some((width, height)) { tab.resize(width, height) }
+  if window is some(size) { resize(tab, size) }
   if language is some(tag) { tab.set_language(tag) }
   if time_zone is some(zone) { tab.set_time_zone(zone) }
   if prefers_less_motion { tab.set_reduced_motion(true) }
@@ -33,6 +34,8 @@ pub fn open_page(
   if at is some(place) { tab.click(place) }
   tab
 }
+
+pub fn resize(tab: BrowserTab, window: Viewport) { tab.resize(window.0, window.1) }
 
 // With nothing saved, it's a newcomer's.
 pub fn saved(tab: BrowserTab) -> Progress {

@@ -1,4 +1,6 @@
 // Herds and records for tests to start from. Nothing here needs a page.
+import ../chance { dice_for }
+import ../rules/deal { Dice }
 import ../rules/herd { Herd, HerdCow }
 import ../rules/legs { Answer, Heading }
 import ../rules/look { Coat, Look, names }
@@ -60,6 +62,8 @@ pub fn first_check_after(calls: [Answer], take herd: Herd = example_herd()) -> P
   progress
 }
 
+pub fn example_check_after(called: Int) -> Progress { first_check_after(example_calls()[..called]) }
+
 // A record with enough calls in it that the drill's next cow can be a test.
 pub fn past_warm_up(take skills: Skills) -> Progress {
   var progress = Progress { skills }
@@ -83,4 +87,12 @@ pub fn looks_with(coat: Coat) -> List<Look> {
     size,
     markings: size,
   })
+}
+
+// She's of the largest size, and has the longest name and breed.
+pub const largest = Look { name: "Buttercup", coat: :belted, size: 110 }
+
+// Calling her left hind gets the longest verdict.
+pub fn largest_lame_cow(heading: Heading = :rightward) -> Dice {
+  dice_for(:sore(:right_front), heading: heading, look: largest)
 }

@@ -1,10 +1,10 @@
 // Takes the screenshots for test/colors.py, since a page test can't read a drawing's pixels.
 import test_tabs { BrowserTab, css, wait }
 import ../chance { Chance, LoadedDice, dice_for }
-import ../layout { middle, on_screen }
 import ../rules/legs { Answer, Heading, Leg }
 import ../rules/look { Coat, Look }
 import ./browser { open_page }
+import ./geometry { middle, on_screen }
 import ./sight { Spot, survey }
 
 with test_tabs, Chance = LoadedDice {}

@@ -1,10 +1,13 @@
-// Tests in Chromium that no table cuts off a label or a figure.
+// No table cuts off a label or a figure.
 import test_tabs { BrowserTab, css }
-import ./helpers/browser { open_page }
-import ./helpers/examples { advance_check, herd_of }
-import ./rules/legs { Answer, answers }
-import ./rules/progress { Call, Progress }
-import ./rules/signs { Signs }
+import ../helpers/browser { open_page, resize }
+import ../helpers/examples { advance_check, herd_of, start_next_check }
+import ../helpers/windows {
+  smallest_sideways, table_heights, table_widths, table_windows, tiny_phone,
+}
+import ../rules/legs { Answer, answers }
+import ../rules/progress { Call, Progress }
+import ../rules/signs { Signs }
 
 with test_tabs
 
@@ -30,17 +33,13 @@ test "the table of calls has every label and count whole, on a phone or a tablet
     record: with_every_count_at(9999),
     has_touch: each(true, false),
   )
-  for (width, height) in [(390, 844), (360, 740), (820, 1180), (844, 390)] {
-    tab.resize(width, height)
+  for window in table_windows {
+    resize(tab, window)
     expect tab.texts(css(".calls tbody tr:has(span)"))
       == answers.map(truth => "{truth.label()} 9999 9999 9999 9999 9999")
     expect_whole_tables(tab)
   }
 }
-
-// Every width that a phone might have, and each side of those at which the page's layout changes.
-const widths: List<Int> = List.filled_by(16, index => 360 + 5 * index)
-  + [480, 540, 639, 640, 641, 700, 756, 757, 768, 820, 960, 961, 1120, 1121, 1280, 1920]
 
 test "every table is whole in any window at least 360 wide, by touch or mouse" {
   set_time_limit(3m)
@@ -58,10 +57,30 @@ test "every table is whole in any window at least 360 wide, by touch or mouse" {
     has_touch: each(true, false),
   )
   expect tab.count(css("table")) == 2
-  for width in widths {
-    for height in [400, 1000] {
+  for width in table_widths {
+    for height in table_heights {
       tab.resize(width, height)
       expect_whole_tables(tab)
     }
   }
+}
+
+test "the longest trim list and the longest list of checks are whole, even in a small window" {
+  set_time_limit(1m)
+  window = each(smallest_sideways, tiny_phone)
+  var progress = Progress {}
+  for check in 0..11 {
+    start_next_check(edit progress, "{check}")
+    advance_check(
+      edit progress,
+      List.filled(20, if check % 2 == 0 { Answer.sore(:right_front) } else { :sound }),
+    )
+  }
+
+  tab = open_page(at: "Herd check", record: progress, window: window)
+  expect tab.texts(css(".trim-list td button")) == List.filled_by(20, index => "Cow {index + 1}")
+  expect not tab.overflows_horizontally(css("html, .trim-list td"))
+  tab.click("Your record")
+  expect tab.count(css(".past-checks tbody tr")) == 10
+  expect not tab.overflows_horizontally(css("html, .past-checks :is(th, td)"))
 }
