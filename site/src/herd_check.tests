@@ -1,7 +1,7 @@
 import test_tabs { BrowserTab, css, wait }
 import ./chance { Chance, LoadedDice }
 import ./helpers/browser { open_page, save, saved }
-import ./helpers/examples { example_calls, herd_of }
+import ./helpers/examples { example_calls, example_check_after, herd_of }
 import ./helpers/onlooker { diagnose, onlooker_rate }
 import ./helpers/readings { describe, expect_alike }
 import ./helpers/steps { call_cows }
@@ -246,4 +246,21 @@ test "a check goes on while storage is full, and is saved with the next call tha
   tab.set_storage_full(false)
   call_cows(tab, example_calls()[3..5])
   expect saved_calls(tab) == example_calls()[..5]
+}
+
+test "partway through a newcomer's first check, each screen shows where he has got to" {
+  tab = open_page(at: "Your record", record: example_check_after(13))
+  expect tab.is_visible("No cows yet")
+  expect tab.is_visible("The calls in your herd check will count when it's finished.")
+  tab.click("Herd check")
+  expect legs.answers.all(answer => tab.is_disabled(answer.label()))
+  expect legs.answers.flat_map(answer => tab.texts(css(".for-{answer.name()} .key-hint")))
+    == ["Q", "W", "A", "S", "X"]
+  expect walked(tab) == "0"
+
+  tab.click("Send her in")
+  tab.reload()
+  tab.click("Herd check")
+  expect card(tab)[0] == "Cow 14 has gone in"
+  expect walked(tab) == "7.5" and tab.attribute(css("progress"), "max") == "7.5"
 }

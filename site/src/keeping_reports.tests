@@ -87,3 +87,14 @@ test "a tab that hasn't heard of a report doesn't start a check over it" {
   if each(false, true) { tab.press("n") } else { tab.click("Start a check") }
   expect caught(tab) == ["3 of 3"] and saved(tab) == record_after(20)
 }
+
+test "a yes starts no check if another tab has since started over" {
+  set_time_limit(1m)
+  first = open_page(at: "Herd check", record: record_after(20))
+  second = open_page(at: "Herd check")
+  expect caught(first) == ["3 of 3"] and caught(second) == ["3 of 3"]
+  first.click("Start another check")
+  for button in ["Your record", "Start over", "Erase it"] { second.click(button) }
+  first.click("Start another")
+  expect first.is_visible("Start a check") and saved(first) == Progress {}
+}

@@ -1,12 +1,13 @@
 // Coat and size never hint at the answer. Each test compares cows who differ in one thing.
 import test_tabs { BrowserTab, css, wait }
 import ./chance { Chance, LoadedDice, dice_for }
-import ./helpers/browser { open_page }
-import ./helpers/examples { looks_with }
+import ./helpers/browser { open_page, save }
+import ./helpers/examples { every_sign, example_herd, first_check_after, herd_of, looks_with }
 import ./helpers/readings { describe, expect_alike, verdict_shown }
 import ./helpers/sight { read }
 import ./helpers/steps { send_in_afresh }
-import ./rules/legs { Heading, answers }
+import ./rules/herd { Herd }
+import ./rules/legs { Answer, Heading, Leg, answers }
 import ./rules/look { Coat }
 
 with test_tabs, Chance = LoadedDice {}
@@ -79,4 +80,37 @@ test "a limp is drawn the same, whatever her coat and size" {
   }
 
   expect poses.size == 1
+}
+
+// Sends in the cow with this number, in a check of this herd.
+fn appearance_in_check(tab: BrowserTab, herd: Herd, number: Int) -> List<Text> {
+  save(tab, first_check_after(List.filled(number - 1, Answer.sound), herd: herd))
+  tab.click("Send her in")
+  wait(1300ms)
+  appearance(tab)
+}
+
+test "in a check too, she keeps her coat, size and heading, sound or lame at any strength" {
+  set_time_limit(2m)
+  tab = open_page(at: "Herd check")
+
+  // These have each coat, and both headings.
+  for number in 1..=6 {
+    cow = example_herd()[number - 1]
+    (scale, mirror) = (F64(cow.look.size) / 100.0, if cow.heading == :leftward { "-" } else { "" })
+    sound = appearance_in_check(tab, herd_of(_ => :sound), number)
+    expect sound[..2]
+      == ["cow coat-{cow.look.coat.name}", "scale({mirror}{scale} {scale}) translate(-28 0)"]
+    for strength in 1..=5 {
+      lame = herd_of(_ => :lame(Leg.all[number % 4], every_sign(strength)))
+      expect appearance_in_check(tab, lame, number) == sound
+    }
+  }
+}
+
+test "cow 14 of the example check, who has a faint nod, is drawn as she would be if she were sound" {
+  tab = open_page(at: "Herd check")
+  nodding = appearance_in_check(tab, example_herd(), 14)
+  expect nodding[..2] == ["cow coat-ayrshire", "scale(0.97 0.97) translate(-28 0)"]
+  expect nodding == appearance_in_check(tab, herd_of(_ => :sound), 14)
 }

@@ -2,10 +2,13 @@
 import test_tabs { BrowserTab, wait }
 import ./chance { Chance, LoadedDice, dice_for }
 import ./helpers/browser { open_page, saved }
+import ./helpers/examples { example_calls, past_warm_up }
 import ./helpers/readings { findings_shown }
+import ./helpers/steps { play_a_check }
 import ./rules/deal { Dice }
 import ./rules/signs { Sign }
-import ./rules/skill { Skill }
+import ./rules/skill { Skill, Skills }
+import ./rules/waits { Waits }
 
 with test_tabs, Chance = LoadedDice {}
 
@@ -60,4 +63,22 @@ test "a mastered nod is in the next twelve tests, however many it's had, and a m
   }
 
   expect findings_on_next(tab, dice_for(:sore(:left_hind)), "Left hind").has("Head nod, faint")
+}
+
+test "a check changes no sign's wait, so an overdue sign is still the drill's next test" {
+  set_time_limit(2m)
+  other = Skill { tests: 10 }
+  skills = Skills {
+    short_step: Skill { tests: 60 },
+    brief_stance: other,
+    head_nod: other,
+    arched_back: other,
+    waits: Waits { short_step: 9, brief_stance: 2, head_nod: 1, arched_back: 0 },
+  }
+
+  tab = open_page(at: "Herd check", record: past_warm_up(skills))
+  play_a_check(tab, example_calls())
+  expect saved(tab).past_checks.size == 1 and saved(tab).skills.waits == skills.waits
+  tab.click("Drill")
+  expect findings_on_next(tab, a_test, "Left hind") == ["Short step, obvious"]
 }

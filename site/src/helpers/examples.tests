@@ -8,7 +8,7 @@ import ../rules/progress { Call, Progress }
 import ../rules/signs { Condition, Sign, Signs }
 import ../rules/skill { Skill, Skills }
 
-fn every_sign(strength: Int) -> Signs {
+pub fn every_sign(strength: Int) -> Signs {
   Signs { short_step: strength, brief_stance: strength, head_nod: strength, arched_back: strength }
 }
 

@@ -5,13 +5,8 @@ import ../chance { Chance, LoadedDice }
 import ../helpers/browser { open_page, resize }
 import ../helpers/examples { example_check_after, largest, largest_lame_cow }
 import ../helpers/geometry { expect_buttons_by_their_legs, zoom }
-import ../helpers/in_view {
-  expect_in_view, expect_ready_to_call, expect_three_strides_in_full_view, expect_uncovered,
-  expect_verdict_with_replay,
-}
-import ../helpers/windows {
-  endless_phone, everyday_windows, middling_windows, sideways_phones, small_phone,
-}
+import ../helpers/in_view { expect_in_view, expect_ready_to_call, expect_three_strides_in_full_view, expect_uncovered, expect_verdict_with_replay }
+import ../helpers/windows { endless_phone, everyday_windows, middling_windows, sideways_phones, small_phone }
 import ../rules/deal
 import ../rules/herd { HerdCow }
 import ../rules/legs { Heading }
