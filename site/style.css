@@ -59,6 +59,15 @@ h1 em { color: var(--sore-text); }
   background: var(--tint);
 }
 
+/*
+ * A data table in here fits the room that it has, in place of keeping its columns' own widths. Those
+ * are set on its elements, so only !important can override them. Each table sets --cell-padding.
+ */
+.fitted table { width: 100%; table-layout: fixed; }
+.fitted :is(col, th) { width: auto !important; }
+.fitted :is(th, td) { padding-inline: var(--cell-padding); background: var(--panel); }
+.fitted.wrapped :is(th, th *, td, td *) { white-space: normal; }
+
 .key-hint kbd { background: none; border-color: currentColor; box-shadow: none; color: inherit; }
 .key-hint { opacity: 0.65; font-weight: 400; }
 
@@ -116,6 +125,14 @@ hgroup.correct h2 { color: var(--primary-text); }
   .workbench .panel * { scroll-margin-top: calc(100vw / (var(--lane-shape)) + 3rem); }
 }
 
+/*
+ * A window is middling if it's 640 to 960 wide and at least 300 high, unless it's upright and at
+ * least 840 high, where one column fits and the lane stays put. CSS can't name a condition, so the
+ * next two queries each spell that out, and they must agree. layout/together.tests checks that they
+ * do. Any other rule for a middling window goes inside one of them.
+ *
+ * The first gives a phone's sizes to a phone and to a middling window.
+ */
 @media (max-width: 40rem), (640px <= width <= 960px) and (height >= 300px) and ((height < 840px) or (orientation: landscape)) {
   /* A phone sees less of the lane, so that the cow stays large. */
   :root { --lane-shape: 3 / 2; }
@@ -126,12 +143,17 @@ hgroup.correct h2 { color: var(--primary-text); }
   .page { padding-inline: 0.625rem; }
   .panel { padding: 0.875rem; }
   h1 { font-size: 1.4rem; }
+
+  .chart .line { grid-template-columns: 4.6rem minmax(0, 1fr) 2.75rem 2.75rem; gap: 0 0.5rem; font-size: 0.8125rem; }
+  .chart .name { line-height: 1.05; }
+  .chart .name small { display: block; font-size: 0.7rem; }
+  .chart .headings { align-items: end; }
+  .chart :is(.headings span, .topline) { font-size: 0.7rem; line-height: 1.2; }
+  .chart .headings h2 { font-size: 0.95rem; }
+  .chart .foot svg { height: 2.1rem; }
 }
 
-/*
- * A sideways phone or a middling window is laid out as a wide window is, but at a phone's sizes.
- * One column needs an upright window, where the lane stays put, and over 800 pixels of height.
- */
+/* The second lays out a middling window as a wide one is, with the lane beside the answers. */
 @media (640px <= width <= 960px) and (height >= 300px) and ((height < 840px) or (orientation: landscape)) {
   .page { padding-top: 0.25rem; }
   .page > header { margin-bottom: 0.25rem; }

@@ -18,14 +18,11 @@ text { fill: var(--foreground); font-size: 13px; font-weight: 600; text-anchor: 
 .kinds dt { flex: 1; color: var(--foreground); font-size: 0.875rem; }
 .kinds dd { margin: 0; font-weight: 700; font-variant-numeric: tabular-nums; }
 
-.calls { display: grid; grid-template-columns: minmax(0, 1fr); gap: 0.4rem; }
+.calls { display: grid; grid-template-columns: minmax(0, 1fr); gap: 0.4rem; --cell-padding: 0.25rem; }
 
-/* The table's own widths give way, so that each column fits its longest word or count. */
-.calls :global(table) { width: 100%; min-width: 0 !important; table-layout: auto; }
-.calls :global(:is(col, th)) { width: auto !important; }
+/* Its columns aren't equal, so that each fits its longest word or count. */
+.calls :global(table) { min-width: 0 !important; table-layout: auto; }
 .calls :global(:is(col, th):not(:first-child)) { width: 14% !important; }
-.calls :global(:is(th, td)) { padding-inline: 0.25rem; background: var(--panel); }
-.calls :global(:is(th, th *, td)) { white-space: normal; }
 .correct { margin-inline: -0.25rem; padding: 0.15rem 0.25rem; border-radius: 1rem; background: var(--tint); color: var(--primary-text); font-weight: 700; }
 
 @media (max-width: 70rem) {

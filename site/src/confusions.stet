@@ -127,7 +127,7 @@ view CallTable(progress: Progress) {
     is_paged: false,
   )
 
-  <div class="calls">
+  <div class="calls fitted wrapped">
     <p class="muted">"Each row is what she was, and each column is what you called."</p>
     <data_table.Table table={@table} label="Your calls" cards={false}>
       view cell(record, field) {

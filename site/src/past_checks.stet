@@ -34,7 +34,7 @@ pub view PastChecks(checks: List<PastCheck>) {
     is_paged: false,
   )
 
-  <section class="panel past-checks">
+  <section class="panel past-checks fitted wrapped">
     <h2>"Your herd checks"</h2>
     <data_table.Table table={@table} label="Your herd checks" cards={false}/>
     <h3>"Lame cows caught at each strength, over {checks.size.with_noun("check", "checks")}"</h3>

@@ -8,10 +8,7 @@
 .figures dt + dd { font-size: 1.5rem; font-weight: 600; line-height: 1.3; }
 
 .lists { display: grid; grid-template-columns: repeat(auto-fit, minmax(min(22rem, 100%), 1fr)); gap: 0.75rem; }
-.lists .panel { grid-template-columns: minmax(0, 1fr); }
-.lists :global(table) { width: 100%; table-layout: fixed; }
-.lists :global(:is(col, th)) { width: auto !important; }
-.lists :global(:is(th, td)) { padding-inline: 0.5rem; background: var(--panel); }
+.lists .panel { grid-template-columns: minmax(0, 1fr); --cell-padding: 0.5rem; }
 
 /* A small phone has room for the marks only if their column and the cows' are narrow. */
 .trim-list :global(:is(col, th):first-child) { width: 22% !important; }

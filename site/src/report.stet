@@ -33,7 +33,7 @@ pub view Report(cows: List<CalledCow>, on.start_another) {
         }
       </dl>
     </section>
-    <div class="lists">
+    <div class="lists fitted">
       <section class="panel trim-list">
         <CowList
           title="Your trim list"

@@ -45,6 +45,13 @@ pub fn middling_windows(step: Int) -> List<Viewport> {
   windows
 }
 
+// Each of these is just inside an edge of the middling range, and is paired with one just outside.
+// The narrow edge is left out, since a window that's outside it is a phone.
+pub const middling_edges: List<(Viewport, Viewport)> = [
+  ((960, 600), (961, 600)), ((700, 300), (700, 299)), ((700, 839), (700, 840)),
+  ((900, 899), (900, 900)),
+]
+
 // Nothing scrolls in so tall a window, so the page's header stays in view when it's resized.
 pub const endless_phone: Viewport = (360, 3000)
 

@@ -2,7 +2,9 @@
 import test_tabs { BrowserTab, css }
 import ../helpers/browser { open_page, resize }
 import ../helpers/examples { advance_check, herd_of, start_next_check }
-import ../helpers/windows { smallest_sideways, table_heights, table_widths, table_windows, tiny_phone }
+import ../helpers/windows {
+  smallest_sideways, table_heights, table_widths, table_windows, tiny_phone,
+}
 import ../rules/legs { Answer, answers }
 import ../rules/progress { Call, Progress }
 import ../rules/signs { Signs }

@@ -5,8 +5,13 @@ import ../chance { Chance, LoadedDice }
 import ../helpers/browser { open_page, resize }
 import ../helpers/examples { example_check_after, largest, largest_lame_cow }
 import ../helpers/geometry { expect_buttons_by_their_legs, zoom }
-import ../helpers/in_view { expect_in_view, expect_ready_to_call, expect_three_strides_in_full_view, expect_uncovered, expect_verdict_with_replay }
-import ../helpers/windows { endless_phone, everyday_windows, middling_windows, sideways_phones, small_phone }
+import ../helpers/in_view {
+  expect_in_view, expect_ready_to_call, expect_three_strides_in_full_view, expect_uncovered,
+  expect_verdict_with_replay,
+}
+import ../helpers/windows {
+  endless_phone, everyday_windows, middling_edges, middling_windows, sideways_phones, small_phone,
+}
 import ../rules/deal
 import ../rules/herd { HerdCow }
 import ../rules/legs { Heading }
@@ -172,5 +177,22 @@ test "in any window from 640 to 960 wide, neither a call nor the next cow scroll
     expect_ready_to_call(tab, window, "Pause")
     tab.click("Left hind")
     expect_verdict_with_replay(tab, window)
+  }
+}
+
+// style.css spells out the condition once for the sizes, and once for the layout.
+test "a phone's sizes, and the layout of a middling window, begin and end at the same windows" {
+  set_time_limit(1m)
+  tab = open_page(at: "Study pen")
+  for (inside, outside) in middling_edges {
+    for window in [inside, outside] {
+      resize(tab, window)
+      (stage, panel) = (tab.bounding_box(css(".stage")), tab.bounding_box(css("aside")))
+
+      // A wide window has its panel beside the lane too, but with a wider gap.
+      is_middling = (panel.x - stage.x - stage.width).is_near(8.0, 0.5)
+      has_a_phones_chart = tab.bounding_box(css(".left_hind svg")).height > 30.0
+      expect is_middling == (window == inside) and has_a_phones_chart == (window == inside)
+    }
   }
 }

@@ -1,3 +1,4 @@
+/* style.css makes the chart smaller on a phone or in a middling window. */
 .chart { grid-area: chart; gap: 0; padding-block: 0.75rem 0.5rem; font-size: 0.875rem; font-variant-numeric: tabular-nums; }
 
 .line { display: grid; grid-template-columns: 7.25rem minmax(0, 1fr) 3.75rem 5rem; gap: 0 0.75rem; align-items: center; }
@@ -27,14 +28,3 @@ svg * { vector-effect: non-scaling-stroke; }
 
 /* The slider overhangs the bars by half of its thumb, which lines that up with the playhead. */
 input { width: calc(100% + 16px); max-width: none; margin: 0 -8px; }
-
-/* A phone, upright or sideways, or a middling window. */
-@media (max-width: 40rem), (640px <= width <= 960px) and (height >= 300px) and ((height < 840px) or (orientation: landscape)) {
-  .line { grid-template-columns: 4.6rem minmax(0, 1fr) 2.75rem 2.75rem; gap: 0 0.5rem; font-size: 0.8125rem; }
-  .name { line-height: 1.05; }
-  .name small { display: block; font-size: 0.7rem; }
-  .headings { align-items: end; }
-  .headings span, .topline { font-size: 0.7rem; line-height: 1.2; }
-  .headings h2 { font-size: 0.95rem; }
-  .foot svg { height: 2.1rem; }
-}
