@@ -85,8 +85,6 @@ h1 em { color: var(--sore-text); }
 
 hgroup h2 { display: flex; align-items: center; gap: 0.4rem; }
 hgroup p { font-size: 1rem; }
-hgroup strong { color: var(--sore-text); }
-hgroup.correct h2 { color: var(--primary-text); }
 
 .scene { position: relative; }
 .scene + .controls { min-height: 3rem; }

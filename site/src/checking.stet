@@ -3,14 +3,13 @@ import page
 import ./chance { Chance }
 import ./learner
 import ./parts/playback { Playback }
-import ./picture/lane { pass_strides }
-import ./round { strides_before_a_call }
+import ./picture/lane { pass_strides, strides_before_a_call }
 import ./rules/check { Turn }
 import ./rules/legs { Answer }
 
 // Only the tab that sent a cow in shows her, and only until it's reloaded. So no cow passes twice.
 var sent_from_here: Turn? = none
-pub var clock = Playback {}
+var clock = Playback {}
 
 pub live turn = learner.progress.turn()
 pub live is_sent_in = learner.progress.check?.is_sent_in else false
@@ -20,6 +19,15 @@ pub live shown_cow = if @sent_from_here == @turn {
   learner.progress.check?.awaiting()
 } else {
   none
+}
+
+// A cow who was sent in from elsewhere has gone in.
+pub live walked = if @shown_cow is not none {
+  min(@clock.time, pass_strides)
+} else if @is_sent_in {
+  pass_strides
+} else {
+  0.0
 }
 
 pub live is_passing = @shown_cow is not none and @clock.time < pass_strides
@@ -65,15 +73,6 @@ fn point_to_what_is_next() {
 }
 
 // This view is here because only this file can lend out its clock.
-pub view PassProgress() {
-  live walked = if @shown_cow is not none {
-    min(@clock.time, pass_strides)
-  } else if @is_sent_in {
-    pass_strides
-  } else {
-    0.0
-  }
-
+pub view Ticker() {
   if @is_passing { <playback.Ticker playback={edit @clock}/> }
-  <progress aria-label="How far she has walked" max={pass_strides} value={@walked}></progress>
 }

@@ -7,13 +7,13 @@ import ./lessons
 import ./parts/findings { Findings }
 import ./parts/level_meter { LevelMeter }
 import ./parts/pad { Pad }
+import ./parts/pass { Pass, PassProgress }
+import ./parts/question { Question }
 import ./parts/recent_calls { RecentCalls }
-import ./picture/lane { Lane, pass_strides }
-import ./record { UnreadNotice }
+import ./parts/unread_notice { UnreadNotice }
+import ./parts/verdict_heading { VerdictHeading }
 import ./round { Review }
 import ./rules/deal { Cow }
-import ./rules/gait { gait_of }
-import ./rules/legs
 import ./rules/look { model }
 import ./rules/signs { Sign }
 
@@ -25,8 +25,15 @@ pub view Drill() {
         <Welcome/>
       }
       :watching(cow) => {
-        <Pass cow={cow}/>
-        <Question cow={cow}/>
+        <Stage cow={cow}/>
+        <Question
+          title="Is she lame, and where?"
+          subtitle="This is {cow.look.name} the {cow.look.coat.breed}."
+          can_call={round.can_call}
+          on.call={round.call(value)}
+        >
+          if not learner.progress.recent.is_empty() { <RecentCalls progress={learner.progress}/> }
+        </Question>
         <Reminders/>
       }
       :reviewing(review) => {
@@ -74,20 +81,14 @@ view NextButton(label: Str, has_focus: Bool = false) {
   </button>
 }
 
-// Nothing here depends on her condition but the way that she moves.
-view Pass(cow: Cow) {
-  live walk = gait_of(cow.condition)
-  live time = min(round.clock.time, pass_strides)
-
+view Stage(cow: Cow) {
   <section class="stage" aria-label="The lane">
     <div class="scene">
-      <Lane
-        gait={@walk}
+      <Pass
+        condition={cow.condition}
         look={cow.look}
         heading={round.heading}
-        time={@time}
-        marked={none}
-        has_barns={true}
+        walked={round.walked}
       />
       if round.has_gone_in {
         <div class="lane-card gone-in">
@@ -106,26 +107,10 @@ view Pass(cow: Cow) {
     </div>
     <div class="controls">
       if not round.has_gone_in { <round.PlayButton/> }
-      <progress aria-label="How far she has walked" max={pass_strides} value={@time}></progress>
+      <PassProgress walked={round.walked}/>
       <p class="muted">"Pass {round.passes}"</p>
     </div>
   </section>
-}
-
-view Question(cow: Cow) {
-  <aside class="panel">
-    <hgroup>
-      <h2>"Is she lame, and where?"</h2>
-      <p>"This is {cow.look.name} the {cow.look.coat.breed}."</p>
-    </hgroup>
-    <Pad label="Your call" truth={none} is_locked={not round.can_call} on.pick={round.call(value)}>
-      view hint(answer) { <keys.Hint of={:call(answer)}/> }
-    </Pad>
-    // It's below the answers, so that they don't move when it goes.
-    <UnreadNotice/>
-    <p class="muted">"Answer with her own left and right, whichever way she's walking."</p>
-    if not learner.progress.recent.is_empty() { <RecentCalls progress={learner.progress}/> }
-  </aside>
 }
 
 view Reminders() {
@@ -141,23 +126,12 @@ view Reminders() {
 
 view Result(review: Review) {
   live truth = review.cow.condition.answer()
-  live verdict = legs.judge(@truth, review.called)
 
   // The browser scrolls to the button that takes the focus, which can push the verdict out of view.
   task show_the_verdict { Window.scroll_into_view("verdict") }
 
   <aside class="panel">
-    <hgroup id="verdict" class.correct={@verdict == :correct}>
-      <h2>
-        <Icon name={if @verdict == :correct { icons.circle_check } else { icons.circle_x }}/>
-        {@verdict.label}
-      </h2>
-      <p>
-        "{review.cow.look.name} is "
-        if @truth is :sore(leg) { "lame on her " <strong>{leg.words()}</strong> } else { "sound" }
-        "."
-      </p>
-    </hgroup>
+    <VerdictHeading id="verdict" name={review.cow.look.name} truth={@truth} called={review.called}/>
     <Pad label="The answer" truth={@truth} called={review.called} is_locked={true} on.pick={}/>
     <NextButton label="Next cow" has_focus={true}/>
     <UnreadNotice/>

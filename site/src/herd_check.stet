@@ -3,18 +3,28 @@ import widgets/dialog
 import ./checking
 import ./keys
 import ./learner
-import ./parts/pad { Pad }
-import ./picture/lane { EmptyLane, Lane, pass_strides }
-import ./record { UnreadNotice }
+import ./parts/pass { Pass, PassProgress }
+import ./parts/question { Question }
+import ./parts/unread_notice { UnreadNotice }
+import ./picture/lane { EmptyLane }
 import ./report { Report }
 import ./rules/check { Turn }
-import ./rules/gait { gait_of }
-import ./rules/herd { HerdCow, herd_size }
+import ./rules/herd { herd_size }
 
 pub view HerdCheck() {
   <div id="herd-check" tabindex="-1">
     if checking.turn is some(turn) {
-      <div class="workbench"><Stage turn={turn}/><Question turn={turn}/></div>
+      <div class="workbench">
+        <Stage turn={turn}/>
+        <Question
+          title="Cow {turn.number} of {herd_size}"
+          subtitle="Is she lame, and where?"
+          can_call={checking.can_call}
+          on.call={checking.call(value)}
+        >
+          <button class="give-up" on.click={await give_up(turn.check)}>"Give up"</button>
+        </Question>
+      </div>
     } else if learner.progress.check is some(check) and check.results() is some(cows) {
       <Report key={check.id} cows={cows} on.start_another={await start_another(check.id)}/>
     } else {
@@ -46,7 +56,12 @@ view Stage(turn: Turn) {
   <section class="stage" aria-label="The lane">
     <div class="scene">
       if checking.shown_cow is some(cow) {
-        <Pass cow={cow}/>
+        <Pass
+          condition={cow.condition}
+          look={cow.look}
+          heading={cow.heading}
+          walked={checking.walked}
+        />
       } else {
         <EmptyLane has_gone_in={checking.is_sent_in}/>
       }
@@ -59,22 +74,8 @@ view Stage(turn: Turn) {
         </div>
       }
     </div>
-    <div class="controls"><checking.PassProgress/></div>
+    <div class="controls"><checking.Ticker/><PassProgress walked={checking.walked}/></div>
   </section>
-}
-
-// Nothing here depends on her condition but the way that she moves.
-view Pass(cow: HerdCow) {
-  live walk = gait_of(cow.condition)
-
-  <Lane
-    gait={@walk}
-    look={cow.look}
-    heading={cow.heading}
-    time={min(checking.clock.time, pass_strides)}
-    marked={none}
-    has_barns={true}
-  />
 }
 
 // It's in the lane, clear of the answers, so that a double click on one doesn't send her in.
@@ -98,27 +99,6 @@ view Waiting(number: Int) {
       "Send her in"<keys.Hint of={:next_cow}/>
     </button>
   </div>
-}
-
-view Question(turn: Turn) {
-  <aside class="panel">
-    <hgroup>
-      <h2>"Cow {turn.number} of {herd_size}"</h2>
-      <p>"Is she lame, and where?"</p>
-    </hgroup>
-    <Pad
-      label="Your call"
-      truth={none}
-      is_locked={not checking.can_call}
-      on.pick={checking.call(value)}
-    >
-      view hint(answer) { <keys.Hint of={:call(answer)}/> }
-    </Pad>
-    // It's below the answers, so that they don't move when it goes.
-    <UnreadNotice/>
-    <p class="muted">"Answer with her own left and right, whichever way she's walking."</p>
-    <button class="give-up" on.click={await give_up(turn.check)}>"Give up"</button>
-  </aside>
 }
 
 fn start_another(take report: Text) {

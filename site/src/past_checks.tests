@@ -1,7 +1,9 @@
 import test_tabs { BrowserTab, css }
 import ./chance { Chance, LoadedDice }
 import ./helpers/browser { open_page, resize, save, saved }
-import ./helpers/examples { advance_check, example_calls, first_check_after, herd_of, noon, past_warm_up, start_next_check }
+import ./helpers/examples {
+  advance_check, example_calls, first_check_after, herd_of, noon, past_warm_up, start_next_check,
+}
 import ./helpers/readings { totals_shown }
 import ./helpers/steps { call_at_once, play_a_check }
 import ./helpers/windows { tiny_phone }

@@ -5,6 +5,7 @@ import ./confusions { Confusions }
 import ./learner
 import ./parts/level_meter { LevelMeter }
 import ./parts/recent_calls { RecentCalls }
+import ./parts/unread_notice { UnreadNotice }
 import ./past_checks { PastChecks }
 import ./round
 import ./rules/progress { Progress }
@@ -46,14 +47,6 @@ pub view Record(on.go_to_drill) {
       </footer>
     }
   </div>
-}
-
-pub view UnreadNotice() {
-  if learner.was_unreadable {
-    <p class="alert warning unread" role="status">
-      "Your saved record couldn't be read, so you're starting afresh. Its text is kept in this browser."
-    </p>
-  }
 }
 
 fn start_over() {

@@ -1,5 +1,5 @@
 .report { display: grid; grid-template-columns: minmax(0, 1fr); gap: 0.75rem; }
-#report, #chosen-cow { outline: none; }
+#report { outline: none; }
 #replay { scroll-margin-top: 0.25rem; }
 
 .figures { display: grid; grid-template-columns: repeat(auto-fit, minmax(9rem, 1fr)); gap: 1rem; margin: 0; }

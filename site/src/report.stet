@@ -6,6 +6,7 @@ import ./figures { Figure }
 import ./parts/findings { Findings }
 import ./parts/playback { Playback }
 import ./parts/replay { Replay }
+import ./parts/verdict_heading { VerdictHeading }
 import ./rules/check { CalledCow }
 import ./rules/legs { Verdict }
 import ./rules/score { truth, verdict }
@@ -137,7 +138,6 @@ view Mark(of: Verdict) {
 view ChosenCow(one: CalledCow) {
   var heading = one.cow.heading
   var clock = Playback {}
-  live is_correct = verdict(one) == :correct
 
   <div id="replay" class="workbench">
     <Replay
@@ -147,21 +147,14 @@ view ChosenCow(one: CalledCow) {
       playback={edit @clock}
     />
     <aside class="panel">
-      <hgroup id="chosen-cow" tabindex="-1" class.correct={@is_correct}>
-        <h2>
-          <Icon name={if @is_correct { icons.circle_check } else { icons.circle_x }}/>
-          {verdict(one).label}
-        </h2>
-        <p>
-          "Cow {one.number} is "
-          if truth(one) is :sore(leg) {
-            "lame on her " <strong>{leg.words()}</strong>
-          } else {
-            "sound"
-          }
-          ". You called her {one.called.label().lower_ascii()}."
-        </p>
-      </hgroup>
+      <VerdictHeading
+        id="chosen-cow"
+        tabindex="-1"
+        name="Cow {one.number}"
+        truth={truth(one)}
+        called={one.called}
+        afterword="You called her {one.called.label().lower_ascii()}."
+      />
       <Findings condition={one.cow.condition}/>
     </aside>
   </div>

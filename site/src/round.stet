@@ -3,15 +3,11 @@ import ./chance { Chance }
 import ./learner { Change }
 import ./parts/playback { Playback }
 import ./parts/replay
-import ./picture/lane { pass_strides }
+import ./picture/lane { pass_strides, strides_before_a_call }
 import ./rules/deal { Cow }
 import ./rules/legs { Answer, Heading }
 import ./rules/look { Look }
 import ./rules/signs { Condition }
-
-// No call is taken until her front legs are out of the barn. That keeps the second half of a double
-// click from answering for a cow that nobody has seen.
-pub const strides_before_a_call = 0.75
 
 pub data Review { cow: Cow, called: Answer, is_first_look: Bool, change: Change }
 pub type Phase = welcome | watching(Cow) | reviewing(Review)
@@ -24,6 +20,7 @@ pub var passes = 0
 // The first look ends when she's paused in the lane, or is walked back.
 pub var is_first_look = true
 
+pub live walked = min(@clock.time, pass_strides)
 pub live has_gone_in = @phase is :watching(_) and @clock.time >= pass_strides
 pub live can_call = @phase is :watching(_) and (@passes > 1 or @clock.time >= strides_before_a_call)
 

@@ -3,7 +3,9 @@
 import test_tabs { BrowserTab, css, wait }
 import ../chance { Chance, LoadedDice, dice_for }
 import ../helpers/browser { open_page }
-import ../helpers/geometry { expect_buttons_by_their_legs, leg_labels, leg_nearest, middle, middle_of, on_screen, zoom }
+import ../helpers/geometry {
+  expect_buttons_by_their_legs, leg_labels, leg_nearest, middle, middle_of, on_screen, zoom,
+}
 import ../helpers/in_view { expect_three_strides_in_full_view }
 import ../helpers/sight { Spot, survey }
 import ../helpers/windows { pad_windows, sideways_phones, small_phone }

@@ -8,6 +8,10 @@ import ./cow { Cow }
 // She takes this many strides to get from one barn to the other.
 pub const pass_strides = 7.5
 
+// No call is taken until her front legs are out of the barn. That keeps the second half of a double
+// click from answering for a cow that nobody has seen.
+pub const strides_before_a_call = 0.75
+
 // A barn reaches this far in front of a cow who's standing in it, which hides the largest.
 const barn_reach = 135.0
 
