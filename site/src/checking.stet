@@ -11,11 +11,11 @@ import ./rules/legs { Answer }
 var sent_from_here: Turn? = none
 var clock = Playback {}
 
-pub live turn = learner.progress.turn()
+pub live state = learner.progress.check_state()
 pub live is_sent_in = learner.progress.check?.is_sent_in else false
 
 // The cow who awaits her call, if this tab is the one that sent her in.
-pub live shown_cow = if @sent_from_here == @turn {
+pub live shown_cow = if @state is :under_way(turn) and @sent_from_here == turn {
   learner.progress.check?.awaiting()
 } else {
   none
@@ -44,20 +44,24 @@ pub fn replace_report(report: Str) {
 }
 
 pub fn send_in() {
-  next = @turn else return
+  :under_way(next) = @state else return
   if not learner.send_in(next) { return }
   Window.scroll_to("herd-check")
   @sent_from_here = next
   @clock = Playback {}
 }
 
-// The key for the next cow does nothing at a report.
+// The key for the next cow does nothing at a report, so that a habit can't lose one.
 pub fn go_on() {
-  if learner.progress.check is none { start() } else { send_in() }
+  match @state {
+    :no_check => start()
+    :under_way(_) => send_in()
+    :report(_, _) => {}
+  }
 }
 
 pub fn call(called: Answer) {
-  shown = @turn else return
+  :under_way(shown) = @state else return
   if not @can_call { return }
   learner.call_in_check(shown, called, Clock.now())
   point_to_what_is_next()
@@ -65,8 +69,10 @@ pub fn call(called: Answer) {
 
 // A small window may have been scrolled away from the lane, or from the top of the report.
 fn point_to_what_is_next() {
-  if learner.progress.check is not none and not @is_sent_in {
-    Window.focus(if @turn is none { "report" } else { "send-in" })
+  match @state {
+    :no_check => {}
+    :under_way(_) => if not @is_sent_in { Window.focus("send-in") }
+    :report(_, _) => Window.focus("report")
   }
 
   Window.scroll_to("herd-check")

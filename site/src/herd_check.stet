@@ -13,25 +13,29 @@ import ./rules/herd { herd_size }
 
 pub view HerdCheck() {
   <div id="herd-check" tabindex="-1">
-    if checking.turn is some(turn) {
-      <div class="workbench">
-        <Stage turn={turn}/>
-        <Question
-          title="Cow {turn.number} of {herd_size}"
-          subtitle="Is she lame, and where?"
-          can_call={checking.can_call}
-          on.call={checking.call(value)}
-        >
-          <button class="give-up" on.click={await give_up(turn.check)}>"Give up"</button>
-        </Question>
-      </div>
-    } else if learner.progress.check is some(check) and check.results() is some(cows) {
-      <Report key={check.id} cows={cows} on.start_another={await start_another(check.id)}/>
-    } else {
-      <div class="workbench">
-        <section class="stage" aria-label="The lane"><EmptyLane has_gone_in={false}/></section>
-        <Introduction/>
-      </div>
+    match checking.state {
+      :under_way(turn) => {
+        <div class="workbench">
+          <Stage turn={turn}/>
+          <Question
+            title="Cow {turn.number} of {herd_size}"
+            subtitle="Is she lame, and where?"
+            can_call={checking.can_call}
+            on.call={checking.call(value)}
+          >
+            <button class="give-up" on.click={await give_up(turn.check)}>"Give up"</button>
+          </Question>
+        </div>
+      }
+      :report(id, cows) => {
+        <Report key={id} cows={cows} on.start_another={await start_another(id)}/>
+      }
+      :no_check => {
+        <div class="workbench">
+          <section class="stage" aria-label="The lane"><EmptyLane has_gone_in={false}/></section>
+          <Introduction/>
+        </div>
+      }
     }
   </div>
 }

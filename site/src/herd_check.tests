@@ -1,7 +1,7 @@
 import test_tabs { BrowserTab, css, wait }
 import ./chance { Chance, LoadedDice }
 import ./helpers/browser { open_page, save, saved }
-import ./helpers/examples { example_calls, example_check_after, herd_of }
+import ./helpers/examples { example_calls, example_check_after, herd_of, turn_of }
 import ./helpers/onlooker { diagnose, onlooker_rate }
 import ./helpers/readings { describe, expect_alike }
 import ./helpers/steps { call_cows }
@@ -167,8 +167,6 @@ fn change_unheard(tab: BrowserTab, change: fn(edit Progress)) {
   change(edit progress)
   save(tab, progress, is_heard: false)
 }
-
-fn turn_of(progress: Progress) -> Turn { progress.turn() else panic("no check is under way") }
 
 test "a tab that has fallen behind can't call the next cow, or show one a second time" {
   tab = open_page(at: "Herd check")

@@ -21,7 +21,7 @@ pub view Record(on.go_to_drill) {
       <section class="panel nothing-yet">
         <h2>"No cows yet"</h2>
         <p>"Call a few, and this will show which signs you rely on and which legs you mix up."</p>
-        if @progress.turn() is not none {
+        if @progress.check_state() is :under_way(_) {
           <p class="muted">"The calls in your herd check will count when it's finished."</p>
         }
         <button class="primary" on.click={on.go_to_drill()}>"Go to the drill"</button>
@@ -40,7 +40,7 @@ pub view Record(on.go_to_drill) {
       <Confusions progress={@progress}/>
       if not @progress.past_checks.is_empty() { <PastChecks checks={@progress.past_checks}/> }
     }
-    if @progress.cows_seen() > 0 or @progress.check is not none {
+    if @progress.cows_seen() > 0 or @progress.check_state() is not :no_check {
       <footer>
         <p class="muted">"Your record is kept in this browser only."</p>
         <button on.click={await start_over()}><Icon name={icons.rotate_ccw}/>"Start over"</button>

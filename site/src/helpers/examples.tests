@@ -1,6 +1,7 @@
 // Herds and records for tests to start from. Nothing here needs a page.
 import ../chance { dice_for }
 import ../rules/deal { Dice }
+import ../rules/check { Turn }
 import ../rules/herd { Herd, HerdCow }
 import ../rules/legs { Answer, Heading }
 import ../rules/look { Coat, Look, names }
@@ -45,10 +46,15 @@ pub fn start_next_check(edit progress: Progress, id: Str) {
   progress.start_check(id, example_herd())
 }
 
+pub fn turn_of(progress: Progress) -> Turn {
+  :under_way(turn) = progress.check_state() else panic("no check is under way")
+  turn
+}
+
 // Sends in and calls the next few cows of the check that's under way.
 pub fn advance_check(edit progress: Progress, calls: [Answer], now: Moment = noon) {
   for called in calls {
-    turn = progress.turn() else panic("no check is under way")
+    turn = turn_of(progress)
     expect progress.send_in(turn)
     progress.call_in_check(turn, called, now)
   }

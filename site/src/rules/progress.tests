@@ -294,8 +294,9 @@ test "whatever tabs ask for, and however late, each finished check counts once" 
   var progress = Progress {}, model = Model {}
   for step in [Step.start] + steps + [Step.call_several(20, :sound)] {
     take_step(edit progress, edit model, step)
-    expect (if progress.turn() is none { none } else { progress.check?.calls }) == model.calls
-    expect (progress.check?.is_finished() == true) == model.has_report
+    state = progress.check_state()
+    expect (if state is :under_way(_) { progress.check?.calls } else { none }) == model.calls
+    expect (state is :report(_, _)) == model.has_report
     expect progress.cows_seen() == 20 * model.counted.size and progress.cows_drilled() == 0
     expect progress.past_checks.size == min(model.counted.size, 10)
     expect progress.recent.map(call => call.called) == (model.counted.last() else [])
