@@ -2,6 +2,7 @@
 import ./rules/deal { Cow }
 import ./rules/gait { Gait, gait_of }
 import ./rules/legs { Answer, Heading, Leg, judge }
+import ./rules/marking { is_overtaken }
 import ./rules/signs { Condition, Sign, Signs, strength_word }
 import ./rules/skill { Skill, Skills, Treatment, hits_to_fade, outcome_of }
 
@@ -90,7 +91,7 @@ pub fn coaching(
   after: Skills,
 ) -> Text? {
   if cow.tested is some(sign) {
-    if after.at(sign) == before.at(sign) {
+    if is_overtaken(cow, sign, before) {
       return "{purpose(sign)} It changed strength in another tab, so she doesn't count toward it."
     }
 

@@ -4,9 +4,9 @@ import ./check { CalledCow, Check, Turn }
 import ./deal { Cow }
 import ./herd { Herd }
 import ./legs { Answer, Verdict, judge }
+import ./marking { skills_after }
 import ./score { Score }
-import ./signs { Sign }
-import ./skill { Skill, Skills, latest, outcome_of }
+import ./skill { Skills, latest }
 
 part check_life
 
@@ -63,6 +63,7 @@ pub fn Progress.mix_ups(self, one: Answer, other: Answer) -> Int {
   @times(Call { truth: one, called: other }) + @times(Call { truth: other, called: one })
 }
 
+// Records a call in the drill.
 pub fn Progress.record(edit self, cow: Cow, called: Answer, is_first_look: Bool) {
   // The call is counted once, under what she really was and what was said.
   spec made = Call { truth: cow.condition.answer(), called }
@@ -75,79 +76,11 @@ pub fn Progress.record(edit self, cow: Cow, called: Answer, is_first_look: Bool)
   claim @cows_drilled() == old @cows_drilled() + 1
   claim @correct_on_first_pass
     == old @correct_on_first_pass + if is_first_look and made.truth == called { 1 } else { 0 }
+  claim @skills == skills_after(old @skills, cow, called, is_first_look)
 
-  // Only a test of a sign makes that sign fainter.
-  claim every sign: Sign {
-    cow.tested == sign or @skills.at(sign).level >= old @skills.at(sign).level
-  }
-
-  // After a second look, no sign is faded or mastered, or brought any nearer to either.
-  claim is_first_look or every sign: Sign {
-    (was, now) = (old @skills.at(sign), @skills.at(sign))
-    now.level >= was.level and now.hits <= was.hits and (was.is_mastered() or not now.is_mastered())
-  }
-
-  // A test at the sign's present level is marked by the call that was made.
-  claim if cow.tested is some(sign)
-      and cow.condition.signs().strength(sign) == old @skills.at(sign).level
-      and cow.condition != :sound {
-    @skills.at(sign)
-      == (old @skills.at(sign)).after_test(sign, outcome_of(made.verdict()), is_first_look)
-  }
-
-  // A miss ends a sign's mastery, and it's back on mixed cows at once. It's faint there, since the
-  // hit that mastered it ended any run of misses.
-  claim every sign: Sign {
-    skill = old @skills.at(sign)
-    fails_its_test = cow.tested == sign
-      and cow.condition.signs().strength(sign) == 1
-      and not outcome_of(made.verdict()).reads(sign)
-    is_a_miss = fails_its_test or (sign == :arched_back and made.verdict() == :false_alarm)
-    if skill.is_mastered() and skill.misses == 0 and is_a_miss {
-      not @skills.at(sign).is_mastered() and @skills.level_in_a_mix(sign) == 1
-    }
-  }
-
-  // Nothing else touches a skill, except that a false alarm is a miss in the arch's run.
-  claim every sign: Sign {
-    skill = old @skills.at(sign)
-    is_a_test = cow.tested == sign and cow.condition.signs().strength(sign) == skill.level
-    is_a_miss = sign == :arched_back and made.truth == :sound and called != :sound
-    (level, misses) = if skill.misses == 1 {
-      (min(skill.level + 1, 5), 0)
-    } else {
-      (skill.level, 1)
-    }
-
-    is_a_test
-      or @skills.at(sign)
-        == if is_a_miss { Skill { ..skill, level, hits: 0, misses } } else { skill }
-  }
-
-  // Every test that's called ends its sign's wait, whatever else it counts for.
-  claim @skills.waits
-    == if cow.tested is some(sign) {
-      (old @skills.waits).after_test(sign)
-    } else {
-      old @skills.waits
-    }
-
-  call = Call { truth: cow.condition.answer(), called }
-  @count(call, is_first_look)
+  @count(Call { truth: cow.condition.answer(), called }, is_first_look)
+  @skills = skills_after(@skills, cow, called, is_first_look)
   @owes_notice = false
-
-  // Any leg passes a test of the arch, so someone who calls every cow lame never fails one. The
-  // sound cows are what show that he can't read it.
-  if call.verdict() == :false_alarm { @skills.arched_back.count_a_miss() }
-
-  sign = cow.tested else return
-  @skills.waits = @skills.waits.after_test(sign)
-  edit skill = @skills.at(sign)
-
-  // Another tab may have changed the level since she was dealt, and then she's no test of it.
-  if cow.condition.signs().strength(sign) == skill.level {
-    skill = skill.after_test(sign, outcome_of(call.verdict()), is_first_look)
-  }
 }
 
 fn Progress.count(edit self, call: Call, is_first_look: Bool) {

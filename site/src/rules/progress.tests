@@ -2,7 +2,8 @@ import random
 import ../helpers/examples { advance_check, example_calls, example_herd, noon }
 import ./legs { Leg }
 import ./look { Look }
-import ./signs { Condition, Signs }
+import ./signs { Condition, Sign, Signs }
+import ./skill { Skill }
 
 fn cow_with(condition: Condition, tested: Sign? = none) -> Cow {
   Cow {
