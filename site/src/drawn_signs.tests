@@ -9,7 +9,8 @@ import ./helpers/steps { send_in_afresh }
 import ./rules/legs { Heading, answers }
 import ./rules/look { Coat }
 import ./rules/signs { Sign, Signs }
-import ./rules/skill { Skill, Skills }
+import ./rules/skill { Skill }
+import ./rules/skills { Skills }
 
 with test_tabs, Chance = LoadedDice {}
 

@@ -4,7 +4,8 @@ import ./rules/gait { Gait, gait_of }
 import ./rules/legs { Answer, Heading, Leg, judge }
 import ./rules/marking { is_overtaken }
 import ./rules/signs { Condition, Sign, Signs, strength_word }
-import ./rules/skill { Skill, Skills, Treatment, hits_to_fade, outcome_of }
+import ./rules/skill { Skill, hits_to_fade, outcome_of }
+import ./rules/skills { Skills, Treatment }
 
 pub data Finding { key title: Text, detail: Text }
 

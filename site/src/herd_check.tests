@@ -10,7 +10,8 @@ import ./rules/check { Check }
 import ./rules/legs { Answer }
 import ./rules/progress { Progress }
 import ./rules/signs { Condition, Signs }
-import ./rules/skill { Skill, Skills }
+import ./rules/skill { Skill }
+import ./rules/skills { Skills }
 
 with test_tabs, Chance = LoadedDice {}
 

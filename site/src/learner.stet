@@ -5,7 +5,7 @@ import ./rules/deal { Cow }
 import ./rules/herd { Herd }
 import ./rules/legs { Answer }
 import ./rules/progress { Progress }
-import ./rules/skill { Skills }
+import ./rules/skills { Skills }
 
 live saved = storage.slot("progress", Progress {})
 

@@ -10,7 +10,8 @@ import ./rules/deal { Dice }
 import ./rules/legs { Answer, Leg }
 import ./rules/progress { Progress }
 import ./rules/signs { Sign, Signs }
-import ./rules/skill { Skill, Skills }
+import ./rules/skill { Skill }
+import ./rules/skills { Skills }
 
 with test_tabs, Chance = LoadedDice {}
 

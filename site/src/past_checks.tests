@@ -9,7 +9,8 @@ import ./helpers/steps { call_at_once, play_a_check }
 import ./helpers/windows { tiny_phone }
 import ./rules/legs { Answer }
 import ./rules/progress { Progress }
-import ./rules/skill { Skill, Skills }
+import ./rules/skill { Skill }
+import ./rules/skills { Skills }
 
 with test_tabs, Chance = LoadedDice {}
 

@@ -10,7 +10,7 @@ import ./past_checks { PastChecks }
 import ./round
 import ./rules/progress { Progress }
 import ./rules/signs { Sign }
-import ./rules/skill { Skills }
+import ./rules/skills { Skills }
 
 pub view Record(on.go_to_drill) {
   live progress = learner.progress

@@ -9,7 +9,8 @@ import ./rules/deal
 import ./rules/legs { answers }
 import ./rules/progress
 import ./rules/signs { Sign }
-import ./rules/skill { Skill, Skills }
+import ./rules/skill { Skill }
+import ./rules/skills { Skills }
 
 with test_tabs, Chance = LoadedDice {}
 

@@ -7,7 +7,8 @@ import ./helpers/readings { findings_shown }
 import ./helpers/steps { play_a_check }
 import ./rules/deal { Dice }
 import ./rules/signs { Sign }
-import ./rules/skill { Skill, Skills }
+import ./rules/skill { Skill }
+import ./rules/skills { Skills }
 import ./rules/waits { Waits }
 
 with test_tabs, Chance = LoadedDice {}

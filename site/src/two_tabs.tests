@@ -5,7 +5,8 @@ import ./helpers/browser { open_page, save, saved }
 import ./helpers/readings { coaching_shown }
 import ./helpers/steps { send_in_afresh }
 import ./rules/progress { Progress }
-import ./rules/skill { Skill, Skills }
+import ./rules/skill { Skill }
+import ./rules/skills { Skills }
 
 with test_tabs, Chance = LoadedDice {}
 

@@ -1,13 +1,14 @@
 // Herds and records for tests to start from. Nothing here needs a page.
 import ../chance { dice_for }
-import ../rules/deal { Dice }
 import ../rules/check { Turn }
+import ../rules/deal { Dice }
 import ../rules/herd { Herd, HerdCow }
 import ../rules/legs { Answer, Heading }
 import ../rules/look { Coat, Look, names }
 import ../rules/progress { Call, Progress }
 import ../rules/signs { Condition, Sign, Signs }
-import ../rules/skill { Skill, Skills }
+import ../rules/skill { Skill }
+import ../rules/skills { Skills }
 
 pub fn every_sign(strength: Int) -> Signs {
   Signs { short_step: strength, brief_stance: strength, head_nod: strength, arched_back: strength }

@@ -4,7 +4,7 @@ import ../chance { Chance, LoadedDice }
 import ../keys { keys_for }
 import ../rules/deal { Dice }
 import ../rules/legs { Answer }
-import ../rules/skill { Skills }
+import ../rules/skills { Skills }
 import ./browser { open_page, save }
 import ./examples { past_warm_up }
 

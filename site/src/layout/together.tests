@@ -15,7 +15,7 @@ import ../helpers/windows {
 import ../rules/deal
 import ../rules/herd { HerdCow }
 import ../rules/legs { Heading }
-import ../rules/skill { Skills }
+import ../rules/skills { Skills }
 
 with test_tabs, Chance = LoadedDice {}
 

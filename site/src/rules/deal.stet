@@ -4,7 +4,7 @@ import random
 import ./legs { Answer, Heading, answers }
 import ./look { Coat, Look, names }
 import ./signs { Condition, Limp, Sign, Signs, condition_of, faint }
-import ./skill { Skills, is_least_help, least_mastered_locator }
+import ./skills { Skills, is_least_help, least_mastered_locator }
 
 // The first few cows aren't tests, so that a newcomer sees all that there is to look for.
 pub const warm_up_cows = 3

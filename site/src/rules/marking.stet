@@ -2,7 +2,8 @@
 import ./deal { Cow }
 import ./legs { Answer, judge }
 import ./signs { Sign }
-import ./skill { Skill, Skills, outcome_of }
+import ./skill { Skill, outcome_of }
+import ./skills { Skills }
 
 // Another tab may have changed a sign's level since she was dealt, and then she's no test of it.
 pub fn is_overtaken(cow: Cow, tested: Sign, skills: Skills) -> Bool {

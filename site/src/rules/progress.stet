@@ -4,9 +4,10 @@ import ./check { CalledCow, Check, Turn }
 import ./deal { Cow }
 import ./herd { Herd }
 import ./legs { Answer, Verdict, judge }
+import ./lists { latest }
 import ./marking { skills_after }
 import ./score { Score }
-import ./skill { Skills, latest }
+import ./skills { Skills }
 
 part check_life
 
