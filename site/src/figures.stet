@@ -3,14 +3,14 @@ import ./rules/score { Score, Share }
 
 pub table Figure | label: Str         | detail: Str              | if_none: Str {
   caught         | "Lame cows caught" | "Called lame on any leg" | "No cow was lame"
-  right_legs     | "Correct leg"      | "Among those caught"     | "No lame cow was caught"
+  correct_legs   | "Correct leg"      | "Among those caught"     | "No lame cow was caught"
   false_alarms   | "False alarms"     | "Among the sound cows"   | "No cow was sound"
 }
 
 pub fn Figure.words(self, score: Score) -> Text {
   share = match self {
     :caught => score.caught
-    :right_legs => score.right_legs
+    :correct_legs => score.correct_legs
     :false_alarms => score.false_alarms
   }
 

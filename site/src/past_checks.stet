@@ -7,7 +7,7 @@ import ./rules/progress { PastCheck }
 import ./rules/score
 import ./rules/signs { faint, obvious, strength_word }
 
-data Row { position: Int, date: Text, caught: Text, right_legs: Text, false_alarms: Text }
+data Row { position: Int, date: Text, caught: Text, correct_legs: Text, false_alarms: Text }
 Row is fields.Fields
 
 fn row(position: Int, past: PastCheck) -> Row {
@@ -15,7 +15,7 @@ fn row(position: Int, past: PastCheck) -> Row {
     position,
     date: locale.date_time(past.finished),
     caught: Figure.caught.words(past.score),
-    right_legs: Figure.right_legs.words(past.score),
+    correct_legs: Figure.correct_legs.words(past.score),
     false_alarms: Figure.false_alarms.words(past.score),
   }
 }

@@ -46,12 +46,13 @@ pub fn roll_looks(edit looks: random.Rng) -> (Look, Heading) {
   (look, if looks.below(2) == 0 { :leftward } else { :rightward })
 }
 
-pub fn deal(skills: Skills, cows_seen: Int, dice: Dice) -> Cow {
+// `cows_drilled` leaves out the cows of any herd check, which don't use up the warm-up.
+pub fn deal(skills: Skills, cows_drilled: Int, dice: Dice) -> Cow {
   claim result.condition.answer() == dice.answer
   claim result.look == dice.look and result.heading == dice.heading
   claim result.dealt_for == skills
   claim (result.tested is not none)
-    == (dice.is_test and cows_seen >= warm_up_cows and dice.answer != :sound)
+    == (dice.is_test and cows_drilled >= warm_up_cows and dice.answer != :sound)
 
   // A test shows its sign at the learner's level, and no other. The arch can't appear alone, since
   // it names no leg, so its test has just one other sign, which is faint.
@@ -84,7 +85,7 @@ pub fn deal(skills: Skills, cows_seen: Int, dice: Dice) -> Cow {
     }
   }
 
-  is_test = dice.is_test and cows_seen >= warm_up_cows and dice.answer != :sound
+  is_test = dice.is_test and cows_drilled >= warm_up_cows and dice.answer != :sound
   tested = if is_test { some(sign_to_test(skills, dice.follows_run)) } else { none }
   limp = if tested is some(sign) { test_of(skills, sign) } else { mix(skills) }
   condition = condition_of(dice.answer, limp)
@@ -97,8 +98,13 @@ spec fn total(shown: Signs) -> Int {
 
 // A sign that he has mastered never hands him a mixed cow's leg while he has another to learn. When
 // he hasn't, she shows just one, which is faint and isn't one that he leans on.
-pub proof fn a_mastered_sign_is_taken_away(skills: Skills, cows_seen: Int, dice: Dice, sign: Sign) {
-  spec cow = deal(skills, cows_seen, dice)
+pub proof fn a_mastered_sign_is_taken_away(
+  skills: Skills,
+  cows_drilled: Int,
+  dice: Dice,
+  sign: Sign,
+) {
+  spec cow = deal(skills, cows_drilled, dice)
   spec shown = cow.condition.signs()
 
   require cow.condition != :sound, cow.tested is none
@@ -116,11 +122,11 @@ pub proof fn a_mastered_sign_is_taken_away(skills: Skills, cows_seen: Int, dice:
 // The explanation and the cards go by a sign's treatment, so that has to be true of her.
 pub proof fn her_treatment_is_what_she_shows(
   skills: Skills,
-  cows_seen: Int,
+  cows_drilled: Int,
   dice: Dice,
   sign: Sign,
 ) {
-  spec cow = deal(skills, cows_seen, dice)
+  spec cow = deal(skills, cows_drilled, dice)
   spec (strength, skill) = (cow.condition.signs().strength(sign), skills.at(sign))
 
   require cow.condition != :sound, cow.tested is none
@@ -133,9 +139,10 @@ pub proof fn her_treatment_is_what_she_shows(
   }
 }
 
-pub proof fn looks_never_hint(skills: Skills, cows_seen: Int, dice: Dice, other: Dice) {
-  spec cow = deal(skills, cows_seen, dice)
-  spec restyled = deal(skills, cows_seen, Dice { ..dice, look: other.look, heading: other.heading })
+pub proof fn looks_never_hint(skills: Skills, cows_drilled: Int, dice: Dice, other: Dice) {
+  spec cow = deal(skills, cows_drilled, dice)
+  spec restyled =
+    deal(skills, cows_drilled, Dice { ..dice, look: other.look, heading: other.heading })
   claim restyled.condition == cow.condition and restyled.tested == cow.tested
 }
 
@@ -143,14 +150,14 @@ pub proof fn looks_never_hint(skills: Skills, cows_seen: Int, dice: Dice, other:
 // a cow tells anything about the other.
 pub proof fn each_seed_keeps_to_its_half(
   skills: Skills,
-  cows_seen: Int,
+  cows_drilled: Int,
   looks: Int,
   feet: Int,
   other: Int,
 ) {
-  spec cow = deal(skills, cows_seen, roll(looks, feet))
-  spec restyled = deal(skills, cows_seen, roll(other, feet))
-  spec reshod = deal(skills, cows_seen, roll(looks, other))
+  spec cow = deal(skills, cows_drilled, roll(looks, feet))
+  spec restyled = deal(skills, cows_drilled, roll(other, feet))
+  spec reshod = deal(skills, cows_drilled, roll(looks, other))
   claim restyled.condition == cow.condition and restyled.tested == cow.tested
   claim reshod.look == cow.look and reshod.heading == cow.heading
 }

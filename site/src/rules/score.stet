@@ -12,12 +12,13 @@ pub Share is Json
 // `caught_by_strength` runs from faint to obvious.
 pub data Score {
   caught: Share,
-  right_legs: Share,
+  correct_legs: Share,
   false_alarms: Share,
   caught_by_strength: List<Share> where it.size == obvious,
 }
 
-pub Score is Json
+// Saved records have the name that this figure had first.
+pub Score is Json { correct_legs as "right_legs" }
 
 pub fn truth(one: CalledCow) -> Answer { one.cow.condition.answer() }
 pub fn verdict(one: CalledCow) -> Verdict { judge(truth(one), one.called) }
@@ -47,8 +48,8 @@ pub fn score(cows: [CalledCow]) -> Score {
   claim result.caught.among == cows.count(one => one.cow.condition != :sound)
   claim result.caught.count
     == cows.count(one => verdict(one) is not :missed | :false_alarm and one.called != :sound)
-  claim result.right_legs.among == result.caught.count
-  claim result.right_legs.count
+  claim result.correct_legs.among == result.caught.count
+  claim result.correct_legs.count
     == cows.count(one => one.cow.condition is :lame(leg, _) and one.called == :sore(leg))
   claim result.false_alarms.among == cows.size - result.caught.among
   claim result.false_alarms.count == cows.count(one => verdict(one) == :false_alarm)
@@ -60,7 +61,10 @@ pub fn score(cows: [CalledCow]) -> Score {
   caught = lame.filter(is_called_lame)
   Score {
     caught: share_called_lame(lame),
-    right_legs: Share { count: caught.count(one => one.called == truth(one)), among: caught.size },
+    correct_legs: Share {
+      count: caught.count(one => one.called == truth(one)),
+      among: caught.size,
+    },
     false_alarms: share_called_lame(cows.filter(one => not is_lame(one))),
     caught_by_strength: List.filled_by(obvious, index => caught_among(cows, faint + index)),
   }

@@ -7,7 +7,7 @@ test "the example check gives its figures and its lists" {
   cows = checked(example_herd(), example_calls()).results() else panic("it's finished")
   expect score(cows) == Score {
     caught: of(4, 5),
-    right_legs: of(2, 4),
+    correct_legs: of(2, 4),
     false_alarms: of(2, 15),
     caught_by_strength: [of(0, 1), of(1, 1), of(1, 1), of(1, 1), of(1, 1)],
   }
