@@ -157,7 +157,7 @@ You *lean on* a sign if, over the last six tests of each, your pass rate with it
 - **An old record may count cows that were paused.** One that was saved before the rule on second looks keeps its strengths and its counts.
 - **If storage is full,** the page says so and goes on, and saves with the next call that it can. A reload before then loses whatever wasn't saved, so a check's cows can be seen and called again.
 - **Saves can be lost.** A browser that's killed can lose its last minute of them, even a finished check. If two tabs save within a few milliseconds, one may lose its change.
-- **The notice of an unreadable record can end early.** If the record is damaged while you're being asked about giving up a check or starting another, a yes ends the notice.
+- **A tab that's open when the record is damaged goes on with the one that it had,** though its notice says that you're starting afresh. Sending in a herd's cow, giving up or starting another check then ends that notice, with no call.
 - **A check's answers are in the browser's storage,** where a developer's tools can read them.
 - **Keys go by letter,** and not by their place on the keyboard. So they move on a French layout, and do nothing on one without Latin letters.
 - **Large counts may overhang their circles** on the map of mix-ups.

@@ -27,7 +27,8 @@ pub fn record(cow: Cow, called: Answer, is_first_look: Bool) -> Change {
 }
 
 // The first save replaces an unreadable text, so the record itself has to remember that the notice
-// is owed. Only this save can come before a call, since a fresh record has no check to act on.
+// is owed. Once a page has started afresh, only this save can come before a call, since the others
+// need a check to act on.
 pub fn start_check(id: Str, herd: Herd) {
   is_afresh = @saved.is_unreadable
   @saved.change(it => {
